@@ -1,0 +1,44 @@
+// A decimal number as someone wrote it, such as "0.010". It's never a float.
+import big { Integer }
+import ./fraction { Fraction }
+
+pub const max_digits = 18
+
+type Units = Int where -1_000_000_000_000_000_000 < it < 1_000_000_000_000_000_000
+type Places = Int where 0 <= it < max_digits
+
+// The number is `units` divided by ten to the power `places`.
+pub data Amount { units: Units, places: Places }
+
+pub fn Amount.fraction(self) -> Fraction {
+  claim result.value().top == @units and result.value().bottom == big.power(10, @places)
+
+  fraction.decimal(Integer.from_int(@units), -@places)
+}
+
+pub Amount is Shown, FromText {
+  misfit = "must be a decimal of up to 18 digits in quotes, such as \"0.05\""
+
+  fn text(self) -> Text { decimal_text(Integer.from_int(@units), @places) }
+
+  fn read(text: Str) -> Amount? {
+    (whole, after_point) = (text.strip_prefix("-") else text).cut('.')
+    decimals = after_point else ""
+    if whole.is_empty() or after_point == "" { return none }
+    if whole.size + decimals.size > max_digits { return none }
+    size = try Int.of(try "{whole}{decimals}".to_u64())
+    units = try Units.of(if text.starts_with("-") { -size } else { size })
+    Amount { units, places: decimals.size }
+  }
+}
+
+// Writes `units` with this many decimal places. Fewer than none means that it counts tens, hundreds
+// and so on.
+pub fn decimal_text(units: Integer, places: Int) -> Text {
+  sign = if units.negative { "-" } else { "" }
+  digits = units.magnitude.decimal()
+  if places <= 0 { return "{sign}{digits}{"0".repeat(-places)}" }
+  padded = digits.pad_start(places + 1, '0')
+  point = padded.size - places
+  "{sign}{padded[..point]}.{padded[point..]}"
+}

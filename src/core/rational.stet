@@ -1,0 +1,59 @@
+// The rational numbers of mathematics, which claims use for "any value that a result could have".
+// Nothing here is built into the program.
+
+pub spec data Rational { top: Int, bottom: Int } where bottom > 0
+
+pub spec fn Rational.is_at_most(self, other: Rational) -> Bool {
+  @top * other.bottom <= other.top * @bottom
+}
+
+pub spec fn Rational.is_below(self, other: Rational) -> Bool {
+  @top * other.bottom < other.top * @bottom
+}
+
+pub spec fn Rational.negated(self) -> Rational { Rational { top: -@top, bottom: @bottom } }
+
+pub spec fn Rational.plus(self, other: Rational) -> Rational {
+  Rational { top: @top * other.bottom + other.top * @bottom, bottom: @bottom * other.bottom }
+}
+
+pub spec fn Rational.times(self, other: Rational) -> Rational {
+  Rational { top: @top * other.top, bottom: @bottom * other.bottom }
+}
+
+pub spec fn Rational.inverse(self) -> Rational {
+  require @top != 0
+
+  if @top > 0 {
+    Rational { top: @bottom, bottom: @top }
+  } else {
+    Rational { top: -@bottom, bottom: -@top }
+  }
+}
+
+pub proof fn order_is_transitive(a: Rational, b: Rational, c: Rational) {
+  claim if a.is_at_most(b) and b.is_at_most(c) { a.is_at_most(c) }
+  claim if a.is_below(b) and b.is_at_most(c) { a.is_below(c) }
+  claim if a.is_at_most(b) and b.is_below(c) { a.is_below(c) }
+}
+
+pub proof fn sums_keep_order(a: Rational, b: Rational, c: Rational, d: Rational) {
+  claim if a.is_at_most(b) and c.is_at_most(d) { a.plus(c).is_at_most(b.plus(d)) }
+  claim if a.is_below(b) and c.is_at_most(d) { a.plus(c).is_below(b.plus(d)) }
+  claim if a.is_at_most(b) and c.is_below(d) { a.plus(c).is_below(b.plus(d)) }
+}
+
+pub proof fn products_keep_order(a: Rational, b: Rational, c: Rational, d: Rational) {
+  require a.top >= 0, c.top >= 0, a.is_at_most(b), c.is_at_most(d)
+  claim a.times(c).is_at_most(b.times(d))
+  claim if a.is_below(b) and d.top > 0 { a.times(c).is_below(b.times(d)) }
+  claim if c.is_below(d) and b.top > 0 { a.times(c).is_below(b.times(d)) }
+
+  whole_products_keep_order(a.top * b.bottom, b.top * a.bottom, c.top * d.bottom, d.top * c.bottom)
+}
+
+proof fn whole_products_keep_order(a: Int, b: Int, c: Int, d: Int) {
+  require 0 <= a <= b, 0 <= c <= d
+  claim a * c <= b * d
+  claim if (a < b and d > 0) or (c < d and b > 0) { a * c < b * d }
+}
