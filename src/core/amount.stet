@@ -1,6 +1,7 @@
 // A decimal number as someone wrote it, such as "0.010". It's never a float.
 import big { Integer }
 import ./fraction { Fraction }
+import ./rational { Rational }
 
 pub const max_digits = 18
 
@@ -10,8 +11,12 @@ type Places = Int where 0 <= it < max_digits
 // The number is `units` divided by ten to the power `places`.
 pub data Amount { units: Units, places: Places }
 
+pub spec fn Amount.value(self) -> Rational {
+  Rational { top: @units, bottom: big.power(10, @places) }
+}
+
 pub fn Amount.fraction(self) -> Fraction {
-  claim result.value().top == @units and result.value().bottom == big.power(10, @places)
+  claim result.value() == @value()
 
   fraction.decimal(Integer.from_int(@units), -@places)
 }

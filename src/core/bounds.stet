@@ -1,0 +1,120 @@
+// What's known about a quantity: the range of values that it could have. An exact reading is a
+// range of one value, and "<0.5" is everything from zero up to 0.5, without 0.5 itself.
+import ./fraction { Fraction }
+import ./rational { Rational, order_is_transitive }
+
+pub data End { at: Fraction, is_included: Bool }
+
+// An end that's none means that the range goes on forever on that side.
+pub data Bounds { low: End?, high: End? }
+
+pub spec fn is_over(x: Rational, low: End?) -> Bool {
+  end = low else return true
+  if end.is_included { end.at.value().is_at_most(x) } else { end.at.value().is_below(x) }
+}
+
+pub spec fn is_under(x: Rational, high: End?) -> Bool {
+  end = high else return true
+  if end.is_included { x.is_at_most(end.at.value()) } else { x.is_below(end.at.value()) }
+}
+
+pub spec fn Bounds.could_be(self, x: Rational) -> Bool { is_over(x, @low) and is_under(x, @high) }
+
+pub fn including(at: Fraction) -> End { End { at, is_included: true } }
+pub fn excluding(at: Fraction) -> End { End { at, is_included: false } }
+
+pub fn exactly(at: Fraction) -> Bounds {
+  claim result.could_be(at.value())
+
+  Bounds { low: including(at), high: including(at) }
+}
+
+// Whether the first high end is at least as tight as the second.
+pub fn ends_by(first: End?, second: End?) -> Bool {
+  claim every x: Rational {
+    if result {
+      not is_under(x, first) or is_under(x, second)
+    } else {
+      not is_under(x, second) or is_under(x, first)
+    }
+  } by {
+    ends_are_ordered(x, first, second)
+  }
+
+  b = second else return true
+  a = first else return false
+  if a.is_included and not b.is_included { a.at.is_below(b.at) } else { not b.at.is_below(a.at) }
+}
+
+// Whether the first low end is at least as tight as the second.
+pub fn starts_from(first: End?, second: End?) -> Bool {
+  claim every x: Rational {
+    if result {
+      not is_over(x, first) or is_over(x, second)
+    } else {
+      not is_over(x, second) or is_over(x, first)
+    }
+  } by {
+    ends_are_ordered(x, first, second)
+  }
+
+  b = second else return true
+  a = first else return false
+  if a.is_included and not b.is_included { b.at.is_below(a.at) } else { not a.at.is_below(b.at) }
+}
+
+// Returns the narrowest range that has every value of both.
+pub fn Bounds.cover(self, other: Bounds) -> Bounds {
+  claim every x: Rational {
+    if @could_be(x) or other.could_be(x) { result.could_be(x) }
+  }
+
+  Bounds {
+    low: if starts_from(@low, other.low) { other.low } else { @low },
+    high: if ends_by(@high, other.high) { other.high } else { @high },
+  }
+}
+
+// Returns the values that are in both, which may be none at all.
+pub fn Bounds.overlap(self, other: Bounds) -> Bounds {
+  claim every x: Rational { result.could_be(x) == (@could_be(x) and other.could_be(x)) }
+
+  Bounds {
+    low: if starts_from(@low, other.low) { @low } else { other.low },
+    high: if ends_by(@high, other.high) { @high } else { other.high },
+  }
+}
+
+pub fn Bounds.is_empty(self) -> Bool {
+  claim every x: Rational {
+    if result { not @could_be(x) }
+  } by {
+    ends_are_ordered(x, @low, @high)
+  }
+
+  low = @low else return false
+  high = @high else return false
+  if low.is_included and high.is_included {
+    high.at.is_below(low.at)
+  } else {
+    not low.at.is_below(high.at)
+  }
+}
+
+// Transitivity, for a value and two ends in any order.
+spec fn is_chain(a: Rational, b: Rational, c: Rational) -> Bool {
+  (not (a.is_at_most(b) and b.is_at_most(c)) or a.is_at_most(c))
+    and (not (a.is_below(b) and b.is_at_most(c)) or a.is_below(c))
+    and (not (a.is_at_most(b) and b.is_below(c)) or a.is_below(c))
+}
+
+proof fn ends_are_ordered(x: Rational, first: End?, second: End?) {
+  claim if first is some(a) and second is some(b) {
+    is_chain(x, a.at.value(), b.at.value()) and is_chain(x, b.at.value(), a.at.value())
+  }
+
+  if first is some(a) and second is some(b) {
+    order_is_transitive(x, a.at.value(), b.at.value())
+    order_is_transitive(x, b.at.value(), a.at.value())
+  }
+}

@@ -1,0 +1,41 @@
+// A client's limit for one test, and the verdict on a result.
+import ./amount { Amount }
+import ./bounds { Bounds, End }
+import ./rational { Rational }
+
+// "10" allows 10 itself. "<10" is strict, and doesn't.
+pub data Limit { amount: Amount, is_strict: Bool }
+
+pub type Verdict = within | over | undetermined
+
+pub spec fn Limit.allows(self, x: Rational) -> Bool {
+  if @is_strict { x.is_below(@amount.value()) } else { x.is_at_most(@amount.value()) }
+}
+
+pub fn Limit.judge(self, known: Bounds) -> Verdict {
+  claim every x: Rational {
+    if result is :within and known.could_be(x) { @allows(x) }
+  }
+
+  claim every x: Rational {
+    if result is :over and known.could_be(x) { not @allows(x) }
+  }
+
+  at = @amount.fraction()
+  if bounds.ends_by(known.high, End { at, is_included: not @is_strict }) { return :within }
+  if bounds.starts_from(known.low, End { at, is_included: @is_strict }) { return :over }
+  :undetermined
+}
+
+pub Limit is Shown, FromText {
+  misfit = "must be a decimal in quotes, such as \"10\" or \"<1\""
+
+  fn text(self) -> Text {
+    if @is_strict { "<{@amount}" } else { "{@amount}" }
+  }
+
+  fn read(text: Str) -> Limit? {
+    amount = try Amount.read(text.strip_prefix("<") else text)
+    Limit { amount, is_strict: text.starts_with("<") }
+  }
+}
