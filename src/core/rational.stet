@@ -31,6 +31,14 @@ pub spec fn Rational.inverse(self) -> Rational {
   }
 }
 
+pub spec fn Rational.max(self, other: Rational) -> Rational {
+  if @is_below(other) { other } else { self }
+}
+
+pub spec fn Rational.min(self, other: Rational) -> Rational {
+  if @is_below(other) { self } else { other }
+}
+
 pub proof fn order_is_transitive(a: Rational, b: Rational, c: Rational) {
   claim if a.is_at_most(b) and b.is_at_most(c) { a.is_at_most(c) }
   claim if a.is_below(b) and b.is_at_most(c) { a.is_below(c) }
