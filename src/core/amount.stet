@@ -21,6 +21,12 @@ pub fn Amount.fraction(self) -> Fraction {
   fraction.decimal(Integer.from_int(@units), -@places)
 }
 
+pub fn Amount.is_below(self, other: Amount) -> Bool {
+  claim result == @value().is_below(other.value())
+
+  @fraction().is_below(other.fraction())
+}
+
 pub Amount is Shown, FromText {
   misfit = "must be a decimal of up to 18 digits in quotes, such as \"0.05\""
 

@@ -20,6 +20,11 @@ pub spec fn is_under(x: Rational, high: End?) -> Bool {
 
 pub spec fn Bounds.could_be(self, x: Rational) -> Bool { is_over(x, @low) and is_under(x, @high) }
 
+pub spec fn Bounds.reaches_above_zero(self) -> Bool {
+  end = @high else return true
+  end.at.value().top > 0
+}
+
 pub fn including(at: Fraction) -> End { End { at, is_included: true } }
 pub fn excluding(at: Fraction) -> End { End { at, is_included: false } }
 

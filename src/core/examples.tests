@@ -2,6 +2,7 @@
 import ./amount { Amount }
 import ./bounds { Bounds, End }
 import ./fraction { Fraction }
+import ./reading { MeasuringRange, Observation, Reading }
 
 pub fn amount(text: Str) -> Amount { Amount.read(text) else panic("that isn't an amount") }
 pub fn number(text: Str) -> Fraction { amount(text).fraction() }
@@ -28,4 +29,17 @@ pub fn is_range(found: Bounds?, text: Str) -> Bool {
 fn is_same_end(first: End?, second: End?) -> Bool {
   a = first else return second is none
   second is some(b) and a.at.equals(b.at) and a.is_included == b.is_included
+}
+
+pub fn half_to_hundred() -> MeasuringRange {
+  MeasuringRange { low: amount("0.5"), high: amount("100") }
+}
+
+// Reads a reading such as "<0.5", or "25x10" for one that was diluted ten times.
+pub fn reading_of(text: Str) -> Reading {
+  (observed, dilution) = text.cut('x')
+  Reading {
+    observed: Observation.read(observed) else panic("that isn't an observation"),
+    dilution: amount(dilution else "1"),
+  }
 }

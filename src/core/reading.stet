@@ -1,0 +1,129 @@
+// What one reading says about the sample, given its dilution and the method's measuring range.
+import ./amount { Amount }
+import ./bounds { Bounds }
+import ./fraction { Fraction }
+import ./rational { Rational }
+
+pub type Positive = Amount where it.units > 0, "must be more than 0"
+
+// How many times the sample was diluted. An undiluted sample has 1.
+pub type Dilution = Positive where not it.is_below(undiluted), "must be at least 1"
+
+pub const undiluted = Amount { units: 1, places: 0 }
+
+// What the instrument can measure, with both ends. The low one is its detection limit.
+pub data MeasuringRange { low: Positive, high: Positive }
+  where low.is_below(high), "must have a low end that's below its high end"
+
+pub type Mark = plain | less_than | greater_than
+
+// What the instrument showed, such as "2.5", "<0.5" or ">100".
+pub data Observation { mark: Mark, amount: Amount }
+
+pub data Reading { observed: Observation, dilution: Dilution }
+
+pub Observation is Shown, FromText {
+  misfit = "must be a decimal in quotes, such as \"2.5\", \"<0.5\" or \">100\""
+
+  fn text(self) -> Text {
+    match @mark {
+      :plain => "{@amount}"
+      :less_than => "<{@amount}"
+      :greater_than => ">{@amount}"
+    }
+  }
+
+  fn read(text: Str) -> Observation? {
+    if text.strip_prefix("<") is some(rest) {
+      return Observation { mark: :less_than, amount: try Amount.read(rest) }
+    }
+
+    if text.strip_prefix(">") is some(rest) {
+      return Observation { mark: :greater_than, amount: try Amount.read(rest) }
+    }
+
+    Observation { mark: :plain, amount: try Amount.read(text) }
+  }
+}
+
+// An instrument can't tell that a value is over something it can't detect, or under something that
+// it can't reach.
+pub fn MeasuringRange.can_observe(self, observed: Observation) -> Bool {
+  match observed.mark {
+    :plain => true
+    :less_than => not @high.is_below(observed.amount)
+    :greater_than => not observed.amount.is_below(@low)
+  }
+}
+
+// Returns as much of an observation as the instrument can vouch for. With a range of 0.5 to 100,
+// "0" and "<0.1" only say "<0.5", and "140" only says ">100".
+pub fn MeasuringRange.supported(self, observed: Observation) -> Observation {
+  claim result.mark is :greater_than or result.amount.units > 0
+
+  if observed.mark is not :greater_than and observed.amount.is_below(@low) {
+    return Observation { mark: :less_than, amount: @low }
+  }
+
+  if observed.mark is not :less_than and @high.is_below(observed.amount) {
+    return Observation { mark: :greater_than, amount: @high }
+  }
+
+  observed
+}
+
+// Whether a reading is a number inside the measuring range.
+pub fn MeasuringRange.quantifies(self, reading: Reading) -> Bool {
+  claim result
+    == (reading.observed.mark is :plain
+      and @low.value().is_at_most(reading.observed.amount.value())
+      and reading.observed.amount.value().is_at_most(@high.value()))
+
+  @supported(reading.observed).mark is :plain
+}
+
+// Returns the values that the undiluted sample could have.
+pub fn MeasuringRange.meaning(self, reading: Reading) -> Bounds {
+  spec mark = reading.observed.mark
+  spec shown = reading.observed.amount.value()
+  spec dilution = reading.dilution.value()
+
+  claim if @quantifies(reading) { result.could_be(shown.times(dilution)) }
+
+  // A reading below detection could be anything from zero up to the diluted detection limit.
+  claim every x: Rational {
+    if mark is not :greater_than and shown.is_below(@low.value()) {
+      result.could_be(x) == (x.top >= 0 and x.is_below(@low.value().times(dilution)))
+    }
+  }
+
+  // One above the range could be anything over the top of it.
+  claim every x: Rational {
+    if mark is not :less_than and @high.value().is_below(shown) {
+      result.could_be(x) == @high.value().times(dilution).is_below(x)
+    }
+  }
+
+  // Any other mark is taken at its word.
+  claim every x: Rational {
+    if mark is :less_than and @low.value().is_at_most(shown) {
+      result.could_be(x) == (x.top >= 0 and x.is_below(shown.times(dilution)))
+    }
+  }
+
+  claim every x: Rational {
+    if mark is :greater_than and shown.is_at_most(@high.value()) {
+      result.could_be(x) == shown.times(dilution).is_below(x)
+    }
+  }
+
+  claim result.reaches_above_zero()
+
+  observed = @supported(reading.observed)
+  at = observed.amount.fraction().times(reading.dilution.fraction())
+  match observed.mark {
+    :plain => bounds.exactly(at)
+    :less_than => Bounds { low: bounds.including(fraction.whole(0)), high: bounds.excluding(at) }
+    :greater_than => Bounds { low: bounds.excluding(at), high: none }
+  }
+}
