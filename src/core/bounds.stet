@@ -69,9 +69,9 @@ pub fn starts_from(first: End?, second: End?) -> Bool {
 }
 
 // Returns the narrowest range that has every value of both.
-pub fn Bounds.cover(self, other: Bounds) -> Bounds {
+pub fn Bounds.cover(take self, other: Bounds) -> Bounds {
   claim every x: Rational {
-    if @could_be(x) or other.could_be(x) { result.could_be(x) }
+    if (old self).could_be(x) or other.could_be(x) { result.could_be(x) }
   }
 
   Bounds {
@@ -81,8 +81,10 @@ pub fn Bounds.cover(self, other: Bounds) -> Bounds {
 }
 
 // Returns the values that are in both, which may be none at all.
-pub fn Bounds.overlap(self, other: Bounds) -> Bounds {
-  claim every x: Rational { result.could_be(x) == (@could_be(x) and other.could_be(x)) }
+pub fn Bounds.overlap(take self, other: Bounds) -> Bounds {
+  claim every x: Rational {
+    result.could_be(x) == ((old self).could_be(x) and other.could_be(x))
+  }
 
   Bounds {
     low: if starts_from(@low, other.low) { @low } else { other.low },

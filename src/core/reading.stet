@@ -73,11 +73,15 @@ pub fn MeasuringRange.supported(self, observed: Observation) -> Observation {
 }
 
 // Whether a reading is a number inside the measuring range.
+pub spec fn MeasuringRange.has(self, reading: Reading) -> Bool {
+  shown = reading.observed.amount.value()
+  reading.observed.mark is :plain
+    and @low.value().is_at_most(shown)
+    and shown.is_at_most(@high.value())
+}
+
 pub fn MeasuringRange.quantifies(self, reading: Reading) -> Bool {
-  claim result
-    == (reading.observed.mark is :plain
-      and @low.value().is_at_most(reading.observed.amount.value())
-      and reading.observed.amount.value().is_at_most(@high.value()))
+  claim result == @has(reading)
 
   @supported(reading.observed).mark is :plain
 }
@@ -88,7 +92,7 @@ pub fn MeasuringRange.meaning(self, reading: Reading) -> Bounds {
   spec shown = reading.observed.amount.value()
   spec dilution = reading.dilution.value()
 
-  claim if @quantifies(reading) { result.could_be(shown.times(dilution)) }
+  claim if @has(reading) { result.could_be(shown.times(dilution)) }
 
   // A reading below detection could be anything from zero up to the diluted detection limit.
   claim every x: Rational {

@@ -1,0 +1,116 @@
+// Picks the usable reading from all that were taken for one method on one sample.
+import ./bounds { Bounds }
+import ./fraction
+import ./rational { Rational }
+import ./reading { MeasuringRange, Reading }
+
+// `used` has the positions of the readings that `known` rests on.
+pub data Finding { known: Bounds, is_conflict: Bool, used: List<Int> }
+
+// Diluting adds error, so a number gives way to one that was diluted less. Every other reading
+// counts, including each one that only gives a bound.
+spec fn counts(range: MeasuringRange, readings: [Reading], reading: Reading) -> Bool {
+  not range.has(reading) or every other in readings {
+    not range.has(other) or reading.dilution.value().is_at_most(other.dilution.value())
+  }
+}
+
+// If the readings that count agree, the result is what they all allow. If they don't, nothing says
+// which is wrong, so it has all that any of them allows. With no readings, it's anything from zero
+// up.
+pub fn pick(range: MeasuringRange, readings: [Reading]) -> Finding {
+  claim every x: Rational {
+    if not result.is_conflict {
+      result.known.could_be(x)
+        == (x.top >= 0 and every reading in readings {
+          not counts(range, readings, reading) or range.meaning(reading).could_be(x)
+        })
+    }
+  }
+
+  claim every x: Rational {
+    every reading in readings {
+      if result.is_conflict
+          and counts(range, readings, reading)
+          and range.meaning(reading).could_be(x) {
+        result.known.could_be(x)
+      }
+    }
+  }
+
+  claim result.known.reaches_above_zero()
+
+  counted = counted_readings(range, readings)
+  meanings = counted.map(at => range.meaning(readings[at]))
+  agreed = overlap_of(meanings)
+  if agreed.is_empty() {
+    return Finding { known: cover_of(meanings), is_conflict: true, used: counted }
+  }
+
+  numbers = counted.filter(at => range.quantifies(readings[at]))
+  Finding {
+    known: agreed,
+    is_conflict: false,
+    used: if numbers.is_empty() { counted } else { numbers },
+  }
+}
+
+fn counted_readings(range: MeasuringRange, readings: [Reading]) -> List<Int> {
+  claim every at in result {
+    0 <= at < readings.size and counts(range, readings, readings[at])
+  }
+
+  claim every at in 0..readings.size {
+    if counts(range, readings, readings[at]) { result.has(at) }
+  }
+
+  var counted = List<Int>()
+  for at, reading in readings {
+    invariant every i in counted { 0 <= i < at and counts(range, readings, readings[i]) }
+    invariant every i in 0..at {
+      if counts(range, readings, readings[i]) { counted.has(i) }
+    }
+
+    if not gives_way(range, readings, reading) { counted.push(at) }
+  }
+
+  counted
+}
+
+fn gives_way(range: MeasuringRange, readings: [Reading], reading: Reading) -> Bool {
+  claim result == not counts(range, readings, reading)
+
+  if not range.quantifies(reading) { return false }
+  for other in readings {
+    if other.dilution.is_below(reading.dilution) and range.quantifies(other) { return true }
+  }
+
+  false
+}
+
+fn overlap_of(meanings: [Bounds]) -> Bounds {
+  claim every x: Rational {
+    result.could_be(x) == (x.top >= 0 and every each in meanings { each.could_be(x) })
+  }
+
+  claim if every each in meanings { each.reaches_above_zero() } { result.reaches_above_zero() }
+
+  var known = Bounds { low: bounds.including(fraction.whole(0)), high: none }
+  for meaning in meanings { known = known.overlap(meaning) }
+  known
+}
+
+fn cover_of(meanings: [Bounds]) -> Bounds {
+  require meanings.size > 0
+  claim every x: Rational {
+    every each in meanings {
+      if each.could_be(x) { result.could_be(x) }
+    }
+  }
+
+  claim if every each in meanings { each.reaches_above_zero() } { result.reaches_above_zero() }
+
+  var known = meanings[0]
+  for meaning in meanings { known = known.cover(meaning) }
+  known
+}

@@ -1,0 +1,43 @@
+import ./examples { half_to_hundred, is_range, reading_of }
+
+fn picked(readings: Str) -> Finding {
+  pick(half_to_hundred(), readings.words().map(text => reading_of(text)))
+}
+
+test "the least diluted number in the range is used" {
+  (readings, expected, used) = each(
+    (">100 25x10", "250", 1),
+    ("140 2.6x100 25x10 <0.5x1000", "250", 2),
+    ("9.5 1.05x10", "9.5", 0),
+    ("<0.5x10 0.7", "0.7", 1),
+  )
+  found = picked(readings)
+  expect is_range(found.known, expected) and found.used == [used] and not found.is_conflict
+}
+
+test "without such a number, the bounds narrow each other" {
+  (readings, expected) = each(
+    ("", "[0,)"),
+    ("<0.5x10 0", "[0,0.5)"),
+    (">100 >100x10", "(1000,)"),
+    (">100 <0.5x1000", "(100,500)"),
+  )
+  found = picked(readings)
+  expect is_range(found.known, expected) and not found.is_conflict
+}
+
+test "readings that contradict each other are all covered" {
+  (readings, expected) = each(
+    ("11 9", "[9,11]"),
+    (">100 5x10", "[50,)"),
+    (">100 10x10", "[100,)"),
+    ("<0.5 2x10", "[0,20]"),
+    (">100 <0.5x10", "[0,)"),
+  )
+  found = picked(readings)
+  expect is_range(found.known, expected) and found.used == [0, 1] and found.is_conflict
+}
+
+test "a repeat that gives the same number isn't a conflict" {
+  expect not picked("5.0x2 5x2.0").is_conflict
+}
