@@ -3,6 +3,7 @@ import ./amount { Amount }
 import ./bounds { Bounds, End }
 import ./fraction { Fraction }
 import ./reading { MeasuringRange, Observation, Reading }
+import ./rounding { Digits, Rounding }
 
 pub fn amount(text: Str) -> Amount { Amount.read(text) else panic("that isn't an amount") }
 pub fn number(text: Str) -> Fraction { amount(text).fraction() }
@@ -43,3 +44,6 @@ pub fn reading_of(text: Str) -> Reading {
     dilution: amount(dilution else "1"),
   }
 }
+
+pub fn figures(digits: Digits) -> Rounding { Rounding { to: :significant_figures, digits } }
+pub fn places(digits: Digits) -> Rounding { Rounding { to: :decimal_places, digits } }
