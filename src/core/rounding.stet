@@ -44,6 +44,12 @@ pub fn Rounded.equals(self, exact: Fraction) -> Bool {
   fraction.decimal(@units, -@places).equals(exact)
 }
 
+pub fn Rounded.is_same_as(self, other: Rounded) -> Bool {
+  claim result == (@units.value() == other.units.value() and @places == other.places)
+
+  @units.compare(other.units) == 0 and @places == other.places
+}
+
 pub Rounded is Shown {
   fn text(self) -> Text { amount.decimal_text(@units, @places) }
 }
@@ -83,3 +89,57 @@ fn leading_power(exact: Fraction) -> Int {
 
 fn digit_count(n: Integer) -> Int { n.magnitude.decimal().size }
 fn power_of_ten(exponent: Int) -> Fraction { fraction.decimal(Integer.from_int(1), exponent) }
+
+// If two numbers round to the same one, so does everything between them.
+pub proof fn rounds_alike_between(
+  shown: Rounded,
+  low: Rational,
+  x: Rational,
+  high: Rational,
+  mode: Round,
+) {
+  require low.is_at_most(x), x.is_at_most(high)
+  claim if shown.comes_from(low, mode) and shown.comes_from(high, mode) {
+    shown.comes_from(x, mode)
+  }
+
+  scale = Rational { top: big.power(10, shown.places), bottom: big.power(10, -shown.places) }
+  prove low.times(scale).is_at_most(x.times(scale))
+  prove x.times(scale).is_at_most(high.times(scale))
+  quotients_agree_between(
+    shown.units.value(),
+    low.times(scale),
+    x.times(scale),
+    high.times(scale),
+    mode,
+  )
+}
+
+proof fn quotients_agree_between(
+  quotient: Int,
+  low: Rational,
+  x: Rational,
+  high: Rational,
+  mode: Round,
+) {
+  require low.is_at_most(x), x.is_at_most(high)
+  claim if big.is_rounded_quotient(quotient, low.top, low.bottom, mode)
+      and big.is_rounded_quotient(quotient, high.top, high.bottom, mode) {
+    big.is_rounded_quotient(quotient, x.top, x.bottom, mode)
+  }
+
+  halves_keep_order(2 * quotient - 2, low, x, high)
+  halves_keep_order(2 * quotient - 1, low, x, high)
+  halves_keep_order(2 * quotient, low, x, high)
+  halves_keep_order(2 * quotient + 1, low, x, high)
+  halves_keep_order(2 * quotient + 2, low, x, high)
+  halves_keep_order(0, low, x, high)
+}
+
+proof fn halves_keep_order(halves: Int, low: Rational, x: Rational, high: Rational) {
+  require low.is_at_most(x), x.is_at_most(high)
+  claim if halves * low.bottom <= 2 * low.top { halves * x.bottom <= 2 * x.top }
+  claim if halves * low.bottom < 2 * low.top { halves * x.bottom < 2 * x.top }
+  claim if 2 * high.top <= halves * high.bottom { 2 * x.top <= halves * x.bottom }
+  claim if 2 * high.top < halves * high.bottom { 2 * x.top < halves * x.bottom }
+}
