@@ -8,8 +8,24 @@ pub type Name = Text where not it.is_blank() and it.size <= 200, "must have 1 to
 // A customer of the laboratory.
 pub data Client { name: Name }
 
-pub type State { pub clients: store.Table<Text, Client> = store.Table() }
+// Everyone who signs in has one of these, apart from a manager whom the operator added. `client` is
+// the one that they work for, and is none for staff.
+pub data Invitee { client: Text?, invited_by: Text }
+
+pub data InviteeIndexes { invited_by: store.Index<Text> }
+
+pub InviteeIndexes is store.Indexes<Text, Invitee> {
+  fn add_keys(edit self, _id: Text, invitee: Invitee) { @invited_by.add(invitee.invited_by) }
+}
+
+pub type State {
+  pub clients: store.Table<Text, Client> = store.Table(),
+  pub invitees: store.Table<Text, Invitee, store.InMemory, InviteeIndexes> = store.Table(),
+}
+
 pub State is store.Tables
+
+pub fn State.client_of(self, member_id: Str) -> Text? { (try @invitees.get(member_id)).client }
 
 pub const database = saved_state.Database<State>.new()
 
@@ -18,10 +34,11 @@ pub State is saved_state.Stored {
 
   fn rules(before: State, after: State, edit tx: Tx) {
     // A new table won't compile until it's listed here.
-    State { clients } = after
+    State { clients, invitees } = after
     is_manager = tx.role >= roles.manager
 
     managed = clients.all_changes(before.clients, (_, _, _) => is_manager)
+      and invitees.all_changes(before.invitees, (_, _, _) => is_manager)
     tx.guard_rule("only a manager sets up the laboratory", managed)
   }
 }

@@ -15,3 +15,9 @@ test "only a manager adds a client" {
   expect is_allowed(rank, state => state.clients.insert("farm", Client { name: "Farm" }))
     == (rank == 2)
 }
+
+test "only a manager says whom a person works for" {
+  rank = each(0..=2)
+  invitee = Invitee { client: "farm", invited_by: "ann" }
+  expect is_allowed(rank, state => state.invitees.insert("ann", invitee)) == (rank == 2)
+}

@@ -1,0 +1,64 @@
+import tasks
+import server/scenarios
+import ./scenes { accept, add_client, invited_by, joined, log_in, with_server }
+
+with scenarios
+
+test "an invitation works once, and gives the role that the manager chose" {
+  with_server(() => {
+    manager = log_in("quinn")
+    farm = add_client(manager, "Hill Farm")
+    invited = invited_by(manager, "fay", "client", farm)
+    expect accept(invited).status() == 204 and accept(invited).status() == 403
+
+    fay = log_in("fay")
+    expect fay.get("/me").text_at("role") == "client" and fay.get("/me").text_at("client") == farm
+    expect invited_by(fay, "eve", "manager").status() == 403
+    expect manager.get("/people").int_at("items.size") == 2
+  })
+}
+
+test "a client's person needs a client, and staff can't have one" {
+  with_server(() => {
+    manager = log_in("quinn")
+    expect invited_by(manager, "fay", "client").status() == 400
+    expect invited_by(manager, "fay", "client", "nobody").status() == 400
+    expect invited_by(manager, "ann", "analyst", add_client(manager, "Hill Farm")).status() == 400
+  })
+}
+
+test "a manager who is removed loses their sessions and their open invitations" {
+  with_server(() => {
+    manager = log_in("quinn")
+    leaver = joined(manager, "max", "manager")
+    (analyst, spare) = (joined(leaver, "ann", "analyst"), invited_by(leaver, "spare", "manager"))
+    expect manager.delete("/people/{leaver.get("/me").text_at("id")}").status() == 204
+    expect leaver.get("/me").status() == 401 and accept(spare).status() == 403
+    expect analyst.get("/me").status() == 200
+  })
+}
+
+test "one manager is always left, even if two remove each other at once" {
+  with_server(() => {
+    managers = [log_in("quinn"), joined(log_in("quinn"), "max", "manager")]
+    ids = managers.map(manager => manager.get("/me").text_at("id"))
+    expect managers[0].delete("/people/{ids[0]}").status() == 409
+    _ = simulate(
+      only: [],
+      () => tasks.map_index(2, i => managers[i].delete("/people/{ids[1 - i]}")),
+    )
+    expect managers.count(manager => manager.get("/me").status() == 200) == 1
+  })
+}
+
+test "a new password needs the old one, and ends the other sessions" {
+  with_server(() => {
+    (manager, other) = (log_in("quinn"), log_in("quinn"))
+    expect manager.post("/password", `{"password":"guess","new_password":"a better one"}`).status()
+      == 403
+    changed =
+      manager.post("/password", `{"password":"quinn password","new_password":"a better one"}`)
+    expect manager.with_login(changed).get("/me").status() == 200
+    expect other.get("/me").status() == 401
+  })
+}

@@ -1,0 +1,38 @@
+// The steps that scenes share. A scene runs the real server on a simulated network, disk and clock.
+import json
+import server/scenarios { Reply, TestClient, anonymous, as_user }
+import ./main
+
+pub fn with_server(scene: fn()) {
+  scenarios.run(
+    main.main,
+    settings: ["MANAGER_NAME=quinn", "MANAGER_PASSWORD=quinn password"],
+    scene,
+  )
+}
+
+pub fn log_in(name: Str) -> TestClient {
+  as_user(name)
+    .with_login(anonymous().post("/login", "name={name}&password={name}+password", :form))
+}
+
+pub fn invited_by(manager: TestClient, name: Str, role: Str, client: Str? = none) -> Reply {
+  var body = json.object().put("name", name).put("role", role)
+  if client is some(id) { body = body.put("client", id) }
+  manager.post("/people", body.finish())
+}
+
+pub fn accept(invited: Reply) -> Reply {
+  password = "{invited.text_at("name")} password"
+  body = json.object().put("invitation", invited.text_at("invitation")).put("password", password)
+  anonymous().post("/accept", body.finish())
+}
+
+pub fn joined(manager: TestClient, name: Str, role: Str, client: Str? = none) -> TestClient {
+  expect accept(invited_by(manager, name, role, client)).status() == 204
+  log_in(name)
+}
+
+pub fn add_client(manager: TestClient, name: Str) -> Text {
+  manager.post("/clients", json.object().put("name", name).finish()).text_at("id")
+}
