@@ -2,9 +2,10 @@
 import json { Json }
 import server/http { Created, Reply, Request, Response }
 import server/verbs { Verbs }
+import ./core/definition { Name }
 import ./paging { Listing, Wanted }
 import ./roles { Manager, Staff }
-import ./state { Client, database, Name }
+import ./state { Client, database }
 
 pub fn add_routes(edit router: http.Router<Text>) {
   router.read("GET /clients", list)

@@ -36,3 +36,13 @@ pub fn joined(manager: TestClient, name: Str, role: Str, client: Str? = none) ->
 pub fn add_client(manager: TestClient, name: Str) -> Text {
   manager.post("/clients", json.object().put("name", name).finish()).text_at("id")
 }
+
+// Defines a method in ug/L that measures from `low` to 100, and is reported to two figures.
+pub fn put_method(manager: TestClient, code: Str, low: Str = "0.5") -> Reply {
+  body = json.object()
+    .put("name", code)
+    .put("unit", "ug/L")
+    .object("range", json.object().put("low", low).put("high", "100"))
+    .object("rounding", json.object().put("to", "significant_figures").put("digits", 2))
+  manager.put("/methods/{code}", body.finish())
+}

@@ -1,9 +1,29 @@
 // These tests break each rule in `State.rules` on purpose. The routes never do, so nothing else
 // would notice if a rule were weakened or removed.
+import ./core/examples
+
+fn signed() -> Signature { Signature { person: "ann", name: "Ann", at: Moment.epoch() } }
+
+fn revision(formula: Str) -> Revision {
+  definition = Definition {
+    name: "Total",
+    unit: "",
+    source: :total(formula),
+    rounding: examples.places(1),
+  }
+
+  Revision { definition, defined: signed() }
+}
+
+fn example() -> State {
+  var state = State {}
+  state.tests.insert(("total", 1), revision("1"))
+  state
+}
 
 // Returns whether the rules let someone of this rank make this edit.
 fn is_allowed(rank: Int, make_edit: fn(edit State)) -> Bool {
-  before = State {}
+  before = example()
   var after = copy before, tx = saved_state.fake_tx("ann", Moment.epoch(), role: rank)
   make_edit(edit after)
   saved_state.run_rules(before, after, edit tx)
@@ -20,4 +40,11 @@ test "only a manager says whom a person works for" {
   rank = each(0..=2)
   invitee = Invitee { client: "farm", invited_by: "ann" }
   expect is_allowed(rank, state => state.invitees.insert("ann", invitee)) == (rank == 2)
+}
+
+test "only a manager revises a test, and nobody alters an earlier revision" {
+  rank = each(0..=2)
+  expect is_allowed(rank, state => state.tests.insert(("total", 2), revision("2"))) == (rank == 2)
+  expect not is_allowed(rank, state => state.tests.put(("total", 1), revision("2")))
+  expect not is_allowed(rank, state => state.tests.remove(("total", 1)))
 }

@@ -1,4 +1,5 @@
 // What one reading says about the sample, given its dilution and the method's measuring range.
+import json { Json }
 import ./amount { Amount }
 import ./bounds { Bounds }
 import ./fraction { Fraction }
@@ -12,7 +13,7 @@ pub type Dilution = Positive where not it.is_below(undiluted), "must be at least
 pub const undiluted = Amount { units: 1, places: 0 }
 
 // What the instrument can measure, with both ends. The low one is its detection limit.
-pub data MeasuringRange { low: Positive, high: Positive }
+pub data MeasuringRange is Json { low: Positive, high: Positive }
   where low.is_below(high), "must have a low end that's below its high end"
 
 pub type Mark = plain | less_than | greater_than

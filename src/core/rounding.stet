@@ -1,5 +1,6 @@
 // Rounding rules. A `Rounded` has no arithmetic, so it can be shown but not calculated with.
 import big { Integer }
+import json { Json }
 import ./amount
 import ./fraction { Fraction }
 import ./rational { Rational }
@@ -12,7 +13,7 @@ pub table Ties | mode: Round {
   half_up      | :half_up
 }
 
-pub data Rounding { to: Precision, digits: Digits, ties: Ties = :half_even }
+pub data Rounding is Json { to: Precision, digits: Digits, ties: Ties = :half_even }
   where to is :decimal_places or digits > 0, "needs at least one significant figure"
 
 // The number is `units` divided by ten to the power `places`, which may be negative.
