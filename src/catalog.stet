@@ -3,16 +3,18 @@ import error
 import json { Json }
 import server/http { Request, Response }
 import server/verbs { Verbs }
-import ./core/definition { Definition, Name, Unit }
+import ./core/definition { Definition, FormulaText, Name, Unit }
+import ./core/expansion { BadReference, Expansion }
 import ./core/reading { MeasuringRange }
 import ./core/rounding { Rounding }
-import ./core/syntax { Code }
+import ./core/syntax { BadFormula, Code }
 import ./paging { Listing, Wanted }
 import ./roles { Manager, Staff }
-import ./state { database, Revision, Signature }
+import ./state { database, Revision, Signature, State }
 
 pub fn add_routes(edit router: http.Router<Text>) {
   router.write("PUT /methods/:code", define_method)
+  router.write("PUT /totals/:code", define_total)
   router.read("GET /tests", list)
   router.read("GET /tests/:code/revisions", list_revisions)
 }
@@ -74,6 +76,13 @@ fn define_method(manager: Manager, request: Request, code: Str, new: NewMethod) 
   define(manager, request, code, Definition { name, unit, source: :method(range), rounding })
 }
 
+data NewTotal is Json { name: Name, unit: Unit, formula: FormulaText, rounding: Rounding }
+
+fn define_total(manager: Manager, request: Request, code: Str, new: NewTotal) -> Response {
+  NewTotal { name, unit, formula, rounding } = new
+  define(manager, request, code, Definition { name, unit, source: :total(formula), rounding })
+}
+
 // Adds a revision, unless the latest one says the same.
 fn define(manager: Manager, request: Request, code: Str, definition: Definition) -> Response {
   _ = error.check_field(
@@ -98,6 +107,41 @@ fn define(manager: Manager, request: Request, code: Str, definition: Definition)
 
     revision = Revision { definition, defined: Signature(tx) }
     state.tests.insert((code, latest + 1), revision)
+    _ = expand(state, code, "formula")  // If this fails, the revision isn't saved.
     http.json_of(if latest == 0 { 201 } else { 200 }, view(code, latest + 1, revision))
   })
+}
+
+// Writes out the latest revision of a test, or fails with a 400 about `field` that says why not.
+pub fn expand(state: State, code: Str, field: Str) -> Expansion {
+  expansion.expand(code, name => state.definition(name)?.source) catch e {
+    refusal = match e {
+      BadFormula(mistake) => formula_refusal(mistake)
+      BadReference(mistake) => reference_refusal(mistake)
+    }
+
+    fail error.with_field(refusal, field)
+  }
+}
+
+fn formula_refusal(mistake: BadFormula) -> error.Error {
+  reason: error.Sentence = match mistake {
+    :unexpected(position, wanted) => "needs {wanted.words} at position {position}"
+    :too_long => "has over {syntax.max_terms} terms, with those of the totals that it uses"
+    :too_deep => "is nested too deeply"
+  }
+
+  error.bad_request(reason, code: "bad_formula")
+}
+
+// A name here has only letters, digits and underscores, so it's safe to log and to send back.
+fn reference_refusal(mistake: BadReference) -> error.Error {
+  match mistake {
+    :unknown(name) => error.bad_request(
+      error.any_text("uses {name.first_bytes(64)}, which isn't a test"),
+      code: "unknown_test",
+    )
+    :circular(name) =>
+      error.bad_request(error.any_text("makes {name} depend on itself"), code: "circular_total")
+  }
 }

@@ -1,5 +1,6 @@
+import tasks
 import server/scenarios
-import ./scenes { joined, log_in, put_method, with_server }
+import ./scenes { joined, log_in, put_method, put_total, with_server }
 
 with scenarios
 
@@ -42,5 +43,34 @@ test "a test can't change its unit" {
     _ = put_method(manager, "lead")
     expect manager.put("/methods/lead", lead.replace("ug/L", "mg/L")).text_at("error")
       == "different_test"
+  })
+}
+
+test "a total is refused, with the reason, unless it can be worked out" {
+  with_server(() => {
+    manager = log_in("quinn")
+    _ = put_method(manager, "lead")
+    expect put_total(manager, "twice", "2 * lead").text_at("formula") == "2 * lead"
+    expect put_total(manager, "more", "twice + lead").status() == 201
+
+    expect put_total(manager, "bad", "(lead").contains("needs a closing bracket at position 6")
+    expect put_total(manager, "bad", "lead + tin").contains("uses tin, which isn't a test")
+    expect put_total(manager, "twice", "more - lead").contains("makes twice depend on itself")
+    expect put_total(manager, "lead", "1").text_at("error") == "different_test"
+    expect manager.get("/tests").int_at("items.size") == 3
+    expect manager.get("/tests/twice/revisions").int_at("items.size") == 1
+  })
+}
+
+test "two changes at once can't make a circle between them" {
+  with_server(() => {
+    manager = log_in("quinn")
+    codes = ["a", "b"]
+    for code in codes { _ = put_total(manager, code, "1") }
+    statuses = simulate(
+      only: [],
+      () => tasks.map_index(2, i => put_total(manager, codes[i], codes[1 - i]).status()),
+    )
+    expect statuses.sorted() == [200, 400]
   })
 }

@@ -46,3 +46,13 @@ pub fn put_method(manager: TestClient, code: Str, low: Str = "0.5") -> Reply {
     .object("rounding", json.object().put("to", "significant_figures").put("digits", 2))
   manager.put("/methods/{code}", body.finish())
 }
+
+// Defines a total that's reported to three figures.
+pub fn put_total(manager: TestClient, code: Str, formula: Str) -> Reply {
+  body = json.object()
+    .put("name", code)
+    .put("unit", "ug/L")
+    .put("formula", formula)
+    .object("rounding", json.object().put("to", "significant_figures").put("digits", 3))
+  manager.put("/totals/{code}", body.finish())
+}

@@ -17,7 +17,13 @@ fn is_code(text: Str) -> Bool {
   1 <= text.size <= 64 and text[0].is_letter() and text.skip(0, name_bytes) == text.size
 }
 
-pub type Expected = term | closing_bracket | comma | operator | decimal
+pub table Expected | words: Literal {
+  term             | "a number, a name or a bracket"
+  closing_bracket  | "a closing bracket"
+  comma            | "a comma"
+  operator         | "an operator"
+  decimal          | "a decimal of up to 18 digits"
+}
 
 // `position` counts bytes from 1.
 pub data BadFormula = unexpected(position: Int, wanted: Expected) | too_long | too_deep

@@ -1,0 +1,45 @@
+// Writes a test out in terms of methods alone. A total that uses another gets its formula, and not
+// its result, so there's no rounded value for it to pick up.
+import ./definition { Source }
+import ./formula { Formula }
+import ./syntax
+
+// `codes` has the test itself, and each one that it uses, directly or not.
+pub data Expansion { formula: Formula, codes: Set<Text>, term_count: Int }
+
+pub type BadReference = unknown(Text) | circular(Text)
+
+type Progress { codes: Set<Text> = Set(), path: List<Text> = [], term_count: Int = 0 }
+
+// Fails with a BadReference or a BadFormula. A total's terms count each time that it's used.
+pub fn expand(code: Str, source_of: fn(Str) -> Source?) -> Expansion {
+  var progress = Progress {}
+  expanded = progress.expand_name(code, source_of)
+  Expansion { formula: expanded, codes: progress.codes, term_count: max(progress.term_count, 1) }
+}
+
+fn Progress.expand_name(edit self, code: Str, source_of: fn(Str) -> Source?) -> Formula {
+  source = source_of(code) else fail BadReference.unknown(code)
+  @codes.add(code)
+  :total(text) = source else return :name(code)
+  if @path.has(code) { fail BadReference.circular(code) }
+
+  // Counting before going further in is what limits the depth of this recursion.
+  parsed = syntax.parse(text)
+  @term_count += parsed.term_count()
+  if @term_count > syntax.max_terms { fail syntax.BadFormula.too_long }
+
+  @path.push(code)
+  expanded = @expand_formula(parsed, source_of)
+  _ = @path.pop()
+  expanded
+}
+
+fn Progress.expand_formula(edit self, parsed: Formula, source_of: fn(Str) -> Source?) -> Formula {
+  match parsed {
+    :number(_) => parsed
+    :name(code) => @expand_name(code, source_of)
+    :apply(operator, left, right) =>
+      :apply(operator, @expand_formula(left, source_of), @expand_formula(right, source_of))
+  }
+}
