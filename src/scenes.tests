@@ -56,3 +56,7 @@ pub fn put_total(manager: TestClient, code: Str, formula: Str) -> Reply {
     .object("rounding", json.object().put("to", "significant_figures").put("digits", 3))
   manager.put("/totals/{code}", body.finish())
 }
+
+pub fn put_limit(manager: TestClient, client: Str, code: Str, limit: Str) -> Reply {
+  manager.put("/clients/{client}/limits/{code}", json.object().put("limit", limit).finish())
+}

@@ -3,6 +3,7 @@ import json { Json }
 import server/saved_state { Tx }
 import server/store
 import ./core/definition { Definition, Name }
+import ./core/limit { Limit }
 import ./roles
 
 // A customer of the laboratory.
@@ -28,12 +29,17 @@ pub fn Signature.new(tx: Tx) -> Signature {
 
 pub data Revision { definition: Definition, defined: Signature }
 
+pub data ClientLimit { limit: Limit, defined: Signature }
+
 pub type State {
   pub clients: store.Table<Text, Client> = store.Table(),
   pub invitees: store.Table<Text, Invitee, store.InMemory, InviteeIndexes> = store.Table(),
 
   // By code and revision, which counts from 1.
   pub tests: store.Table<(Text, Int), Revision> = store.Table(),
+
+  // By client and test.
+  pub limits: store.Table<(Text, Text), ClientLimit> = store.Table(),
 }
 
 pub State is store.Tables
@@ -54,12 +60,13 @@ pub State is saved_state.Stored {
 
   fn rules(before: State, after: State, edit tx: Tx) {
     // A new table won't compile until it's listed here.
-    State { clients, invitees, tests } = after
+    State { clients, invitees, tests, limits } = after
     is_manager = tx.role >= roles.manager
 
     managed = clients.all_changes(before.clients, (_, _, _) => is_manager)
       and invitees.all_changes(before.invitees, (_, _, _) => is_manager)
       and tests.all_changes(before.tests, (_, _, _) => is_manager)
+      and limits.all_changes(before.limits, (_, _, _) => is_manager)
     tx.guard_rule("only a manager sets up the laboratory", managed)
 
     records_are_fixed = tests.all_old_rows(before.tests, _ => false)

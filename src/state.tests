@@ -48,3 +48,13 @@ test "only a manager revises a test, and nobody alters an earlier revision" {
   expect not is_allowed(rank, state => state.tests.put(("total", 1), revision("2")))
   expect not is_allowed(rank, state => state.tests.remove(("total", 1)))
 }
+
+test "only a manager sets a limit" {
+  rank = each(0..=2)
+  row = ClientLimit {
+    limit: Limit { amount: examples.amount("10"), is_strict: false },
+    defined: signed(),
+  }
+
+  expect is_allowed(rank, state => state.limits.put(("farm", "total"), row)) == (rank == 2)
+}
