@@ -14,6 +14,7 @@ import ./catalog
 import ./clients
 import ./people
 import ./roles
+import ./samples
 import ./state { database }
 
 fn add_routes(edit router: http.Router<Text>) {
@@ -21,6 +22,7 @@ fn add_routes(edit router: http.Router<Text>) {
   people.add_routes(edit router)
   clients.add_routes(edit router)
   catalog.add_routes(edit router)
+  samples.add_routes(edit router)
   router.health("/healthz", () => true)
 }
 

@@ -60,3 +60,15 @@ pub fn put_total(manager: TestClient, code: Str, formula: Str) -> Reply {
 pub fn put_limit(manager: TestClient, client: Str, code: Str, limit: Str) -> Reply {
   manager.put("/clients/{client}/limits/{code}", json.object().put("limit", limit).finish())
 }
+
+pub fn post_sample(
+  staff: TestClient,
+  client: Str,
+  tests: [Text],
+  label: Str = "Kitchen tap",
+) -> Reply {
+  staff.post(
+    "/samples",
+    json.object().put("client", client).put("label", label).put("tests", tests).finish(),
+  )
+}

@@ -4,6 +4,7 @@ import server/saved_state { Tx }
 import server/store
 import ./core/definition { Definition, Name }
 import ./core/limit { Limit }
+import ./core/reading { MeasuringRange }
 import ./roles
 
 // A customer of the laboratory.
@@ -31,6 +32,16 @@ pub data Revision { definition: Definition, defined: Signature }
 
 pub data ClientLimit { limit: Limit, defined: Signature }
 
+// `tests` are the ones to report. `revisions` fixes the definition of those and of all that they
+// use, so that revising a method can't give a new meaning to a reading that's been taken.
+pub data Sample {
+  client: Text,
+  label: Name,
+  tests: List<Text>,
+  revisions: Map<Text, Int>,
+  registered: Signature,
+}
+
 pub type State {
   pub clients: store.Table<Text, Client> = store.Table(),
   pub invitees: store.Table<Text, Invitee, store.InMemory, InviteeIndexes> = store.Table(),
@@ -40,6 +51,8 @@ pub type State {
 
   // By client and test.
   pub limits: store.Table<(Text, Text), ClientLimit> = store.Table(),
+
+  pub samples: store.Table<Text, Sample> = store.Table(),
 }
 
 pub State is store.Tables
@@ -53,6 +66,17 @@ pub fn State.definition(self, code: Str) -> Definition? {
   (try @tests.get((code, @latest_revision(code)))).definition
 }
 
+// Returns the definition that a sample was registered with, or none if it doesn't use that test.
+pub fn State.definition_for(self, sample: Sample, code: Str) -> Definition? {
+  number = try sample.revisions.get(code)
+  (@tests.get((code, number)) else panic("a revision is never removed")).definition
+}
+
+// Returns none unless this is one of the sample's methods.
+pub fn State.range_for(self, sample: Sample, code: Str) -> MeasuringRange? {
+  if (try @definition_for(sample, code)).source is :method(range) { range } else { none }
+}
+
 pub const database = saved_state.Database<State>.new()
 
 pub State is saved_state.Stored {
@@ -60,7 +84,7 @@ pub State is saved_state.Stored {
 
   fn rules(before: State, after: State, edit tx: Tx) {
     // A new table won't compile until it's listed here.
-    State { clients, invitees, tests, limits } = after
+    State { clients, invitees, tests, limits, samples } = after
     is_manager = tx.role >= roles.manager
 
     managed = clients.all_changes(before.clients, (_, _, _) => is_manager)
@@ -69,7 +93,12 @@ pub State is saved_state.Stored {
       and limits.all_changes(before.limits, (_, _, _) => is_manager)
     tx.guard_rule("only a manager sets up the laboratory", managed)
 
+    is_staff = tx.role >= roles.analyst
+    staffed = samples.all_changes(before.samples, (_, _, _) => is_staff)
+    tx.guard_rule("only staff work on samples", staffed)
+
     records_are_fixed = tests.all_old_rows(before.tests, _ => false)
+      and samples.all_old_rows(before.samples, _ => false)
     tx.guard_rule("a record is never changed or removed", records_are_fixed)
   }
 }

@@ -15,9 +15,14 @@ fn revision(formula: Str) -> Revision {
   Revision { definition, defined: signed() }
 }
 
+fn sample(client: Str) -> Sample {
+  Sample { client, label: "Tap", tests: [], revisions: Map(), registered: signed() }
+}
+
 fn example() -> State {
   var state = State {}
   state.tests.insert(("total", 1), revision("1"))
+  state.samples.insert("s1", sample("farm"))
   state
 }
 
@@ -57,4 +62,10 @@ test "only a manager sets a limit" {
   }
 
   expect is_allowed(rank, state => state.limits.put(("farm", "total"), row)) == (rank == 2)
+}
+
+test "only staff register a sample, and nobody alters one" {
+  rank = each(0..=2)
+  expect is_allowed(rank, state => state.samples.insert("s2", sample("farm"))) == (rank >= 1)
+  expect not is_allowed(rank, state => state.samples.put("s1", sample("town")))
 }
