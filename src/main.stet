@@ -13,6 +13,7 @@ import ./accounts
 import ./catalog
 import ./clients
 import ./people
+import ./readings
 import ./roles
 import ./samples
 import ./state { database }
@@ -23,6 +24,7 @@ fn add_routes(edit router: http.Router<Text>) {
   clients.add_routes(edit router)
   catalog.add_routes(edit router)
   samples.add_routes(edit router)
+  readings.add_routes(edit router)
   router.health("/healthz", () => true)
 }
 
@@ -34,7 +36,7 @@ fn main() {
   system.private_file_modes()  // so that this machine's other users can't read what it saves
   host = settings.host("HOST") else "127.0.0.1"
   port = settings.port("PORT") else 8080
-  http_config = http.Config { max_body: 65_536, logged_params: ["id", "code", "client"] }
+  http_config = http.Config { max_body: 65_536, logged_params: ["id", "code", "client", "reading"] }
 
   // Check the settings first, since opening the data may upgrade it, and that can't be undone.
   http_config.validate(host)

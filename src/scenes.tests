@@ -72,3 +72,24 @@ pub fn post_sample(
     json.object().put("client", client).put("label", label).put("tests", tests).finish(),
   )
 }
+
+// A laboratory with one client, whose limit for lead is 10, and one sample to test for lead.
+pub data Lab { manager: TestClient, analyst: TestClient, farm: Text, sample: Text }
+
+pub fn set_up_lab() -> Lab {
+  manager = log_in("quinn")
+  (analyst, farm) = (joined(manager, "ann", "analyst"), add_client(manager, "Hill Farm"))
+  expect put_method(manager, "lead").status() == 201
+  expect put_limit(manager, farm, "lead", "10").status() == 200
+  Lab { manager, analyst, farm, sample: post_sample(analyst, farm, ["lead"]).text_at("id") }
+}
+
+pub fn Lab.enter(self, method: Str, value: Str, dilution: Str = "1") -> Reply {
+  body = json.object().put("method", method).put("value", value).put("dilution", dilution)
+  @analyst.post("/samples/{@sample}/readings", body.finish())
+}
+
+pub fn Lab.withdraw(self, entered: Reply) -> Reply {
+  path = "/samples/{@sample}/readings/{entered.text_at("id")}/withdrawal"
+  @analyst.post(path, `{"reason":"Wrong vial"}`)
+}

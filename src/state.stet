@@ -4,7 +4,7 @@ import server/saved_state { Tx }
 import server/store
 import ./core/definition { Definition, Name }
 import ./core/limit { Limit }
-import ./core/reading { MeasuringRange }
+import ./core/reading { MeasuringRange, Reading }
 import ./roles
 
 // A customer of the laboratory.
@@ -42,6 +42,18 @@ pub data Sample {
   registered: Signature,
 }
 
+// A reading just as it was entered.
+pub data Entry { method: Text, reading: Reading, entered: Signature }
+
+pub data EntryIndexes { method: store.Index<(Text, Text)> }
+
+pub EntryIndexes is store.Indexes<(Text, Text), Entry> {
+  fn add_keys(edit self, key: (Text, Text), entry: Entry) { @method.add((key.0, entry.method)) }
+}
+
+pub type Reason = Text where not it.is_blank() and it.size <= 1_000, "must have 1 to 1,000 bytes"
+pub data Withdrawal is Json { reason: Reason, withdrawn: Signature }
+
 pub type State {
   pub clients: store.Table<Text, Client> = store.Table(),
   pub invitees: store.Table<Text, Invitee, store.InMemory, InviteeIndexes> = store.Table(),
@@ -53,6 +65,10 @@ pub type State {
   pub limits: store.Table<(Text, Text), ClientLimit> = store.Table(),
 
   pub samples: store.Table<Text, Sample> = store.Table(),
+
+  // Both are by sample and reading.
+  pub readings: store.Table<(Text, Text), Entry, store.InMemory, EntryIndexes> = store.Table(),
+  pub withdrawals: store.Table<(Text, Text), Withdrawal> = store.Table(),
 }
 
 pub State is store.Tables
@@ -77,6 +93,16 @@ pub fn State.range_for(self, sample: Sample, code: Str) -> MeasuringRange? {
   if (try @definition_for(sample, code)).source is :method(range) { range } else { none }
 }
 
+// Returns a sample's readings for one method, with their ids, leaving out any that were withdrawn.
+pub fn State.standing_readings(self, sample_id: Str, method: Str) -> List<(Text, Reading)> {
+  var standing = List<(Text, Reading)>()
+  for row in @readings.all_with_key(it => it.method, (sample_id, method)) {
+    if not @withdrawals.has(row.key()) { standing.push((row.key().1, row.value().reading)) }
+  }
+
+  standing
+}
+
 pub const database = saved_state.Database<State>.new()
 
 pub State is saved_state.Stored {
@@ -84,7 +110,7 @@ pub State is saved_state.Stored {
 
   fn rules(before: State, after: State, edit tx: Tx) {
     // A new table won't compile until it's listed here.
-    State { clients, invitees, tests, limits, samples } = after
+    State { clients, invitees, tests, limits, samples, readings, withdrawals } = after
     is_manager = tx.role >= roles.manager
 
     managed = clients.all_changes(before.clients, (_, _, _) => is_manager)
@@ -95,10 +121,14 @@ pub State is saved_state.Stored {
 
     is_staff = tx.role >= roles.analyst
     staffed = samples.all_changes(before.samples, (_, _, _) => is_staff)
+      and readings.all_changes(before.readings, (_, _, _) => is_staff)
+      and withdrawals.all_changes(before.withdrawals, (_, _, _) => is_staff)
     tx.guard_rule("only staff work on samples", staffed)
 
     records_are_fixed = tests.all_old_rows(before.tests, _ => false)
       and samples.all_old_rows(before.samples, _ => false)
+      and readings.all_old_rows(before.readings, _ => false)
+      and withdrawals.all_old_rows(before.withdrawals, _ => false)
     tx.guard_rule("a record is never changed or removed", records_are_fixed)
   }
 }

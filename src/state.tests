@@ -19,10 +19,18 @@ fn sample(client: Str) -> Sample {
   Sample { client, label: "Tap", tests: [], revisions: Map(), registered: signed() }
 }
 
+fn entry(text: Str) -> Entry {
+  Entry { method: "lead", reading: examples.reading_of(text), entered: signed() }
+}
+
+fn withdrawal() -> Withdrawal { Withdrawal { reason: "Wrong vial", withdrawn: signed() } }
+
 fn example() -> State {
   var state = State {}
   state.tests.insert(("total", 1), revision("1"))
   state.samples.insert("s1", sample("farm"))
+  state.readings.insert(("s1", "r1"), entry("12"))
+  state.withdrawals.insert(("s1", "r1"), withdrawal())
   state
 }
 
@@ -68,4 +76,14 @@ test "only staff register a sample, and nobody alters one" {
   rank = each(0..=2)
   expect is_allowed(rank, state => state.samples.insert("s2", sample("farm"))) == (rank >= 1)
   expect not is_allowed(rank, state => state.samples.put("s1", sample("town")))
+}
+
+test "only staff enter or withdraw a reading, and nobody undoes either" {
+  rank = each(0..=2)
+  expect is_allowed(rank, state => state.readings.insert(("s1", "r2"), entry("9"))) == (rank >= 1)
+  expect is_allowed(rank, state => state.withdrawals.insert(("s1", "r2"), withdrawal()))
+    == (rank >= 1)
+  expect not is_allowed(rank, state => state.readings.put(("s1", "r1"), entry("9")))
+  expect not is_allowed(rank, state => state.readings.remove(("s1", "r1")))
+  expect not is_allowed(rank, state => state.withdrawals.remove(("s1", "r1")))
 }

@@ -73,6 +73,18 @@ pub fn MeasuringRange.supported(self, observed: Observation) -> Observation {
   observed
 }
 
+// Returns an observation as staff see it, which is as it was entered unless it's below detection.
+pub fn MeasuringRange.to_show(self, observed: Observation) -> Observation {
+  claim result.amount.units > 0
+  claim if observed.amount.value().is_below(@low.value()) { result.mark is :less_than }
+
+  if observed.amount.is_below(@low) {
+    Observation { mark: :less_than, amount: @low }
+  } else {
+    observed
+  }
+}
+
 // Whether a reading is a number inside the measuring range.
 pub spec fn MeasuringRange.has(self, reading: Reading) -> Bool {
   shown = reading.observed.amount.value()
