@@ -7,8 +7,9 @@ import ./catalog
 import ./core/definition { Name }
 import ./core/syntax { Code }
 import ./paging { Listing, Wanted }
+import ./results
 import ./roles { Staff }
-import ./state { database, Sample, Signature, State }
+import ./state { database, Sample, Signature, State, TestResult }
 
 // This keeps the work for one report well inside the time that a request may take.
 const max_terms_per_sample = 2_000
@@ -17,6 +18,7 @@ pub fn add_routes(edit router: http.Router<Text>) {
   router.write("POST /samples", register)
   router.read("GET /samples", list)
   router.read("GET /samples/:id", show)
+  router.read("GET /samples/:id/results", show_results)
 }
 
 // `methods` are those that need readings, including the ones that only a total asks for.
@@ -96,4 +98,12 @@ fn list(_: Staff, request: Request, wanted: Wanted) -> Listing<SampleSummary> {
 
 fn show(_: Staff, request: Request, id: Str) -> SampleView {
   database.read(request, state => view(state, id, error.found(state.samples.get(id))))
+}
+
+data ResultsView is Json { results: List<TestResult> }
+
+fn show_results(_: Staff, request: Request, id: Str) -> ResultsView {
+  database.read(request, state => {
+    ResultsView { results: results.of_sample(state, id, error.found(state.samples.get(id))) }
+  })
 }

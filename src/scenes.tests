@@ -93,3 +93,5 @@ pub fn Lab.withdraw(self, entered: Reply) -> Reply {
   path = "/samples/{@sample}/readings/{entered.text_at("id")}/withdrawal"
   @analyst.post(path, `{"reason":"Wrong vial"}`)
 }
+
+pub fn Lab.results(self) -> Reply { @analyst.get("/samples/{@sample}/results") }

@@ -3,7 +3,7 @@ import json { Json }
 import server/saved_state { Tx }
 import server/store
 import ./core/definition { Definition, Name }
-import ./core/limit { Limit }
+import ./core/limit { Limit, Verdict }
 import ./core/reading { MeasuringRange, Reading }
 import ./roles
 
@@ -53,6 +53,24 @@ pub EntryIndexes is store.Indexes<(Text, Text), Entry> {
 
 pub type Reason = Text where not it.is_blank() and it.size <= 1_000, "must have 1 to 1,000 bytes"
 pub data Withdrawal is Json { reason: Reason, withdrawn: Signature }
+
+// Why a result may say less than it could.
+pub type Caveat = missing_reading | conflicting_readings | may_divide_by_zero
+
+// What a client is told about one test. `readings` has the ids of those that it rests on.
+pub data TestResult {
+  test: Text,
+  revision: Int,
+  name: Text,
+  unit: Text,
+  reported: Text?,
+  limit: Limit?,
+  verdict: Verdict?,
+  caveats: List<Caveat>,
+  readings: List<Text>,
+}
+
+pub TestResult is Json { writes_null = true }
 
 pub type State {
   pub clients: store.Table<Text, Client> = store.Table(),

@@ -24,12 +24,13 @@ fn Progress.expand_name(edit self, code: Str, source_of: fn(Str) -> Source?) -> 
   :total(text) = source else return :name(code)
   if @path.has(code) { fail BadReference.circular(code) }
 
-  // Counting before going further in is what limits the depth of this recursion.
   parsed = syntax.parse(text)
   @term_count += parsed.term_count()
   if @term_count > syntax.max_terms { fail syntax.BadFormula.too_long }
 
   @path.push(code)
+
+  // allow(may-not-terminate): each total is counted before it's entered, and the count is limited.
   expanded = @expand_formula(parsed, source_of)
   _ = @path.pop()
   expanded

@@ -38,18 +38,18 @@ pub spec fn is_possible(truth: Map<Text, Fraction>, inputs: Map<Text, Bounds>) -
 
 // Returns none if the formula might divide by zero, since it may then have no value at all.
 // `inputs` has to have each name that the formula uses.
-pub fn evaluate(formula: Formula, inputs: Map<Text, Bounds>) -> Bounds? {
+pub fn Formula.evaluate(self, inputs: Map<Text, Bounds>) -> Bounds? {
   claim every truth: Map<Text, Fraction> {
     if is_possible(truth, inputs) and result is some(known) {
-      true_value(formula, truth) is some(x) and known.could_be(x)
+      true_value(self, truth) is some(x) and known.could_be(x)
     }
   }
 
-  match formula {
+  match self {
     :number(amount) => bounds.exactly(amount.fraction())
     :name(name) => inputs.get(name) else panic("every name has an input")
     :apply(operator, left, right) =>
-      step(operator, try evaluate(left, inputs), try evaluate(right, inputs))
+      step(operator, try left.evaluate(inputs), try right.evaluate(inputs))
   }
 }
 

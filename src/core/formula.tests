@@ -6,7 +6,7 @@ fn evaluated(text: Str) -> Bounds? {
   inputs["found"] = range("12")
   inputs["absent"] = range("[0,0.5)")
   inputs["high"] = range("(100,)")
-  evaluate(syntax.parse(text), inputs)
+  syntax.parse(text).evaluate(inputs)
 }
 
 test "operators bind as they do in arithmetic" {

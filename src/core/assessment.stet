@@ -1,0 +1,55 @@
+// The last step for one test, from what's known of its methods to what the client is told.
+import ./bounds { Bounds }
+import ./formula { Formula, is_possible, true_value }
+import ./fraction { Fraction }
+import ./limit { Limit, Verdict }
+import ./reported { Reported }
+import ./rounding { Rounding }
+
+pub data Assessment { reported: Reported, verdict: Verdict?, may_divide_by_zero: Bool }
+
+// The reported value and the verdict are both worked out from the unrounded range.
+pub fn assess(
+  formula: Formula,
+  inputs: Map<Text, Bounds>,
+  rounding: Rounding,
+  client_limit: Limit?,
+) -> Assessment {
+  claim (result.verdict is none) == (client_limit is none)
+
+  // Whatever is really in the water, the client isn't told anything false.
+  claim every truth: Map<Text, Fraction> {
+    if is_possible(truth, inputs) and client_limit is some(limit) {
+      match result.verdict {
+        some(:within) => true_value(formula, truth) is some(x) and limit.allows(x)
+        some(:over) => true_value(formula, truth) is some(x) and not limit.allows(x)
+        some(:undetermined) | none => true
+      }
+    }
+  }
+
+  claim every truth: Map<Text, Fraction> {
+    if is_possible(truth, inputs) and result.reported is not :unknown {
+      true_value(formula, truth) is some(x) and result.reported.is_true_of(x, rounding.ties.mode)
+    }
+  }
+
+  // If there could be some of a substance, the client isn't told that there's none.
+  claim every truth: Map<Text, Fraction> {
+    if is_possible(truth, inputs) and true_value(formula, truth) is some(x) and x.top > 0 {
+      not result.reported.says_none_is_there()
+    }
+  }
+
+  known = formula.evaluate(inputs) else return Assessment {
+    reported: :unknown,
+    verdict: client_limit.map(_ => Verdict.undetermined),
+    may_divide_by_zero: true,
+  }
+
+  Assessment {
+    reported: reported.report(known, rounding),
+    verdict: client_limit.map(limit => limit.judge(known)),
+    may_divide_by_zero: false,
+  }
+}

@@ -1,0 +1,99 @@
+import server/scenarios
+import ./scenes { Lab, post_sample, put_limit, put_method, put_total, set_up_lab, with_server }
+
+with scenarios
+
+// Returns the first result's reported value and verdict.
+fn told(lab: Lab) -> Text {
+  reply = lab.results()
+  "{reply.json_at("results.0.reported")} {reply.json_at("results.0.verdict")}".replace(`"`, "")
+}
+
+// A laboratory whose sample is tested for one total, which may use lead and tin.
+fn lab_with_total(formula: Str, limit: Str) -> Lab {
+  lab = set_up_lab()
+  _ = put_method(lab.manager, "tin")
+  _ = put_total(lab.manager, "metals", "lead + tin")
+  _ = put_total(lab.manager, "total", formula)
+  _ = put_limit(lab.manager, lab.farm, "total", limit)
+  Lab { ..lab, sample: post_sample(lab.analyst, lab.farm, ["total"]).text_at("id") }
+}
+
+test "a result follows its readings" {
+  with_server(() => {
+    lab = set_up_lab()
+    expect told(lab) == "null undetermined"
+    expect lab.results().json_at("results.0.caveats") == `["missing_reading"]`
+    undiluted = lab.enter("lead", ">100")
+    expect told(lab) == ">100 over"
+    repeat = lab.enter("lead", "25.4", dilution: "10")
+    expect told(lab) == "250 over"
+    expect lab.results().json_at("results.0.readings") == "[{repeat.json_at("id")}]"
+
+    for entered in [undiluted, repeat] { _ = lab.withdraw(entered) }
+    _ = lab.enter("lead", "0", dilution: "50")
+    expect told(lab) == "<25 undetermined"
+    _ = lab.enter("lead", "0")
+    expect told(lab) == "<0.50 within"
+  })
+}
+
+test "a repeat that passes doesn't hide a reading that failed" {
+  with_server(() => {
+    lab = set_up_lab()
+    failed = lab.enter("lead", "11")
+    _ = lab.enter("lead", "9")
+    expect told(lab) == "9.0 to 11 undetermined"
+    expect lab.results().json_at("results.0.caveats") == `["conflicting_readings"]`
+    _ = lab.withdraw(failed)
+    expect told(lab) == "9.0 within"
+  })
+}
+
+test "the verdict is on the unrounded value, and needs a limit" {
+  with_server(() => {
+    lab = set_up_lab()
+    _ = lab.enter("lead", "10.04")
+    expect told(lab) == "10 over"
+    _ = lab.manager.delete("/clients/{lab.farm}/limits/lead")
+    expect told(lab) == "10 null"
+  })
+}
+
+test "a total doesn't count what's missing or below detection as zero" {
+  with_server(() => {
+    lab = lab_with_total("lead + tin", limit: "10")
+    _ = lab.enter("lead", "9.8")
+    expect told(lab) == ">=9.80 undetermined"
+    _ = lab.enter("tin", "0")
+    expect told(lab) == "9.80 to 10.3 undetermined"
+  })
+}
+
+test "a total uses the unrounded values of methods and of other totals" {
+  with_server(() => {
+    // Rounding the methods would give 0, and rounding their sum would give 90.
+    lab = lab_with_total("(metals - 2) * 1000", limit: "88")
+    for method in ["lead", "tin"] { _ = lab.enter(method, "1.044") }
+    expect told(lab) == "88.0 within"
+  })
+}
+
+test "a ratio to something that wasn't detected has no value" {
+  with_server(() => {
+    lab = lab_with_total("lead / tin", limit: "1")
+    _ = lab.enter("lead", "5")
+    _ = lab.enter("tin", "<0.5")
+    expect told(lab) == "null undetermined"
+    expect lab.results().json_at("results.0.caveats") == `["may_divide_by_zero"]`
+  })
+}
+
+test "a lower detection limit doesn't turn an earlier reading into a number" {
+  with_server(() => {
+    lab = set_up_lab()
+    _ = lab.enter("lead", "0.3")
+    _ = put_method(lab.manager, "lead", low: "0.1")
+    expect told(lab) == "<0.50 within" and lab.results().int_at("results.0.revision") == 1
+  })
+}
