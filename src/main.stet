@@ -8,15 +8,22 @@ import server/auth
 import server/config
 import server/http
 import server/members
+import server/private_rows
 import server/saved_state
+import ./access
 import ./accounts
 import ./catalog
 import ./clients
 import ./people
 import ./readings
+import ./reports
 import ./roles
 import ./samples
 import ./state { database }
+
+// A saved report can only be read for staff, or for one of its client's people. That takes this
+// claim and the two in access.stet.
+claim never uses private_rows.read_as except [access.viewer_for]
 
 fn add_routes(edit router: http.Router<Text>) {
   accounts.add_routes(edit router)
@@ -25,6 +32,7 @@ fn add_routes(edit router: http.Router<Text>) {
   catalog.add_routes(edit router)
   samples.add_routes(edit router)
   readings.add_routes(edit router)
+  reports.add_routes(edit router)
   router.health("/healthz", () => true)
 }
 

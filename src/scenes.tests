@@ -95,3 +95,5 @@ pub fn Lab.withdraw(self, entered: Reply) -> Reply {
 }
 
 pub fn Lab.results(self) -> Reply { @analyst.get("/samples/{@sample}/results") }
+
+pub fn Lab.issue(self) -> Reply { @analyst.post("/samples/{@sample}/reports", "") }

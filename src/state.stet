@@ -1,5 +1,6 @@
 // The stored data, and the rules that every change to it has to pass.
 import json { Json }
+import server/private_rows { Private }
 import server/saved_state { Tx }
 import server/store
 import ./core/definition { Definition, Name }
@@ -72,6 +73,12 @@ pub data TestResult {
 
 pub TestResult is Json { writes_null = true }
 
+// A sample's results as they were when they were issued, in the very words that were sent.
+pub data Report { label: Name, results: List<TestResult>, issued: Signature }
+
+// The client, the sample and the edition, which counts from 1.
+pub type ReportKey = (Text, Text, Int)
+
 pub type State {
   pub clients: store.Table<Text, Client> = store.Table(),
   pub invitees: store.Table<Text, Invitee, store.InMemory, InviteeIndexes> = store.Table(),
@@ -87,6 +94,9 @@ pub type State {
   // Both are by sample and reading.
   pub readings: store.Table<(Text, Text), Entry, store.InMemory, EntryIndexes> = store.Table(),
   pub withdrawals: store.Table<(Text, Text), Withdrawal> = store.Table(),
+
+  // A report's owner is its client, and it can only be read through access.stet.
+  pub reports: store.Table<ReportKey, Private<Report>> = store.Table(),
 }
 
 pub State is store.Tables
@@ -121,6 +131,11 @@ pub fn State.standing_readings(self, sample_id: Str, method: Str) -> List<(Text,
   standing
 }
 
+// Returns 0 if the sample has no report yet.
+pub fn State.latest_edition(self, client: Str, sample_id: Str) -> Int {
+  @reports.count_under((client, sample_id))
+}
+
 pub const database = saved_state.Database<State>.new()
 
 pub State is saved_state.Stored {
@@ -128,7 +143,7 @@ pub State is saved_state.Stored {
 
   fn rules(before: State, after: State, edit tx: Tx) {
     // A new table won't compile until it's listed here.
-    State { clients, invitees, tests, limits, samples, readings, withdrawals } = after
+    State { clients, invitees, tests, limits, samples, readings, withdrawals, reports } = after
     is_manager = tx.role >= roles.manager
 
     managed = clients.all_changes(before.clients, (_, _, _) => is_manager)
@@ -141,12 +156,20 @@ pub State is saved_state.Stored {
     staffed = samples.all_changes(before.samples, (_, _, _) => is_staff)
       and readings.all_changes(before.readings, (_, _, _) => is_staff)
       and withdrawals.all_changes(before.withdrawals, (_, _, _) => is_staff)
+      and reports.all_changes(before.reports, (_, _, _) => is_staff)
     tx.guard_rule("only staff work on samples", staffed)
 
     records_are_fixed = tests.all_old_rows(before.tests, _ => false)
       and samples.all_old_rows(before.samples, _ => false)
       and readings.all_old_rows(before.readings, _ => false)
       and withdrawals.all_old_rows(before.withdrawals, _ => false)
+      and reports.all_old_rows(before.reports, _ => false)
     tx.guard_rule("a record is never changed or removed", records_are_fixed)
+
+    right_owner = reports.all_changes(before.reports, ((client, sample, _), _, report) => {
+      report?.owner == client and samples.get(sample)?.client == client
+    })
+
+    tx.guard_rule("a report belongs to its sample's client", right_owner)
   }
 }

@@ -25,12 +25,17 @@ fn entry(text: Str) -> Entry {
 
 fn withdrawal() -> Withdrawal { Withdrawal { reason: "Wrong vial", withdrawn: signed() } }
 
+fn report(owner: Str) -> Private<Report> {
+  Private(owner, Report { label: "Tap", results: [], issued: signed() })
+}
+
 fn example() -> State {
   var state = State {}
   state.tests.insert(("total", 1), revision("1"))
   state.samples.insert("s1", sample("farm"))
   state.readings.insert(("s1", "r1"), entry("12"))
   state.withdrawals.insert(("s1", "r1"), withdrawal())
+  state.reports.insert(("farm", "s1", 1), report("farm"))
   state
 }
 
@@ -86,4 +91,15 @@ test "only staff enter or withdraw a reading, and nobody undoes either" {
   expect not is_allowed(rank, state => state.readings.put(("s1", "r1"), entry("9")))
   expect not is_allowed(rank, state => state.readings.remove(("s1", "r1")))
   expect not is_allowed(rank, state => state.withdrawals.remove(("s1", "r1")))
+}
+
+test "only staff issue a report, to its sample's client, and nobody alters one" {
+  rank = each(0..=2)
+  expect is_allowed(rank, state => state.reports.insert(("farm", "s1", 2), report("farm")))
+    == (rank >= 1)
+  expect not is_allowed(rank, state => state.reports.insert(("farm", "s1", 2), report("town")))
+  expect not is_allowed(rank, state => state.reports.insert(("town", "s1", 1), report("town")))
+
+  altered = Private("farm", Report { label: "Well", results: [], issued: signed() })
+  expect not is_allowed(rank, state => state.reports.put(("farm", "s1", 1), altered))
 }

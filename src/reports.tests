@@ -1,0 +1,56 @@
+import tasks
+import server/scenarios { kill, start }
+import ./scenes { add_client, joined, put_limit, set_up_lab, with_server }
+
+with scenarios
+
+test "a client sees a result once it's issued, and no other client does" {
+  with_server(() => {
+    lab = set_up_lab()
+    fay = joined(lab.manager, "fay", "client", lab.farm)
+    _ = lab.enter("lead", "<0.5")
+    path = "/clients/{lab.farm}/reports"
+    expect fay.get(path).int_at("items.size") == 0
+    expect fay.get("{path}/{lab.sample}").status() == 404
+
+    expect lab.issue().status() == 201
+    expect fay.get(path).text_at("items.0.results.0.reported") == "<0.50"
+    expect fay.get(path).text_at("items.0.results.0.verdict") == "within"
+
+    town = add_client(lab.manager, "Town Works")
+    tom = joined(lab.manager, "tom", "client", town)
+    expect tom.get(path).status() == 404 and tom.get("{path}/{lab.sample}").status() == 404
+    expect tom.get("/clients/{town}/reports/{lab.sample}").status() == 404
+  })
+}
+
+test "a correction is a new edition, and the first still says what it said" {
+  with_server(() => {
+    lab = set_up_lab()
+    mistake = lab.enter("lead", "7.1")
+    first = lab.issue()
+    _ = lab.withdraw(mistake)
+    _ = lab.enter("lead", "17.1")
+    _ = put_limit(lab.manager, lab.farm, "lead", "5")
+    expect lab.issue().int_at("edition") == 2
+
+    kill()
+    start([])
+    latest = lab.analyst.get("/clients/{lab.farm}/reports")
+    expect latest.int_at("items.size") == 1
+      and latest.text_at("items.0.results.0.verdict") == "over"
+    editions = lab.analyst.get("/clients/{lab.farm}/reports/{lab.sample}")
+    expect editions.json_at("items.1.results") == first.json_at("results")
+    expect editions.json_at("items.1.is_superseded") == "true"
+  })
+}
+
+test "issuing the same results twice at once makes one edition" {
+  with_server(() => {
+    lab = set_up_lab()
+    _ = lab.enter("lead", "3")
+    replies = simulate(only: [], () => tasks.map_index(2, _ => lab.issue()))
+    expect replies.map(reply => reply.status()).sorted() == [200, 201]
+    expect replies.all(reply => reply.int_at("edition") == 1)
+  })
+}
