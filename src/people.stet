@@ -44,7 +44,8 @@ data Invitation is Json { name: Text, role: Role, client: Text? }
   where (role is :client) == (client is not none),
     "needs a client if the role is client, and not otherwise"
 
-// Responds with a token, with which the person chooses their own password.
+// Responds with a token, with which the person chooses their own password. Inviting someone again
+// before they've accepted replaces their invitation.
 fn invite(manager: Manager, request: Request, new: Invitation) -> Response {
   token = auth.new_token()
   database.write(request, manager.caller, (state, tx) => {
@@ -55,7 +56,7 @@ fn invite(manager: Manager, request: Request, new: Invitation) -> Response {
     permission = members.allowed_by_app()
     member = password_reset.invite_by_hand(edit tx, new.name, token, permission, database)
     members.set_role(edit tx, member.id, new.role.rank, permission, database)
-    state.invitees.insert(member.id, Invitee { client: new.client, invited_by: tx.user_id })
+    state.invitees.put(member.id, Invitee { client: new.client, invited_by: tx.user_id })
     tx.mark_response_secret()
     person = view(state, Member { ..member, role: new.role.rank })
     http.json_of(201, person).with_token("invitation", token)

@@ -62,3 +62,16 @@ test "a new password needs the old one, and ends the other sessions" {
     expect other.get("/me").status() == 401
   })
 }
+
+test "inviting someone again replaces their invitation, but can't take over an account" {
+  with_server(() => {
+    manager = log_in("quinn")
+    first = invited_by(manager, "ann", "manager")
+    second = invited_by(manager, "ann", "client", add_client(manager, "Hill Farm"))
+    expect accept(first).status() == 403 and accept(second).status() == 204
+    expect log_in("ann").get("/me").text_at("role") == "client"
+    for name in ["ANN", "quinn"] {
+      expect invited_by(manager, name, "manager").text_at("error") == "taken"
+    }
+  })
+}

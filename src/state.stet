@@ -164,12 +164,15 @@ pub State is saved_state.Stored {
       and readings.all_old_rows(before.readings, _ => false)
       and withdrawals.all_old_rows(before.withdrawals, _ => false)
       and reports.all_old_rows(before.reports, _ => false)
-    tx.guard_rule("a record is never changed or removed", records_are_fixed)
+    kept_records_are_fixed =
+      tx.keeps_rule("a record is never changed or removed", records_are_fixed)
+    proved require kept_records_are_fixed
 
     right_owner = reports.all_changes(before.reports, ((client, sample, _), _, report) => {
       report?.owner == client and samples.get(sample)?.client == client
     })
 
-    tx.guard_rule("a report belongs to its sample's client", right_owner)
+    kept_right_owner = tx.keeps_rule("a report belongs to its sample's client", right_owner)
+    proved require kept_right_owner
   }
 }
