@@ -11,7 +11,7 @@ import ./roles { Staff }
 import ./state { database, Report, ReportKey, Signature, State, TestResult }
 
 pub fn add_routes(edit router: http.Router<Text>) {
-  router.write("POST /samples/:id/reports", issue)
+  router.with(results.allowance, group => group.write("POST /samples/:id/reports", issue))
   router.read("GET /clients/:client/reports", list)
   router.read("GET /clients/:client/reports/:sample", list_editions)
 }

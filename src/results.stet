@@ -1,9 +1,13 @@
 // Works out a sample's results from the readings and the limits as they are now.
+import server/http
 import ./core/assessment
 import ./core/bounds { Bounds }
 import ./core/expansion
 import ./core/selection
 import ./state { Caveat, Sample, State, TestResult }
+
+// The largest sample takes about 0.2 s, which is too near a request's usual 250 ms.
+pub const allowance = http.Options { cpu: 2s }
 
 // What a sample's standing readings say about one method.
 data Evidence { known: Bounds, caveat: Caveat?, used: List<Text> }

@@ -18,7 +18,7 @@ pub fn add_routes(edit router: http.Router<Text>) {
   router.write("POST /samples", register)
   router.read("GET /samples", list)
   router.read("GET /samples/:id", show)
-  router.read("GET /samples/:id/results", show_results)
+  router.with(results.allowance, group => group.read("GET /samples/:id/results", show_results))
 }
 
 // `methods` are those that need readings, including the ones that only a total asks for.

@@ -1,0 +1,69 @@
+#!/usr/bin/env python3
+"""Runs the largest samples that the limits allow through the built server, and then kills it."""
+import sys
+import time
+
+sys.dont_write_bytecode = True
+from server import Server
+
+ROUNDING = {"to": "significant_figures", "digits": 18}
+RANGE = {"low": "0.00000000000000001", "high": "999999999999999999"}
+LONGEST = "9.87654321987654321"
+
+
+def define_total(server, code, formula):
+    body = {"name": code, "unit": "", "formula": formula.ljust(10_000), "rounding": ROUNDING}
+    server.call("PUT", f"/totals/{code}", body)
+
+
+def enter(server, sample, method, value, expect=(201,)):
+    body = {"method": method, "value": value, "dilution": LONGEST}
+    server.call("POST", f"/samples/{sample}/readings", body, expect)
+
+
+def issue(server, sample, what):
+    began = time.monotonic()
+    report = server.call("POST", f"/samples/{sample}/reports")
+    print(f"{what}: {time.monotonic() - began:.2f} s")
+    assert server.call("GET", f"/samples/{sample}/results")["results"] == report["results"]
+    return report
+
+
+with Server() as server:
+    client = server.call("POST", "/clients", {"name": "Town Works"})["id"]
+
+    def register(tests):
+        return server.call("POST", "/samples", {"client": client, "label": "Tap", "tests": tests})["id"]
+
+    methods = [f"m{number}" for number in range(2000)]
+    for code in methods:
+        server.call("PUT", f"/methods/{code}", {"name": "n" * 200, "unit": "", "range": RANGE, "rounding": ROUNDING})
+        define_total(server, f"t{code}", code)
+
+    # The most tests, each with the longest formula.
+    reports = [issue(server, register([f"t{code}" for code in methods]), "2,000 totals")]
+    assert len(reports[0]["results"]) == 2000
+
+    # The longest chain of totals.
+    for number in range(500):
+        define_total(server, f"c{number}", f"c{number - 1}" if number else "m0")
+    reports.append(issue(server, register(["c499"] + [f"c{number}" for number in (498, 497, 496)]), "a chain of 500"))
+
+    # The longest fractions, in ranges on both sides of zero, from the most readings.
+    factors = [f"({methods[at]} - {methods[at + 1]})" for at in range(0, 250, 2)]
+    half = "*".join(factors)
+    define_total(server, "wide0", f"({half}) * ({half})")
+    define_total(server, "wide1", f"{half} * {half}")
+    define_total(server, "wide2", "/".join(methods[:250] * 2))
+    define_total(server, "wide3", "+".join(methods[:250] * 2))
+    sample = register([f"wide{number}" for number in range(4)])
+    for code in methods[:250]:
+        for number in range(20):
+            enter(server, sample, code, f"{LONGEST[:-2]}{number:02}")
+    enter(server, sample, "m0", "1", expect=(409,))
+    reports.append(issue(server, sample, "5,000 readings in four totals of 500 terms"))
+    assert all(result["reported"] for result in reports[-1]["results"])
+
+    server.crash_and_restart()
+    for report in reports:
+        assert server.call("GET", f"/clients/{client}/reports/{report['sample']}")["items"] == [report]
