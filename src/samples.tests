@@ -24,7 +24,10 @@ test "a sample needs a client, and tests that exist" {
     manager = log_in("quinn")
     farm = add_client(manager, "Hill Farm")
     _ = put_method(manager, "lead")
-    expect post_sample(manager, "nobody", ["lead"]).text_at("field") == "client"
+    for client in ["nobody", "", "a".repeat(50_000)] {
+      expect post_sample(manager, client, ["lead"]).text_at("field") == "client"
+    }
+
     expect post_sample(manager, farm, []).text_at("field") == "tests"
     expect post_sample(manager, farm, ["lead", "lead"]).text_at("field") == "tests"
     expect post_sample(manager, farm, ["tin"]).text_at("error") == "unknown_test"
