@@ -3,16 +3,49 @@
 ## Open questions
 SPEC.md is a short brief. These are the choices that its owner should confirm.
 - **Which reading is the usable one?** The least diluted one inside the measuring range. If two of those tie and differ, or a "less than" or "greater than" reading contradicts it, the result covers both until an analyst withdraws one. Taking the latest would let a sample be repeated until it passed.
+- **How far may a more diluted number differ from the usable one?** Any distance, and it's ignored, since the brief gives no tolerance. A number in the range is taken as exact, with no measurement uncertainty.
 - **Is the verdict on the rounded value or the exact one?** The exact one, since rounding never feeds into anything. So 10.04 may be reported as "10" and be over a limit of 10.
-- **Are there lower limits, as for pH?** No, since the brief has no verdict of "under".
+- **Are there lower limits, as for pH?** No, since the brief has no verdict of "under". Nor can a method measure something that's negative, though a total can be.
+- **Is a count of "<1" within a limit of 0?** It's undetermined, since nothing says that a method counts whole things. Give such a test the limit "<1".
 - **What is the verdict where a client has no limit?** There is none (null).
-- **When does a client see a result?** Once an analyst or a manager issues a report. Nobody has to approve it.
+- **When does a client see a result?** Once an analyst or a manager issues a report. Nobody has to approve it, and it can be superseded but not taken back, even if the sample was registered to the wrong client.
 
 ## Rules that must always hold
 1. A result is called within my limit only if every value it could have is within it, and over only if every value is over.
 2. A reading below detection is never shown as zero, nor counted as zero in a total.
 3. Rounding happens once, in exact decimal arithmetic, and never feeds into a total or a verdict.
-4. Another reading can't hide one that contradicts it.
+4. The usable reading never hides an equally good one, or a bound, that contradicts it.
 5. A report that I was given never changes, and nobody can alter or erase a reading.
 6. No other client sees my reports.
 7. Only the quality manager changes a method, a total or a limit, and only staff enter readings.
+
+## Other rules
+Readings
+- A number under the detection limit, even zero or a negative one, is taken and shown as "<" that limit. So is a "<" that's lower than it. A number or a ">" over the range is taken as ">" its top.
+- A ">" under the detection limit, or a "<" over the range, is refused, since the instrument can't know it.
+- A dilution is at least 1, and multiplies the range too.
+- With no number in the range, the bounds narrow each other: ">100" undiluted and "<0.5" at 1,000 times give 100 to 500.
+- A method without readings could be anything from zero up, so a total may be over before all of its readings are in.
+- Any staff member may withdraw a reading, with a reason. It then counts for nothing, and stays on record.
+
+Results
+- A result is one number if all of its values round to it. Otherwise its ends are rounded outward, and it reads "<5", "<=5", ">5", ">=5" or "4 to 5". It's null if nothing is known.
+- Only an exact zero is shown as zero, so 0.004 to two places is "<0.01".
+- A total that might divide by zero, as by something that wasn't detected, is null and undetermined.
+- A result's `caveats` say if it rests on a `missing_reading` or `conflicting_readings`, or `may_divide_by_zero`. A report may be issued with them.
+- Each mention of a method in a formula ranges by itself, so `a - a` is wider than zero when `a` is a bound.
+- Units are labels. A formula has to do its own converting, and a limit is in its test's unit.
+
+Changes
+- Changing a test adds a revision. Its unit can't change, a method can't become a total, and no test is ever removed. A total can't depend on itself.
+- A sample keeps the revisions that it was registered with. It's judged by its client's limits as they are when a report is issued.
+- Issuing again makes a new edition if the results differ, and the earlier ones stay readable, marked as superseded.
+
+People
+- An invitation works once, within a week, for whoever has it. Inviting that name again replaces it, and removing the manager who made it ends it.
+- A manager can remove anyone but themselves. To change a role or a forgotten password, remove the person and invite them again.
+
+Sizes
+- A decimal has up to 18 digits. A code is a letter and then up to 63 letters, digits or underscores, and its case matters.
+- A formula has up to 10,000 bytes, 31 levels of nesting and 500 terms, with those of the totals that it uses. If revising one total takes another past that, new samples can't ask for the other until it's shortened.
+- A sample's tests have up to 2,000 terms in all. It has up to 5,000 readings, and up to 20 for a method that aren't withdrawn.
