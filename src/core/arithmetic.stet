@@ -152,8 +152,6 @@ pub fn product(a: Bounds, b: Bounds) -> Bounds {
 pub fn inverse(a: Bounds) -> Bounds? {
   claim every x: Rational {
     if a.could_be(x) and result is some(inverses) { x.top != 0 and inverses.could_be(x.inverse()) }
-  } by {
-    prove if x.top != 0 { x.negated().inverse() == x.inverse().negated() }
   }
 
   if inverse_if_positive(a) is some(inverses) { return inverses }

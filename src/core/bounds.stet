@@ -1,7 +1,7 @@
 // What's known about a quantity: the range of values that it could have. An exact reading is a
 // range of one value, and "<0.5" is everything from zero up to 0.5, without 0.5 itself.
 import ./fraction { Fraction }
-import ./rational { Rational, order_is_transitive }
+import ./rational { Rational }
 
 pub data End { at: Fraction, is_included: Bool }
 
@@ -42,8 +42,6 @@ pub fn ends_by(first: End?, second: End?) -> Bool {
     } else {
       not is_under(x, second) or is_under(x, first)
     }
-  } by {
-    ends_are_ordered(x, first, second)
   }
 
   b = second else return true
@@ -59,8 +57,6 @@ pub fn starts_from(first: End?, second: End?) -> Bool {
     } else {
       not is_over(x, second) or is_over(x, first)
     }
-  } by {
-    ends_are_ordered(x, first, second)
   }
 
   b = second else return true
@@ -95,8 +91,6 @@ pub fn Bounds.overlap(take self, other: Bounds) -> Bounds {
 pub fn Bounds.is_empty(self) -> Bool {
   claim every x: Rational {
     if result { not @could_be(x) }
-  } by {
-    ends_are_ordered(x, @low, @high)
   }
 
   low = @low else return false
@@ -105,23 +99,5 @@ pub fn Bounds.is_empty(self) -> Bool {
     high.at.is_below(low.at)
   } else {
     not low.at.is_below(high.at)
-  }
-}
-
-// Transitivity, for a value and two ends in any order.
-spec fn is_chain(a: Rational, b: Rational, c: Rational) -> Bool {
-  (not (a.is_at_most(b) and b.is_at_most(c)) or a.is_at_most(c))
-    and (not (a.is_below(b) and b.is_at_most(c)) or a.is_below(c))
-    and (not (a.is_at_most(b) and b.is_below(c)) or a.is_below(c))
-}
-
-proof fn ends_are_ordered(x: Rational, first: End?, second: End?) {
-  claim if first is some(a) and second is some(b) {
-    is_chain(x, a.at.value(), b.at.value()) and is_chain(x, b.at.value(), a.at.value())
-  }
-
-  if first is some(a) and second is some(b) {
-    order_is_transitive(x, a.at.value(), b.at.value())
-    order_is_transitive(x, b.at.value(), a.at.value())
   }
 }

@@ -105,8 +105,6 @@ pub proof fn rounds_alike_between(
   }
 
   scale = Rational { top: big.power(10, shown.places), bottom: big.power(10, -shown.places) }
-  prove low.times(scale).is_at_most(x.times(scale))
-  prove x.times(scale).is_at_most(high.times(scale))
   quotients_agree_between(
     shown.units.value(),
     low.times(scale),
@@ -134,7 +132,6 @@ proof fn quotients_agree_between(
   halves_keep_order(2 * quotient, low, x, high)
   halves_keep_order(2 * quotient + 1, low, x, high)
   halves_keep_order(2 * quotient + 2, low, x, high)
-  halves_keep_order(0, low, x, high)
 }
 
 proof fn halves_keep_order(halves: Int, low: Rational, x: Rational, high: Rational) {

@@ -66,11 +66,6 @@ fn counted_readings(range: MeasuringRange, readings: [Reading]) -> List<Int> {
 
   var counted = List<Int>()
   for at, reading in readings {
-    invariant every i in counted { 0 <= i < at and counts(range, readings, readings[i]) }
-    invariant every i in 0..at {
-      if counts(range, readings, readings[i]) { counted.has(i) }
-    }
-
     if not gives_way(range, readings, reading) { counted.push(at) }
   }
 
