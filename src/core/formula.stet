@@ -37,8 +37,8 @@ pub spec fn is_possible(truth: Map<Text, Fraction>, inputs: Map<Text, Bounds>) -
 }
 
 // Returns none if the formula might divide by zero, since it may then have no value at all.
-// `inputs` has to have each name that the formula uses.
 pub fn Formula.evaluate(self, inputs: Map<Text, Bounds>) -> Bounds? {
+  require @uses_only(inputs)
   claim every truth: Map<Text, Fraction> {
     if is_possible(truth, inputs) and result is some(known) {
       true_value(self, truth) is some(x) and known.could_be(x)
@@ -47,9 +47,17 @@ pub fn Formula.evaluate(self, inputs: Map<Text, Bounds>) -> Bounds? {
 
   match self {
     :number(amount) => bounds.exactly(amount.fraction())
-    :name(name) => inputs.get(name) else panic("every name has an input")
+    :name(name) => inputs[name]
     :apply(operator, left, right) =>
       step(operator, try left.evaluate(inputs), try right.evaluate(inputs))
+  }
+}
+
+pub fn Formula.uses_only(self, inputs: Map<Text, Bounds>) -> Bool {
+  match self {
+    :number(_) => true
+    :name(name) => inputs.has(name)
+    :apply(_, left, right) => left.uses_only(inputs) and right.uses_only(inputs)
   }
 }
 
