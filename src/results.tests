@@ -1,4 +1,6 @@
 import server/scenarios
+import ./core/examples { figures, places }
+import ./core/rounding { Rounding }
 import ./scenes { Lab, post_sample, put_limit, put_method, put_total, set_up_lab, with_server }
 
 with scenarios
@@ -95,5 +97,54 @@ test "a lower detection limit doesn't turn an earlier reading into a number" {
     _ = lab.enter("lead", "0.3")
     _ = put_method(lab.manager, "lead", low: "0.1")
     expect told(lab) == "<0.50 within" and lab.results().int_at("results.0.revision") == 1
+  })
+}
+
+// A laboratory that has nitrate, nitrite and a total of them, and whose sample is tested for
+// `codes`.
+fn nitrogen_lab(
+  codes: [Text],
+  formula: Str = "nitrate + nitrite",
+  rule: Rounding = places(1),
+) -> Lab {
+  lab = set_up_lab()
+  _ = put_method(lab.manager, "nitrate", rule: places(1))
+  _ = put_method(lab.manager, "nitrite", low: "0.05", high: "2")
+  _ = put_total(lab.manager, "total", formula, rule)
+  _ = put_limit(lab.manager, lab.farm, "total", "10")
+  Lab { ..lab, sample: post_sample(lab.analyst, lab.farm, codes).text_at("id") }
+}
+
+test "a total that stops just short of a tie is one number" {
+  (formula, rule, nitrate, expected) = each(
+    ("nitrate + nitrite", places(1), "4.3", "4.3 within"),
+    ("nitrate + nitrite", places(1), "4.301", "4.3 to 4.4 within"),
+    ("nitrate + nitrite", places(1, :half_up), "4.2", "4.2 within"),
+    ("nitrate - nitrite", places(1), "4.3", "4.3 within"),
+    ("nitrite - nitrate", places(1), "4.3", "-4.3 within"),
+    ("nitrate + nitrite", figures(2), "9.9", "9.9 within"),
+    ("nitrate + nitrite", places(1, :half_up), "10", "10.0 undetermined"),
+    ("nitrite", places(1, :half_up), "4.3", "<0.1 within"),
+  )
+  with_server(() => {
+    lab = nitrogen_lab(["total", "nitrate"], formula, rule)
+    _ = lab.enter("nitrate", nitrate)
+    _ = lab.enter("nitrite", "<0.05")
+    expect told(lab) == expected
+    expect lab.issue().json_at("results") == lab.results().json_at("results")
+  })
+}
+
+test "a method between two ties is one number, unless it could be one of them" {
+  (first, second, expected, caveats) = each(
+    (">4.25", "<4.35", "4.3 null", "[]"),
+    ("4.3", "4.35", "4.3 to 4.4 null", `["conflicting_readings"]`),
+  )
+  with_server(() => {
+    lab = nitrogen_lab(["nitrate"])
+    for value in [first, second] { _ = lab.enter("nitrate", value) }
+    expect told(lab) == expected
+    expect lab.results().json_at("results.0.caveats") == caveats
+    expect lab.issue().json_at("results") == lab.results().json_at("results")
   })
 }

@@ -1,6 +1,8 @@
 // The steps that scenes share. A scene runs the real server on a simulated network, disk and clock.
 import json
 import server/scenarios { Reply, TestClient, anonymous, as_user }
+import ./core/examples { figures }
+import ./core/rounding { Rounding }
 import ./main
 
 pub fn with_server(scene: fn()) {
@@ -37,23 +39,22 @@ pub fn add_client(manager: TestClient, name: Str) -> Text {
   manager.post("/clients", json.object().put("name", name).finish()).text_at("id")
 }
 
-// Defines a method in ug/L that measures from `low` to 100, and is reported to two figures.
-pub fn put_method(manager: TestClient, code: Str, low: Str = "0.5") -> Reply {
+// Defines a method in ug/L that measures from `low` to `high`.
+pub fn put_method(manager: TestClient, code: Str, low: Str = "0.5", high: Str = "100", rule: Rounding = figures(2)) -> Reply {
   body = json.object()
     .put("name", code)
     .put("unit", "ug/L")
-    .object("range", json.object().put("low", low).put("high", "100"))
-    .object("rounding", json.object().put("to", "significant_figures").put("digits", 2))
+    .object("range", json.object().put("low", low).put("high", high))
+    .put("rounding", rule)
   manager.put("/methods/{code}", body.finish())
 }
 
-// Defines a total that's reported to three figures.
-pub fn put_total(manager: TestClient, code: Str, formula: Str) -> Reply {
+pub fn put_total(manager: TestClient, code: Str, formula: Str, rule: Rounding = figures(3)) -> Reply {
   body = json.object()
     .put("name", code)
     .put("unit", "ug/L")
     .put("formula", formula)
-    .object("rounding", json.object().put("to", "significant_figures").put("digits", 3))
+    .put("rounding", rule)
   manager.put("/totals/{code}", body.finish())
 }
 

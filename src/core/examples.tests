@@ -3,7 +3,7 @@ import ./amount { Amount }
 import ./bounds { Bounds, End }
 import ./fraction { Fraction }
 import ./reading { MeasuringRange, Observation, Reading }
-import ./rounding { Digits, Rounding }
+import ./rounding { Digits, Rounding, Ties }
 
 pub fn amount(text: Str) -> Amount { Amount.read(text) else panic("that isn't an amount") }
 pub fn number(text: Str) -> Fraction { amount(text).fraction() }
@@ -45,5 +45,5 @@ pub fn reading_of(text: Str) -> Reading {
   }
 }
 
-pub fn figures(digits: Digits) -> Rounding { Rounding { to: :significant_figures, digits } }
-pub fn places(digits: Digits) -> Rounding { Rounding { to: :decimal_places, digits } }
+pub fn figures(digits: Digits, ties: Ties = :half_even) -> Rounding { Rounding { to: :significant_figures, digits, ties } }
+pub fn places(digits: Digits, ties: Ties = :half_even) -> Rounding { Rounding { to: :decimal_places, digits, ties } }
