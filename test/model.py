@@ -21,7 +21,7 @@ TINY, HUGE = Fraction(1, 10**90), Fraction(10**90)  # These stand for an open en
 METHODS = ["a", "b", "c"]
 OPERATORS = {"+": operator.add, "-": operator.sub, "*": operator.mul, "/": operator.truediv,
              "max": max, "min": min}
-decimal.getcontext().prec = 200
+decimal.getcontext().prec = 1000  # This has room for a product of three TINYs.
 rng = random.Random(1)
 
 
@@ -64,8 +64,8 @@ def rounded(value, rule, mode):
 def reported(least, most, rule):
     low, high = (x.limit_denominator(10**30) if abs(x) < 10**45 else None for x in (least, most))
     if low is not None and high is not None:
-        first, last = (rounded(x, rule, "ROUND_" + rule["ties"].upper()) for x in (low, high))
-        if first == last and (first != 0 or low == high == 0):
+        first, last = (rounded(x, rule, "ROUND_" + rule["ties"].upper()) for x in (least, most))
+        if first == last and (first != 0 or least == most == 0):
             return f"{first:f}"
     floor = None if low is None else rounded(low, rule, decimal.ROUND_FLOOR)
     if high is None:
@@ -105,6 +105,16 @@ def any_reading(low, high):
     return mark + text, rng.choice(["1", "1", "2.5", "10"])
 
 
+def whole_number_rule():
+    to, digits = rng.choice([("decimal_places", 0), ("significant_figures", 1), ("significant_figures", 2)])
+    return {**any_rule(), "to": to, "digits": digits}
+
+
+def reading_beside_a_tie(low, high):
+    """Sums of these often stop just short of a half, which those of any_reading almost never do."""
+    return rng.choice(["<0.5", str(rng.randint(1, 10))]), "1"
+
+
 def any_formula(terms):
     if len(terms) == 1:
         return terms[0]
@@ -119,11 +129,11 @@ def written(formula):
     return f"{sign}({left}, {right})" if sign.isalpha() else f"({left} {sign} {right})"
 
 
-def check_one_sample(server, client, verdicts):
+def check_one_sample(server, client, verdicts, draw_rule, draw_reading):
     tests, readings, extremes = {}, {}, {}
 
     def define(kind, code, formula, fields):
-        rule, limit = any_rule(), rng.choice(["", "<"]) + any_number()
+        rule, limit = draw_rule(), rng.choice(["", "<"]) + any_number()
         server.call("PUT", f"/{kind}/{code}", {"name": code, "unit": "", "rounding": rule, **fields})
         server.call("PUT", f"/clients/{client}/limits/{code}", {"limit": limit})
         tests[code] = formula, rule, limit
@@ -132,7 +142,7 @@ def check_one_sample(server, client, verdicts):
         low, high = rng.choice(["0.005", "0.5", "1"]), rng.choice(["10", "100"])
         define("methods", code, code, {"range": {"low": low, "high": high}})
         low, high = Fraction(low), Fraction(high)
-        readings[code] = [any_reading(low, high) for _ in range(rng.choice([0, 1, 1, 1, 1, 2, 3]))]
+        readings[code] = [draw_reading(low, high) for _ in range(rng.choice([0, 1, 1, 1, 1, 2, 3]))]
         extremes[code] = extremes_of_readings(low, high, readings[code])
     for number in range(8):
         terms = METHODS + [any_number(), "-" + any_number()]
@@ -155,7 +165,8 @@ def check_one_sample(server, client, verdicts):
 
 with Server() as server:
     client, verdicts = server.call("POST", "/clients", {"name": "Hill Farm"})["id"], Counter()
-    for _ in range(int(sys.argv[1]) if len(sys.argv) > 1 else 200):
-        check_one_sample(server, client, verdicts)
+    for draws in (any_rule, any_reading), (whole_number_rule, reading_beside_a_tie):
+        for _ in range(int(sys.argv[1]) if len(sys.argv) > 1 else 200):
+            check_one_sample(server, client, verdicts, *draws)
     assert len(verdicts) == 3, verdicts
     print(dict(verdicts))

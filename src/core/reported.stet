@@ -33,6 +33,13 @@ pub spec fn Reported.says_none_is_there(self) -> Bool {
   }
 }
 
+// Whether the range has a value, and each one that it has rounds to `shown`.
+pub spec fn all_round_to(known: Bounds, shown: Rounded, ties: Round) -> Bool {
+  (any x: Rational { known.could_be(x) }) and every x: Rational {
+    if known.could_be(x) { shown.comes_from(x, ties) }
+  }
+}
+
 // Returns one number if all the values round to it. Otherwise the ends are rounded outward, so that
 // rounding never makes a range look narrower than it is.
 pub fn report(known: Bounds, rule: Rounding) -> Reported {
@@ -41,6 +48,15 @@ pub fn report(known: Bounds, rule: Rounding) -> Reported {
   }
 
   claim if known.reaches_above_zero() { not result.says_none_is_there() }
+
+  // A client isn't given a range where the laboratory knows the number.
+  claim every shown: Rounded {
+    if rule.has_places_of(shown)
+        and shown.value().top != 0
+        and all_round_to(known, shown, rule.ties.mode) {
+      result is :number(number) and number.is_same_as(shown)
+    }
+  }
 
   if single_number(known, rule) is some(shown) { return :number(shown) }
   high = known.high else {

@@ -55,6 +55,11 @@ pub Rounded is Shown {
   fn text(self) -> Text { amount.decimal_text(@units, @places) }
 }
 
+// Whether the rule asks for decimal places, and for as many as `shown` has.
+pub spec fn Rounding.has_places_of(self, shown: Rounded) -> Bool {
+  @to is :decimal_places and shown.places == @digits
+}
+
 pub fn Rounding.apply(self, exact: Fraction, mode: Round) -> Rounded {
   claim result.comes_from(exact.value(), mode)
   claim if @to is :decimal_places { result.places == @digits }
