@@ -40,7 +40,13 @@ pub fn add_client(manager: TestClient, name: Str) -> Text {
 }
 
 // Defines a method in ug/L that measures from `low` to `high`.
-pub fn put_method(manager: TestClient, code: Str, low: Str = "0.5", high: Str = "100", rule: Rounding = figures(2)) -> Reply {
+pub fn put_method(
+  manager: TestClient,
+  code: Str,
+  low: Str = "0.5",
+  high: Str = "100",
+  rule: Rounding = figures(2),
+) -> Reply {
   body = json.object()
     .put("name", code)
     .put("unit", "ug/L")
@@ -49,7 +55,12 @@ pub fn put_method(manager: TestClient, code: Str, low: Str = "0.5", high: Str = 
   manager.put("/methods/{code}", body.finish())
 }
 
-pub fn put_total(manager: TestClient, code: Str, formula: Str, rule: Rounding = figures(3)) -> Reply {
+pub fn put_total(
+  manager: TestClient,
+  code: Str,
+  formula: Str,
+  rule: Rounding = figures(3),
+) -> Reply {
   body = json.object()
     .put("name", code)
     .put("unit", "ug/L")

@@ -45,5 +45,10 @@ pub fn reading_of(text: Str) -> Reading {
   }
 }
 
-pub fn figures(digits: Digits, ties: Ties = :half_even) -> Rounding { Rounding { to: :significant_figures, digits, ties } }
-pub fn places(digits: Digits, ties: Ties = :half_even) -> Rounding { Rounding { to: :decimal_places, digits, ties } }
+pub fn figures(digits: Digits, ties: Ties = :half_even) -> Rounding {
+  Rounding { to: :significant_figures, digits, ties }
+}
+
+pub fn places(digits: Digits, ties: Ties = :half_even) -> Rounding {
+  Rounding { to: :decimal_places, digits, ties }
+}
