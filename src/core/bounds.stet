@@ -101,3 +101,43 @@ pub fn Bounds.is_empty(self) -> Bool {
     not low.at.is_below(high.at)
   }
 }
+
+// If a range has a value, such as `x`, and none under `floor`, then its low end isn't under it
+// either.
+pub proof fn low_end_is_tight(known: Bounds, x: Rational, floor: Rational) {
+  require known.could_be(x),
+    every y: Rational {
+      if known.could_be(y) { floor.is_at_most(y) }
+    }
+
+  claim known.low is some(low) and floor.is_at_most(low.at.value())
+
+  under = if known.low is some(low) {
+    low.at.value().toward(floor)
+  } else {
+    Rational { top: floor.top - 1, bottom: floor.bottom }
+  }
+
+  rational.order_is_transitive(under, floor, x)
+  if known.high is some(high) { rational.order_is_transitive(under, x, high.at.value()) }
+  prove if under.is_below(floor) { not known.could_be(under) }
+}
+
+pub proof fn high_end_is_tight(known: Bounds, x: Rational, ceiling: Rational) {
+  require known.could_be(x),
+    every y: Rational {
+      if known.could_be(y) { y.is_at_most(ceiling) }
+    }
+
+  claim known.high is some(high) and high.at.value().is_at_most(ceiling)
+
+  over = if known.high is some(high) {
+    high.at.value().toward(ceiling)
+  } else {
+    Rational { top: ceiling.top + 1, bottom: ceiling.bottom }
+  }
+
+  rational.order_is_transitive(x, ceiling, over)
+  if known.low is some(low) { rational.order_is_transitive(low.at.value(), x, over) }
+  prove if ceiling.is_below(over) { not known.could_be(over) }
+}

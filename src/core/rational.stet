@@ -39,6 +39,11 @@ pub spec fn Rational.min(self, other: Rational) -> Rational {
   if @is_below(other) { self } else { other }
 }
 
+// A number that's strictly between the two, if they differ.
+pub spec fn Rational.toward(self, other: Rational) -> Rational {
+  Rational { top: @top + other.top, bottom: @bottom + other.bottom }
+}
+
 pub proof fn order_is_transitive(a: Rational, b: Rational, c: Rational) {
   claim if a.is_at_most(b) and b.is_at_most(c) { a.is_at_most(c) }
   claim if a.is_below(b) and b.is_at_most(c) { a.is_below(c) }

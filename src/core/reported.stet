@@ -1,7 +1,7 @@
 // The value that a client is shown. This is the only place where anything is rounded.
 import ./bounds { Bounds, End }
 import ./rational { Rational }
-import ./rounding { Rounded, Rounding }
+import ./rounding { Rounded, Rounding, Ties }
 
 pub type Reported =
   | number(Rounded)
@@ -78,18 +78,58 @@ fn single_number(known: Bounds, rule: Rounding) -> Rounded? {
   claim every x: Rational {
     if known.could_be(x) and result is some(shown) { shown.comes_from(x, rule.ties.mode) }
   } by {
-    if result is some(shown) and known.low is some(first) and known.high is some(last) {
-      rounding.rounds_alike_between(shown, first.at.value(), x, last.at.value(), rule.ties.mode)
-    }
+    if result is some(shown) { values_round_as_ends_do(known, shown, rule.ties, x) }
   }
 
   claim if known.reaches_above_zero() and result is some(shown) { shown.value().top != 0 }
 
-  (low, high) = ((try known.low).at, (try known.high).at)
-  rounded = rule.apply(low, rule.ties.mode)
-  if not rounded.is_same_as(rule.apply(high, rule.ties.mode)) { return none }
-  if rounded.is_zero() and not (low.is_zero() and high.is_zero()) { return none }
+  claim every shown: Rounded {
+    if rule.has_places_of(shown)
+        and shown.value().top != 0
+        and all_round_to(known, shown, rule.ties.mode) {
+      result is some(number) and number.is_same_as(shown)
+    }
+  } by {
+    prove every x: Rational {
+      if known.could_be(x) { ends_round_to(known, shown, rule.ties) }
+    } by {
+      ends_round_as_values_do(known, shown, rule.ties, x)
+    }
+
+    if known.low is some(end) {
+      rounding.has_one_result(
+        shown,
+        rule.apply(end.at, mode_at_low(end, rule.ties)),
+        end.at.value(),
+        mode_at_low(end, rule.ties),
+      )
+    }
+
+    if known.high is some(end) {
+      rounding.has_one_result(
+        shown,
+        rule.apply(end.at, mode_at_high(end, rule.ties)),
+        end.at.value(),
+        mode_at_high(end, rule.ties),
+      )
+    }
+  }
+
+  (low, high) = (try known.low, try known.high)
+  rounded = rule.apply(low.at, mode_at_low(low, rule.ties))
+  if not rounded.is_same_as(rule.apply(high.at, mode_at_high(high, rule.ties))) { return none }
+  if rounded.is_zero() and not (low.at.is_zero() and high.at.is_zero()) { return none }
   rounded
+}
+
+// An excluded end stands for the values just inside it. So if it's a tie, it's rounded toward them,
+// whatever the rule does with ties.
+fn mode_at_low(low: End, ties: Ties) -> Round {
+  if low.is_included { ties.mode } else if low.at.is_negative() { :half_down } else { :half_up }
+}
+
+fn mode_at_high(high: End, ties: Ties) -> Round {
+  if high.is_included { ties.mode } else if high.at.is_negative() { :half_up } else { :half_down }
 }
 
 fn ceiling_of(high: End, rule: Rounding) -> Reported {
@@ -124,5 +164,50 @@ pub fn Reported.words(self) -> Text? {
     :at_least(low) => ">={low}"
     :between(low, high) => "{low} to {high}"
     :unknown => none
+  }
+}
+
+spec fn ends_round_to(known: Bounds, shown: Rounded, ties: Ties) -> Bool {
+  known.low is some(low)
+    and shown.comes_from(low.at.value(), mode_at_low(low, ties))
+    and known.high is some(high)
+    and shown.comes_from(high.at.value(), mode_at_high(high, ties))
+}
+
+proof fn values_round_as_ends_do(known: Bounds, shown: Rounded, ties: Ties, x: Rational) {
+  require known.could_be(x), ends_round_to(known, shown, ties)
+  claim shown.comes_from(x, ties.mode)
+
+  rounding.lies_between_ties(shown, x, ties.mode)
+  if known.low is some(low) and known.high is some(high) {
+    rounding.lies_between_ties(shown, low.at.value(), mode_at_low(low, ties))
+    rounding.lies_between_ties(shown, high.at.value(), mode_at_high(high, ties))
+    rational.order_is_transitive(shown.tie_below(), low.at.value(), x)
+    rational.order_is_transitive(x, high.at.value(), shown.tie_above())
+  }
+}
+
+proof fn ends_round_as_values_do(known: Bounds, shown: Rounded, ties: Ties, x: Rational) {
+  require known.could_be(x), all_round_to(known, shown, ties.mode)
+  claim ends_round_to(known, shown, ties)
+
+  prove every y: Rational {
+    if known.could_be(y) {
+      shown.tie_below().is_at_most(y) and y.is_at_most(shown.tie_above())
+    }
+  } by {
+    rounding.lies_between_ties(shown, y, ties.mode)
+  }
+
+  bounds.low_end_is_tight(known, x, shown.tie_below())
+  bounds.high_end_is_tight(known, x, shown.tie_above())
+  if known.low is some(low) and known.high is some(high) {
+    rounding.lies_between_ties(shown, low.at.value(), mode_at_low(low, ties))
+    rounding.lies_between_ties(shown, high.at.value(), mode_at_high(high, ties))
+    rational.order_is_transitive(low.at.value(), x, high.at.value())
+    rational.order_is_transitive(low.at.value(), x, shown.tie_above())
+    rational.order_is_transitive(shown.tie_below(), x, high.at.value())
+    prove if low.is_included { known.could_be(low.at.value()) }
+    prove if high.is_included { known.could_be(high.at.value()) }
   }
 }

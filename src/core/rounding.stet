@@ -96,53 +96,45 @@ fn leading_power(exact: Fraction) -> Int {
 fn digit_count(n: Integer) -> Int { n.magnitude.decimal().size }
 fn power_of_ten(exponent: Int) -> Fraction { fraction.decimal(Integer.from_int(1), exponent) }
 
-// If two numbers round to the same one, so does everything between them.
-pub proof fn rounds_alike_between(
-  shown: Rounded,
-  low: Rational,
-  x: Rational,
-  high: Rational,
-  mode: Round,
-) {
-  require low.is_at_most(x), x.is_at_most(high)
-  claim if shown.comes_from(low, mode) and shown.comes_from(high, mode) {
-    shown.comes_from(x, mode)
-  }
+// The numbers that are half of the last place below and above this one.
+pub spec fn Rounded.tie_below(self) -> Rational { @halves(2 * @units.value() - 1) }
+pub spec fn Rounded.tie_above(self) -> Rational { @halves(2 * @units.value() + 1) }
 
-  scale = Rational { top: big.power(10, shown.places), bottom: big.power(10, -shown.places) }
-  quotients_agree_between(
-    shown.units.value(),
-    low.times(scale),
-    x.times(scale),
-    high.times(scale),
-    mode,
-  )
+spec fn Rounded.halves(self, count: Int) -> Rational {
+  Rational { top: count * big.power(10, -@places), bottom: 2 * big.power(10, @places) }
 }
 
-proof fn quotients_agree_between(
-  quotient: Int,
-  low: Rational,
-  x: Rational,
-  high: Rational,
-  mode: Round,
-) {
-  require low.is_at_most(x), x.is_at_most(high)
-  claim if big.is_rounded_quotient(quotient, low.top, low.bottom, mode)
-      and big.is_rounded_quotient(quotient, high.top, high.bottom, mode) {
-    big.is_rounded_quotient(quotient, x.top, x.bottom, mode)
+// Whether a tie that's next to this number is rounded to it.
+pub spec fn Rounded.wins_tie(self, is_farther_from_zero: Bool, mode: Round) -> Bool {
+  if mode is :half_even {
+    @units.value() % 2 == 0
+  } else {
+    is_farther_from_zero == (mode is :half_up)
   }
-
-  halves_keep_order(2 * quotient - 2, low, x, high)
-  halves_keep_order(2 * quotient - 1, low, x, high)
-  halves_keep_order(2 * quotient, low, x, high)
-  halves_keep_order(2 * quotient + 1, low, x, high)
-  halves_keep_order(2 * quotient + 2, low, x, high)
 }
 
-proof fn halves_keep_order(halves: Int, low: Rational, x: Rational, high: Rational) {
-  require low.is_at_most(x), x.is_at_most(high)
-  claim if halves * low.bottom <= 2 * low.top { halves * x.bottom <= 2 * x.top }
-  claim if halves * low.bottom < 2 * low.top { halves * x.bottom < 2 * x.top }
-  claim if 2 * high.top <= halves * high.bottom { 2 * x.top <= halves * x.bottom }
-  claim if 2 * high.top < halves * high.bottom { 2 * x.top < halves * x.bottom }
+// What rounds to a number is all that's between its two ties, and any tie that it wins.
+pub proof fn lies_between_ties(shown: Rounded, x: Rational, mode: Round) {
+  require mode is :half_even | :half_up | :half_down
+
+  spec is_high_enough = if shown.wins_tie(shown.value().top > 0, mode) {
+    shown.tie_below().is_at_most(x)
+  } else {
+    shown.tie_below().is_below(x)
+  }
+
+  spec is_low_enough = if shown.wins_tie(shown.value().top < 0, mode) {
+    x.is_at_most(shown.tie_above())
+  } else {
+    x.is_below(shown.tie_above())
+  }
+
+  claim shown.comes_from(x, mode) == (is_high_enough and is_low_enough)
+}
+
+pub proof fn has_one_result(a: Rounded, b: Rounded, x: Rational, mode: Round) {
+  require mode is :half_even | :half_up | :half_down
+  claim if a.places == b.places and a.comes_from(x, mode) and b.comes_from(x, mode) {
+    a.is_same_as(b)
+  }
 }
