@@ -120,6 +120,8 @@ pub proof fn low_end_is_tight(known: Bounds, x: Rational, floor: Rational) {
 
   rational.order_is_transitive(under, floor, x)
   if known.high is some(high) { rational.order_is_transitive(under, x, high.at.value()) }
+
+  // The range would have this value, if its low end were under `floor`.
   prove if under.is_below(floor) { not known.could_be(under) }
 }
 
@@ -139,5 +141,7 @@ pub proof fn high_end_is_tight(known: Bounds, x: Rational, ceiling: Rational) {
 
   rational.order_is_transitive(x, ceiling, over)
   if known.low is some(low) { rational.order_is_transitive(low.at.value(), x, over) }
+
+  // The range would have this value, if its high end were over `ceiling`.
   prove if ceiling.is_below(over) { not known.could_be(over) }
 }

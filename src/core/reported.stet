@@ -96,22 +96,9 @@ fn single_number(known: Bounds, rule: Rounding) -> Rounded? {
       ends_round_as_values_do(known, shown, rule.ties, x)
     }
 
-    if known.low is some(end) {
-      rounding.has_one_result(
-        shown,
-        rule.apply(end.at, mode_at_low(end, rule.ties)),
-        end.at.value(),
-        mode_at_low(end, rule.ties),
-      )
-    }
-
-    if known.high is some(end) {
-      rounding.has_one_result(
-        shown,
-        rule.apply(end.at, mode_at_high(end, rule.ties)),
-        end.at.value(),
-        mode_at_high(end, rule.ties),
-      )
+    if known.low is some(first) and known.high is some(last) {
+      rounding.has_one_result(rule, first.at, mode_at_low(first, rule.ties), shown)
+      rounding.has_one_result(rule, last.at, mode_at_high(last, rule.ties), shown)
     }
   }
 

@@ -132,9 +132,10 @@ pub proof fn lies_between_ties(shown: Rounded, x: Rational, mode: Round) {
   claim shown.comes_from(x, mode) == (is_high_enough and is_low_enough)
 }
 
-pub proof fn has_one_result(a: Rounded, b: Rounded, x: Rational, mode: Round) {
+// Only one number is a correct rounding to the rule's places, so `apply` returns that one.
+pub proof fn has_one_result(rule: Rounding, exact: Fraction, mode: Round, shown: Rounded) {
   require mode is :half_even | :half_up | :half_down
-  claim if a.places == b.places and a.comes_from(x, mode) and b.comes_from(x, mode) {
-    a.is_same_as(b)
+  claim if rule.has_places_of(shown) and shown.comes_from(exact.value(), mode) {
+    rule.apply(exact, mode).is_same_as(shown)
   }
 }
