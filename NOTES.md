@@ -1,15 +1,5 @@
 # Notes
 
-## Open questions
-SPEC.md is a short brief. These are the choices that its owner should confirm.
-- **Which reading is the usable one?** The least diluted one inside the measuring range. If two of those tie and differ, or a "less than" or "greater than" reading contradicts it, the result covers both until an analyst withdraws one. Taking the latest would let a sample be repeated until it passed.
-- **How far may a more diluted number differ from the usable one?** Any distance, and it's ignored, since the brief gives no tolerance. A number in the range is taken as exact, with no measurement uncertainty.
-- **Is the verdict on the rounded value or the exact one?** The exact one, since rounding never feeds into anything. So 10.04 may be reported as "10" and be over a limit of 10.
-- **Are there lower limits, as for pH?** No, since the brief has no verdict of "under". Nor can a method measure something that's negative, though a total can be.
-- **Is a count of "<1" within a limit of 0?** It's undetermined, since nothing says that a method counts whole things. Give such a test the limit "<1".
-- **What is the verdict where a client has no limit?** There is none (null).
-- **When does a client see a result?** Once an analyst or a manager issues a report. Nobody has to approve it, and it can be superseded but not taken back, even if the sample was registered to the wrong client.
-
 ## Rules that must always hold
 1. A result is called within my limit only if every value it could have is within it, and over only if every value is over.
 2. A reading below detection is never shown as zero, nor counted as zero in a total.
@@ -24,6 +14,8 @@ Readings
 - A number under the detection limit, even zero or a negative one, is taken and shown as "<" that limit. So is a "<" that's lower than it. A number or a ">" over the range is taken as ">" its top.
 - A ">" under the detection limit, or a "<" over the range, is refused, since the instrument can't know it.
 - A dilution is at least 1, and multiplies the range too.
+- The usable reading is the least diluted one inside the measuring range. If two of those tie and differ, or a "less than" or "greater than" reading contradicts it, the result covers both until one is withdrawn.
+- A more diluted number is ignored, however far it is from the usable one. A number in the range is taken as exact, with no measurement uncertainty.
 - With no number in the range, the bounds narrow each other: ">100" undiluted and "<0.5" at 1,000 times give 100 to 500.
 - A method without readings could be anything from zero up, so a total may be over before all of its readings are in.
 - Any staff member may withdraw a reading, with a reason. It then counts for nothing, and stays on record.
@@ -36,9 +28,16 @@ Results
 - Each mention of a method in a formula ranges by itself, so `a - a` is wider than zero when `a` is a bound.
 - Units are labels. A formula has to do its own converting, and a limit is in its test's unit.
 
+Verdicts
+- A verdict is on the exact value, so 10.04 may be reported as "10" and be over a limit of 10.
+- Limits are upper limits. A method can't measure something that's negative, though a total can be negative.
+- "<1" is undetermined against a limit of 0. Give a test that counts whole things the limit "<1".
+- Where a client has no limit, there's no verdict (null).
+
 Changes
 - Changing a test adds a revision. Its unit can't change, a method can't become a total, and no test is ever removed. A total can't depend on itself.
 - A sample keeps the revisions that it was registered with. It's judged by its client's limits as they are when a report is issued.
+- A client sees a report once staff issue it, and nobody has to approve it. It can be superseded but not taken back, even if the sample was registered to the wrong client.
 - Issuing again makes a new edition if the results differ, and the earlier ones stay readable, marked as superseded.
 
 People
