@@ -1,5 +1,8 @@
 # Notes
 
+## Open questions
+- **Should a formula that mentions a method twice know that both are one value?** Today each mention ranges by itself, even through another total. So with nitrate "4.32" and nitrite "<0.05", `nitrate + nitrite - nitrite` is "4.2 to 4.4", though it can only be 4.32. For such a formula, rule 8 goes by that wider range. Narrowing it would change verdicts and caveats too.
+
 ## Rules that must always hold
 1. A result is called within my limit only if every value it could have is within it, and over only if every value is over.
 2. A reading below detection is never shown as zero, nor counted as zero in a total.
@@ -8,6 +11,7 @@
 5. A report that I was given never changes, and nobody can alter or erase a reading.
 6. No other client sees my reports.
 7. Only the quality manager changes a method, a total or a limit, and only staff enter readings.
+8. A result is one number exactly when every value that it could have rounds to that number, except that only an exact zero is shown as zero.
 
 ## Other rules
 Readings
@@ -21,7 +25,8 @@ Readings
 - Any staff member may withdraw a reading, with a reason. It then counts for nothing, and stays on record.
 
 Results
-- A result is one number if all of its values round to it. Otherwise its ends are rounded outward, and it reads "<5", "<=5", ">5", ">=5" or "4 to 5". It's null if nothing is known.
+- An end that a result can't reach isn't one of its values. So to one place, 4.3 plus "<0.05" is "4.3", however ties are broken.
+- If a result isn't one number, its ends are rounded outward, and it reads "<5", "<=5", ">5", ">=5" or "4 to 5". It's null if nothing is known.
 - Only an exact zero is shown as zero, so 0.004 to two places is "<0.01".
 - A total that might divide by zero, as by something that wasn't detected, is null and undetermined.
 - A result's `caveats` say if it rests on a `missing_reading` or `conflicting_readings`, or `may_divide_by_zero`. A report may be issued with them.

@@ -84,7 +84,8 @@ The report has chloroform as `80` and bromoform as `<0.50`. Their total is `79.8
   readings that count all allow, or else it's marked as a conflict and has all that any of them allows.
 - **Reported values.** A single number is the exact value, correctly rounded to the places shown. A
   bound or a range has every value that the result could have. A result that could be above zero is
-  never reported as zero.
+  never reported as zero. With decimal places, if every value in the range that was worked out rounds
+  to one number other than zero, that number is reported.
 - **Records.** No route changes or removes a test's revision, a sample, a reading, a withdrawal or a
   report. A report belongs to its sample's client, and a saved one can only be read for staff or that
   client's people. These trust the library's store and sign-in.
@@ -94,8 +95,11 @@ The report has chloroform as `80` and bromoform as `<0.50`. Their total is `79.8
 - The proofs are about the calculations in src/core. Finding a sample's readings, definitions and
   limits for them is only tested. So are reading numbers and formulas from text, writing one total
   out inside another, counting significant figures, and writing a reported value as text.
-- That a result is no vaguer than it has to be is only tested. test/model.py compares 2,200 random
-  results from the built server with a plain model.
+- With significant figures, it's only tested that a result is one number whenever all of its values
+  round to it. So is showing an exact zero as zero.
+- That a range is no wider than it has to be is only tested, and may not hold if a formula mentions
+  a method twice. test/model.py compares 4,400 random results from the built server with a plain
+  model.
 - That only a manager changes definitions, limits and people, and only staff work on samples, is
   checked on every change, and tested for each route.
 - Crashes, a failing disk and callers who act at once are tested by simulation. test/largest.py runs
