@@ -91,6 +91,7 @@ fn define(manager: Manager, request: Request, code: Str, definition: Definition)
     "must be a letter and then up to 63 letters, digits or underscores",
   )
   database.write(request, manager.caller, (state, tx) => {
+    roles.confirm(tx, :manager)
     latest = state.latest_revision(code)
     if state.tests.get((code, latest)) is some(previous) {
       if previous.definition == definition {

@@ -29,6 +29,7 @@ fn list(_: Staff, request: Request, wanted: Wanted) -> Listing<ClientView> {
 
 fn create(manager: Manager, request: Request, new: NewClient) -> Response {
   database.write(request, manager.caller, (state, tx) => {
+    roles.confirm(tx, :manager)
     id = tx.new_id()
     state.clients.insert(id, Client { name: new.name })
     Created(ClientView { id, name: new.name }).respond()
@@ -61,6 +62,7 @@ fn set_limit(
   new: NewLimit,
 ) -> Response {
   database.write(request, manager.caller, (state, tx) => {
+    roles.confirm(tx, :manager)
     if not state.clients.has(client) or state.definition(code) is none { fail error.not_found() }
     row = ClientLimit { limit: new.limit, defined: Signature(tx) }
     state.limits.put((client, code), row)
@@ -69,7 +71,8 @@ fn set_limit(
 }
 
 fn remove_limit(manager: Manager, request: Request, client: Str, code: Str) -> Response {
-  database.write(request, manager.caller, (state, _) => {
+  database.write(request, manager.caller, (state, tx) => {
+    roles.confirm(tx, :manager)
     _ = error.found(state.limits.get((client, code)))
     state.limits.remove((client, code))
     http.empty(204)

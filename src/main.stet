@@ -25,6 +25,9 @@ import ./state { database }
 // claim and the two in access.stet.
 claim never uses private_rows.read_as except [access.viewer_for]
 
+// Roles are kept by the library, where `State.rules` doesn't look. No other route gives one out.
+claim never uses members.set_role except [people.invite, members.add_admin_from_env]
+
 fn add_routes(edit router: http.Router<Text>) {
   accounts.add_routes(edit router)
   people.add_routes(edit router)

@@ -49,6 +49,7 @@ data Invitation is Json { name: Text, role: Role, client: Text? }
 fn invite(manager: Manager, request: Request, new: Invitation) -> Response {
   token = auth.new_token()
   database.write(request, manager.caller, (state, tx) => {
+    roles.confirm(tx, :manager)
     if new.client is some(client) {
       _ = error.check_field("client", state.clients.get(client), "isn't a client's id")
     }
@@ -66,6 +67,7 @@ fn invite(manager: Manager, request: Request, new: Invitation) -> Response {
 // A manager may remove another manager, but not themselves, so that one is always left.
 fn remove(manager: Manager, request: Request, id: Str) -> Response {
   database.write(request, manager.caller, (state, tx) => {
+    roles.confirm(tx, :manager)
     if id == tx.user_id {
       fail error.conflict("You can't remove yourself.", code: "own_account")
     }

@@ -47,6 +47,7 @@ data NewReading is Json { method: Code, value: Observation, dilution: Dilution =
 
 fn enter(staff: Staff, request: Request, id: Str, new: NewReading) -> Response {
   database.write(request, staff.caller, (state, tx) => {
+    roles.confirm(tx, :analyst)
     sample = error.found(state.samples.get(id))
     range = error.check_field(
       "method",
@@ -92,6 +93,7 @@ data NewWithdrawal is Json { reason: Reason }
 
 fn withdraw(staff: Staff, request: Request, id: Str, reading: Str, new: NewWithdrawal) -> Response {
   database.write(request, staff.caller, (state, tx) => {
+    roles.confirm(tx, :analyst)
     key: (Text, Text) = (id, reading)
     (sample, entry) = (error.found(state.samples.get(id)), error.found(state.readings.get(key)))
     if state.withdrawals.has(key) {

@@ -42,6 +42,7 @@ fn view(state: State, key: ReportKey, report: Report) -> ReportView {
 // Saves the sample's results as a new edition, unless the latest one says the same.
 fn issue(staff: Staff, request: Request, id: Str) -> Response {
   database.write(request, staff.caller, (state, tx) => {
+    roles.confirm(tx, :analyst)
     sample = error.found(state.samples.get(id))
     viewer = access.viewer_for(state, staff.caller, sample.client)
     report = Report {

@@ -44,6 +44,7 @@ data NewSample is Json { client: Text, label: Name, tests: TestList }
 
 fn register(staff: Staff, request: Request, new: NewSample) -> Response {
   database.write(request, staff.caller, (state, tx) => {
+    roles.confirm(tx, :analyst)
     _ = error.check_field("client", state.clients.get(new.client), "isn't a client's id")
     sample = Sample {
       client: new.client,

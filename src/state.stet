@@ -150,14 +150,16 @@ pub State is saved_state.Stored {
       and invitees.all_changes(before.invitees, (_, _, _) => is_manager)
       and tests.all_changes(before.tests, (_, _, _) => is_manager)
       and limits.all_changes(before.limits, (_, _, _) => is_manager)
-    tx.guard_rule("only a manager sets up the laboratory", managed)
+    kept_managed = tx.keeps_rule("only a manager sets up the laboratory", managed)
+    proved require kept_managed
 
     is_staff = tx.role >= roles.analyst
     staffed = samples.all_changes(before.samples, (_, _, _) => is_staff)
       and readings.all_changes(before.readings, (_, _, _) => is_staff)
       and withdrawals.all_changes(before.withdrawals, (_, _, _) => is_staff)
       and reports.all_changes(before.reports, (_, _, _) => is_staff)
-    tx.guard_rule("only staff work on samples", staffed)
+    kept_staffed = tx.keeps_rule("only staff work on samples", staffed)
+    proved require kept_staffed
 
     records_are_fixed = tests.all_old_rows(before.tests, _ => false)
       and samples.all_old_rows(before.samples, _ => false)

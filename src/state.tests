@@ -25,6 +25,13 @@ fn entry(text: Str) -> Entry {
 
 fn withdrawal() -> Withdrawal { Withdrawal { reason: "Wrong vial", withdrawn: signed() } }
 
+fn limit(text: Str) -> ClientLimit {
+  ClientLimit {
+    limit: Limit { amount: examples.amount(text), is_strict: false },
+    defined: signed(),
+  }
+}
+
 fn report(owner: Str) -> Private<Report> {
   Private(owner, Report { label: "Tap", results: [], issued: signed() })
 }
@@ -32,6 +39,7 @@ fn report(owner: Str) -> Private<Report> {
 fn example() -> State {
   var state = State {}
   state.tests.insert(("total", 1), revision("1"))
+  state.limits.insert(("farm", "total"), limit("10"))
   state.samples.insert("s1", sample("farm"))
   state.readings.insert(("s1", "r1"), entry("12"))
   state.withdrawals.insert(("s1", "r1"), withdrawal())
@@ -67,20 +75,18 @@ test "only a manager revises a test, and nobody alters an earlier revision" {
   expect not is_allowed(rank, state => state.tests.remove(("total", 1)))
 }
 
-test "only a manager sets a limit" {
+test "only a manager sets, changes or removes a limit" {
   rank = each(0..=2)
-  row = ClientLimit {
-    limit: Limit { amount: examples.amount("10"), is_strict: false },
-    defined: signed(),
-  }
-
-  expect is_allowed(rank, state => state.limits.put(("farm", "total"), row)) == (rank == 2)
+  expect is_allowed(rank, state => state.limits.put(("town", "total"), limit("10"))) == (rank == 2)
+  expect is_allowed(rank, state => state.limits.put(("farm", "total"), limit("20"))) == (rank == 2)
+  expect is_allowed(rank, state => state.limits.remove(("farm", "total"))) == (rank == 2)
 }
 
 test "only staff register a sample, and nobody alters one" {
   rank = each(0..=2)
   expect is_allowed(rank, state => state.samples.insert("s2", sample("farm"))) == (rank >= 1)
   expect not is_allowed(rank, state => state.samples.put("s1", sample("town")))
+  expect not is_allowed(rank, state => state.samples.remove("s1"))
 }
 
 test "only staff enter or withdraw a reading, and nobody undoes either" {
@@ -102,4 +108,5 @@ test "only staff issue a report, to its sample's client, and nobody alters one" 
 
   altered = Private("farm", Report { label: "Well", results: [], issued: signed() })
   expect not is_allowed(rank, state => state.reports.put(("farm", "s1", 1), altered))
+  expect not is_allowed(rank, state => state.reports.remove(("farm", "s1", 1)))
 }
