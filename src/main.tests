@@ -4,8 +4,8 @@ import server/access_test { Customer }
 import server/request_search
 import server/scenarios { Reply }
 import ./scenes {
-  Lab, add_client, joined, log_in, post_sample, put_limit, put_method, put_total, set_up_lab,
-  with_server,
+  Lab, add_client, joined, log_in, post_sample, put_limit, put_method, put_total, renew_password,
+  set_up_lab, with_server,
 }
 
 with scenarios
@@ -23,8 +23,8 @@ fn set_up_customer(name: Str) -> Customer {
   _ = lab.enter("lead", "<0.5", dilution: "10")
   _ = lab.issue()
 
-  (person, spare) =
-    (joined(manager, name, "client", client), joined(manager, "{name}-spare", "client", client))
+  person = renew_password(joined(manager, name, "client", client), name)
+  spare = joined(manager, "{name}-spare", "client", client)
   removal = manager.new_request("DELETE", "/people/{spare.get("/me").text_at("id")}", "")
   Customer {
     people: [person],

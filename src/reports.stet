@@ -65,26 +65,15 @@ fn issue(staff: Staff, request: Request, id: Str) -> Response {
   })
 }
 
-// Lists the latest edition for each sample, with the newest sample first.
 fn list(
   caller: SignedIn<Text>,
   request: Request,
   client: Str,
   wanted: Wanted,
 ) -> Listing<ReportView> {
-  database.read(request, state => {
-    viewer = access.viewer_for(state, caller, client)
-    reports = state.reports.all().under(client).reversed()
-    page = reports.page(wanted.from, wanted.limit, (key, stored) => {
-      report = view(state, key, try viewer.read(stored))
-      if report.is_superseded { none } else { report }
-    })
-
-    paging.listing(page)
-  })
+  database.read(request, state => latest_reports(state, caller, client, wanted))
 }
 
-// Lists all of one sample's editions, with the latest first.
 fn list_editions(
   caller: SignedIn<Text>,
   request: Request,
@@ -92,16 +81,76 @@ fn list_editions(
   sample: Str,
   wanted: Wanted,
 ) -> Listing<ReportView> {
-  database.read(request, state => {
-    viewer = access.viewer_for(state, caller, client)
-    if state.latest_edition(client, sample) == 0 { fail error.not_found() }
-    editions = state.reports.all().under((client, sample)).reversed()
-    paging.listing(
-      editions.page(
-        wanted.from,
-        wanted.limit,
-        (key, stored) => view(state, key, try viewer.read(stored)),
-      )
+  database.read(request, state => editions_of(state, caller, client, sample, wanted))
+}
+
+// Lists the latest edition for each sample, with the newest sample first.
+fn latest_reports(
+  state: State,
+  caller: SignedIn<Text>,
+  client: Str,
+  wanted: Wanted,
+) -> Listing<ReportView> {
+  claim if is_outsider(state, caller, client) {
+    fails refusal and identical(refusal, error.not_found())
+  }
+
+  claim if not is_outsider(state, caller, client) and state.clients.has(client) { succeeds }
+  claim if succeeds {
+    every shown in result.items { is_saved_for(state, client, shown) }
+  }
+
+  viewer = access.viewer_for(state, caller, client)
+  reports = state.reports.all().under(client).reversed()
+  paging.listing(
+    reports.page(
+      wanted.from,
+      wanted.limit,
+      (key, stored) => view_if_latest(state, key, try viewer.read(stored)),
     )
-  })
+  )
+}
+
+fn view_if_latest(state: State, key: ReportKey, report: Report) -> ReportView? {
+  shown = view(state, key, report)
+  if shown.is_superseded { none } else { shown }
+}
+
+// Lists all of one sample's editions, with the latest first.
+fn editions_of(
+  state: State,
+  caller: SignedIn<Text>,
+  client: Str,
+  sample: Str,
+  wanted: Wanted,
+) -> Listing<ReportView> {
+  claim if is_outsider(state, caller, client) {
+    fails refusal and identical(refusal, error.not_found())
+  }
+
+  claim if succeeds {
+    every shown in result.items { is_saved_for(state, client, shown) }
+  }
+
+  viewer = access.viewer_for(state, caller, client)
+  if state.latest_edition(client, sample) == 0 { fail error.not_found() }
+  editions = state.reports.all().under((client, sample)).reversed()
+  paging.listing(
+    editions.page(
+      wanted.from,
+      wanted.limit,
+      (key, stored) => view(state, key, try viewer.read(stored)),
+    )
+  )
+}
+
+// An outsider always gets the same refusal, so it tells them nothing about what's saved. This reads
+// the table itself, so that a mistake in `client_of` can't change the rule along with the code.
+spec fn is_outsider(state: State, caller: SignedIn<Text>, client: Str) -> Bool {
+  caller.role < roles.analyst
+    and not (state.invitees.row(caller.id) is some(person) and person.client == client)
+}
+
+spec fn is_saved_for(state: State, client: Str, shown: ReportView) -> Bool {
+  state.reports.row((shown.client, shown.sample, shown.edition))?.owner == client
 }

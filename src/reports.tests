@@ -1,6 +1,9 @@
 import tasks
-import server/scenarios { kill, start }
-import ./scenes { add_client, joined, put_limit, set_up_lab, with_server }
+import server/scenarios { anonymous, kill, start }
+import server/two_worlds
+import ./scenes {
+  Lab, add_client, joined, post_sample, put_limit, renew_password, set_up_lab, with_server,
+}
 
 with scenarios
 
@@ -21,6 +24,25 @@ test "a client sees a result once it's issued, and no other client does" {
     tom = joined(lab.manager, "tom", "client", town)
     expect tom.get(path).status() == 404 and tom.get("{path}/{lab.sample}").status() == 404
     expect tom.get("/clients/{town}/reports/{lab.sample}").status() == 404
+  })
+}
+
+test "another client can't tell that a report was issued, even from its own later reports" {
+  set_time_limit(120s)
+  two_worlds.run(with_server, worlds => {
+    lab = set_up_lab()
+    town = add_client(lab.manager, "Town Works")
+    fay = joined(lab.manager, "fay", "client", lab.farm)
+    tom = renew_password(joined(lab.manager, "tom", "client", town), "tom")
+    _ = lab.enter("lead", "12")
+    _ = worlds.secretly(owner: fay, outsiders: [tom, anonymous()], () => lab.issue())
+
+    for _ in 0..2 {
+      sample = post_sample(lab.analyst, town, ["lead"]).text_at("id")
+      expect Lab { ..lab, sample }.issue().status() == 201
+    }
+
+    worlds.also_get(["/clients/{town}/reports?limit=1", "/clients/{town}/reports/{lab.sample}"])
   })
 }
 

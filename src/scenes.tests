@@ -35,6 +35,12 @@ pub fn joined(manager: TestClient, name: Str, role: Str, client: Str? = none) ->
   log_in(name)
 }
 
+// Has someone set their password again, and returns them with their new session.
+pub fn renew_password(person: TestClient, name: Str) -> TestClient {
+  body = json.object().put("password", "{name} password").put("new_password", "{name} password")
+  as_user(name).with_login(person.post("/password", body.finish()))
+}
+
 pub fn add_client(manager: TestClient, name: Str) -> Text {
   manager.post("/clients", json.object().put("name", name).finish()).text_at("id")
 }
