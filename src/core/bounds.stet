@@ -20,9 +20,23 @@ pub spec fn is_under(x: Rational, high: End?) -> Bool {
 
 pub spec fn Bounds.could_be(self, x: Rational) -> Bool { is_over(x, @low) and is_under(x, @high) }
 
+pub spec fn Bounds.has_a_value(self) -> Bool {
+  any x: Rational { @could_be(x) }
+}
+
 pub spec fn Bounds.reaches_above_zero(self) -> Bool {
   end = @high else return true
   end.at.value().top > 0
+}
+
+// One of the range's values, unless it has none.
+spec fn Bounds.example(self) -> Rational {
+  match (@low, @high) {
+    (some(low), some(high)) => low.at.value().toward(high.at.value())
+    (some(low), none) => low.at.value().plus(Rational { top: 1, bottom: 1 })
+    (none, some(high)) => high.at.value().plus(Rational { top: -1, bottom: 1 })
+    (none, none) => Rational { top: 0, bottom: 1 }
+  }
 }
 
 pub fn including(at: Fraction) -> End { End { at, is_included: true } }
@@ -89,9 +103,7 @@ pub fn Bounds.overlap(take self, other: Bounds) -> Bounds {
 }
 
 pub fn Bounds.is_empty(self) -> Bool {
-  claim every x: Rational {
-    if result { not @could_be(x) }
-  }
+  claim result == not @has_a_value() by { prove result or @could_be(@example()) }
 
   low = @low else return false
   high = @high else return false
@@ -144,4 +156,51 @@ pub proof fn high_end_is_tight(known: Bounds, x: Rational, ceiling: Rational) {
 
   // The range would have this value, if its high end were over `ceiling`.
   prove if ceiling.is_below(over) { not known.could_be(over) }
+}
+
+// If a range ends after `end`, then one of its values is over it.
+pub proof fn has_value_over(known: Bounds, end: End) {
+  claim if known.has_a_value() and not ends_by(known.high, end) {
+    any y: Rational { known.could_be(y) and not is_under(y, end) }
+  }
+
+  prove every x: Rational {
+    if known.could_be(x) and not ends_by(known.high, end) {
+      any y: Rational { known.could_be(y) and not is_under(y, end) }
+    }
+  } by {
+    if every y: Rational { not known.could_be(y) or is_under(y, end) } {
+      high_end_is_tight(known, x, end.at.value())
+      if known.high is some(high) {
+        if known.low is some(low) {
+          rational.order_is_transitive(low.at.value(), x, high.at.value())
+        }
+
+        prove if high.is_included { known.could_be(high.at.value()) }
+      }
+    }
+  }
+}
+
+pub proof fn has_value_under(known: Bounds, end: End) {
+  claim if known.has_a_value() and not starts_from(known.low, end) {
+    any y: Rational { known.could_be(y) and not is_over(y, end) }
+  }
+
+  prove every x: Rational {
+    if known.could_be(x) and not starts_from(known.low, end) {
+      any y: Rational { known.could_be(y) and not is_over(y, end) }
+    }
+  } by {
+    if every y: Rational { not known.could_be(y) or is_over(y, end) } {
+      low_end_is_tight(known, x, end.at.value())
+      if known.low is some(low) {
+        if known.high is some(high) {
+          rational.order_is_transitive(low.at.value(), x, high.at.value())
+        }
+
+        prove if low.is_included { known.could_be(low.at.value()) }
+      }
+    }
+  }
 }

@@ -21,9 +21,18 @@ pub fn Limit.judge(self, known: Bounds) -> Verdict {
     if result is :over and known.could_be(x) { not @allows(x) }
   }
 
-  at = @amount.fraction()
-  if bounds.ends_by(known.high, End { at, is_included: not @is_strict }) { return :within }
-  if bounds.starts_from(known.low, End { at, is_included: @is_strict }) { return :over }
+  // The client isn't left in doubt unless the result really could be on either side.
+  claim if result is :undetermined and known.has_a_value() {
+    (any x: Rational { known.could_be(x) and @allows(x) })
+      and any x: Rational { known.could_be(x) and not @allows(x) }
+  }
+
+  last_within = End { at: @amount.fraction(), is_included: not @is_strict }
+  first_over = End { at: @amount.fraction(), is_included: @is_strict }
+  proof bounds.has_value_over(known, last_within)
+  proof bounds.has_value_under(known, first_over)
+  if bounds.ends_by(known.high, last_within) { return :within }
+  if bounds.starts_from(known.low, first_over) { return :over }
   :undetermined
 }
 
