@@ -30,7 +30,7 @@ pub spec fn Bounds.reaches_above_zero(self) -> Bool {
 }
 
 // One of the range's values, unless it has none.
-spec fn Bounds.example(self) -> Rational {
+pub spec fn Bounds.example(self) -> Rational {
   match (@low, @high) {
     (some(low), some(high)) => low.at.value().toward(high.at.value())
     (some(low), none) => low.at.value().plus(Rational { top: 1, bottom: 1 })

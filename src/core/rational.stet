@@ -11,6 +11,10 @@ pub spec fn Rational.is_below(self, other: Rational) -> Bool {
   @top * other.bottom < other.top * @bottom
 }
 
+pub spec fn Rational.equals(self, other: Rational) -> Bool {
+  @top * other.bottom == other.top * @bottom
+}
+
 pub spec fn Rational.negated(self) -> Rational { Rational { top: -@top, bottom: @bottom } }
 
 pub spec fn Rational.plus(self, other: Rational) -> Rational {

@@ -99,6 +99,22 @@ pub fn MeasuringRange.quantifies(self, reading: Reading) -> Bool {
   @supported(reading.observed).mark is :plain
 }
 
+// Whether the undiluted sample could have the value `x`, going by this reading alone.
+pub spec fn MeasuringRange.allows(self, reading: Reading, x: Rational) -> Bool {
+  (mark, shown) = (reading.observed.mark, reading.observed.amount.value())
+  (low, high, dilution) = (@low.value(), @high.value(), reading.dilution.value())
+  if mark is not :greater_than and shown.is_below(low) {
+    return x.top >= 0 and x.is_below(low.times(dilution))
+  }
+
+  if mark is not :less_than and high.is_below(shown) { return high.times(dilution).is_below(x) }
+  match mark {
+    :plain => x.equals(shown.times(dilution))
+    :less_than => x.top >= 0 and x.is_below(shown.times(dilution))
+    :greater_than => shown.times(dilution).is_below(x)
+  }
+}
+
 // Returns the values that the undiluted sample could have.
 pub fn MeasuringRange.meaning(self, reading: Reading) -> Bounds {
   spec mark = reading.observed.mark
@@ -134,7 +150,9 @@ pub fn MeasuringRange.meaning(self, reading: Reading) -> Bounds {
     }
   }
 
+  claim every x: Rational { result.could_be(x) == @allows(reading, x) }
   claim result.reaches_above_zero()
+  claim result.has_a_value() by { prove result.could_be(result.example()) }
 
   observed = @supported(reading.observed)
   at = observed.amount.fraction().times(reading.dilution.fraction())

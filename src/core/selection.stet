@@ -15,35 +15,66 @@ spec fn counts(range: MeasuringRange, readings: [Reading], reading: Reading) -> 
   }
 }
 
-// If the readings that count agree, the result is what they all allow. If they don't, nothing says
-// which is wrong, so it has all that any of them allows. With no readings, it's anything from zero
-// up.
+pub spec fn all_allow(range: MeasuringRange, readings: [Reading], x: Rational) -> Bool {
+  x.top >= 0 and every reading in readings {
+    not counts(range, readings, reading) or range.allows(reading, x)
+  }
+}
+
+pub spec fn conflict(range: MeasuringRange, readings: [Reading]) -> Bool {
+  not any x: Rational { all_allow(range, readings, x) }
+}
+
+// Whether the sample could have the value `x`. If the readings that count conflict, nothing says
+// which is wrong, so any of them may be right.
+pub spec fn could_be(range: MeasuringRange, readings: [Reading], x: Rational) -> Bool {
+  if not conflict(range, readings) { return all_allow(range, readings, x) }
+  any reading in readings {
+    counts(range, readings, reading) and range.allows(reading, x)
+  }
+}
+
+// With no readings, the result is anything from zero up.
 pub fn pick(range: MeasuringRange, readings: [Reading]) -> Finding {
+  claim result.is_conflict == conflict(range, readings)
   claim every x: Rational {
-    if not result.is_conflict {
-      result.known.could_be(x)
-        == (x.top >= 0 and every reading in readings {
-          not counts(range, readings, reading) or range.meaning(reading).could_be(x)
-        })
-    }
+    if not result.is_conflict { result.known.could_be(x) == all_allow(range, readings, x) }
   }
 
   claim every x: Rational {
-    every reading in readings {
-      if result.is_conflict
-          and counts(range, readings, reading)
-          and range.meaning(reading).could_be(x) {
-        result.known.could_be(x)
+    if could_be(range, readings, x) { result.known.could_be(x) }
+  }
+
+  // A conflict makes the result no wider than the readings that count.
+  claim if result.is_conflict {
+    (any reading in readings {
+      counts(range, readings, reading) and range.meaning(reading).low == result.known.low
+    })
+      and any reading in readings {
+        counts(range, readings, reading) and range.meaning(reading).high == result.known.high
       }
-    }
   }
 
-  claim result.known.reaches_above_zero()
+  claim result.known.reaches_above_zero() and result.known.has_a_value()
+  claim every at in result.used {
+    0 <= at < readings.size and counts(range, readings, readings[at])
+  }
 
   counted = counted_readings(range, readings)
   meanings = counted.map(at => range.meaning(readings[at]))
   agreed = overlap_of(meanings)
+  prove every x: Rational { agreed.could_be(x) == all_allow(range, readings, x) }
   if agreed.is_empty() {
+    prove conflict(range, readings)
+    prove every reading in readings {
+      if counts(range, readings, reading) {
+        any each in meanings {
+          every x: Rational { each.could_be(x) == range.allows(reading, x) }
+        }
+      }
+    }
+
+    prove meanings[0].has_a_value()
     return Finding { known: cover_of(meanings), is_conflict: true, used: counted }
   }
 
@@ -103,6 +134,9 @@ fn cover_of(meanings: [Bounds]) -> Bounds {
     }
   }
 
+  claim if meanings[0].has_a_value() { result.has_a_value() }
+  claim (any each in meanings { each.low == result.low })
+    and any each in meanings { each.high == result.high }
   claim if every each in meanings { each.reaches_above_zero() } { result.reaches_above_zero() }
 
   var known = meanings[0]
