@@ -1,5 +1,6 @@
 // The value that a client is shown. This is the only place where anything is rounded.
 import ./bounds { Bounds, End }
+import ./numeral { Numeral }
 import ./rational { Rational }
 import ./rounding { Rounded, Rounding, Ties }
 
@@ -15,7 +16,7 @@ pub type Reported =
 // Whether a client who reads this has been told the truth, if the value is really `x`.
 pub spec fn Reported.is_true_of(self, x: Rational, ties: Round) -> Bool {
   match self {
-    :number(shown) => shown.comes_from(x, ties)
+    :number(shown) => shown.numeral().comes_from(x, ties)
     :less_than(high) => x.is_below(high.value())
     :at_most(high) => x.is_at_most(high.value())
     :greater_than(low) => low.value().is_below(x)
@@ -34,8 +35,8 @@ pub spec fn Reported.says_none_is_there(self) -> Bool {
 }
 
 // Whether the range has a value, and each one that it has rounds to `shown`.
-pub spec fn all_round_to(known: Bounds, shown: Rounded, ties: Round) -> Bool {
-  (any x: Rational { known.could_be(x) }) and every x: Rational {
+pub spec fn all_round_to(known: Bounds, shown: Numeral, ties: Round) -> Bool {
+  known.has_a_value() and every x: Rational {
     if known.could_be(x) { shown.comes_from(x, ties) }
   }
 }
@@ -50,11 +51,11 @@ pub fn report(known: Bounds, rule: Rounding) -> Reported {
   claim if known.reaches_above_zero() { not result.says_none_is_there() }
 
   // A client isn't given a range where the laboratory knows the number.
-  claim every shown: Rounded {
+  claim every shown: Numeral {
     if rule.has_places_of(shown)
         and shown.value().top != 0
         and all_round_to(known, shown, rule.ties.mode) {
-      result is :number(number) and number.is_same_as(shown)
+      result is :number(number) and number.numeral() == shown
     }
   }
 
@@ -76,18 +77,20 @@ pub fn report(known: Bounds, rule: Rounding) -> Reported {
 // Only a value that's exactly zero is shown as zero.
 fn single_number(known: Bounds, rule: Rounding) -> Rounded? {
   claim every x: Rational {
-    if known.could_be(x) and result is some(shown) { shown.comes_from(x, rule.ties.mode) }
+    if known.could_be(x) and result is some(shown) { shown.numeral().comes_from(x, rule.ties.mode) }
   } by {
-    if result is some(shown) { values_round_as_ends_do(known, shown, rule.ties, x) }
+    if result is some(shown) {
+      values_round_as_ends_do(known, shown.numeral(), rule.ties, x)
+    }
   }
 
   claim if known.reaches_above_zero() and result is some(shown) { shown.value().top != 0 }
 
-  claim every shown: Rounded {
+  claim every shown: Numeral {
     if rule.has_places_of(shown)
         and shown.value().top != 0
         and all_round_to(known, shown, rule.ties.mode) {
-      result is some(number) and number.is_same_as(shown)
+      result is some(number) and number.numeral() == shown
     }
   } by {
     prove every x: Rational {
@@ -97,8 +100,18 @@ fn single_number(known: Bounds, rule: Rounding) -> Rounded? {
     }
 
     if known.low is some(first) and known.high is some(last) {
-      rounding.has_one_result(rule, first.at, mode_at_low(first, rule.ties), shown)
-      rounding.has_one_result(rule, last.at, mode_at_high(last, rule.ties), shown)
+      numeral.has_one_result(
+        first.at.value(),
+        mode_at_low(first, rule.ties),
+        shown,
+        rule.apply(first.at, mode_at_low(first, rule.ties)).numeral(),
+      )
+      numeral.has_one_result(
+        last.at.value(),
+        mode_at_high(last, rule.ties),
+        shown,
+        rule.apply(last.at, mode_at_high(last, rule.ties)).numeral(),
+      )
     }
   }
 
@@ -154,27 +167,27 @@ pub fn Reported.words(self) -> Text? {
   }
 }
 
-spec fn ends_round_to(known: Bounds, shown: Rounded, ties: Ties) -> Bool {
+spec fn ends_round_to(known: Bounds, shown: Numeral, ties: Ties) -> Bool {
   known.low is some(low)
     and shown.comes_from(low.at.value(), mode_at_low(low, ties))
     and known.high is some(high)
     and shown.comes_from(high.at.value(), mode_at_high(high, ties))
 }
 
-proof fn values_round_as_ends_do(known: Bounds, shown: Rounded, ties: Ties, x: Rational) {
+proof fn values_round_as_ends_do(known: Bounds, shown: Numeral, ties: Ties, x: Rational) {
   require known.could_be(x), ends_round_to(known, shown, ties)
   claim shown.comes_from(x, ties.mode)
 
-  rounding.lies_between_ties(shown, x, ties.mode)
+  numeral.lies_between_ties(shown, x, ties.mode)
   if known.low is some(low) and known.high is some(high) {
-    rounding.lies_between_ties(shown, low.at.value(), mode_at_low(low, ties))
-    rounding.lies_between_ties(shown, high.at.value(), mode_at_high(high, ties))
+    numeral.lies_between_ties(shown, low.at.value(), mode_at_low(low, ties))
+    numeral.lies_between_ties(shown, high.at.value(), mode_at_high(high, ties))
     rational.order_is_transitive(shown.tie_below(), low.at.value(), x)
     rational.order_is_transitive(x, high.at.value(), shown.tie_above())
   }
 }
 
-proof fn ends_round_as_values_do(known: Bounds, shown: Rounded, ties: Ties, x: Rational) {
+proof fn ends_round_as_values_do(known: Bounds, shown: Numeral, ties: Ties, x: Rational) {
   require known.could_be(x), all_round_to(known, shown, ties.mode)
   claim ends_round_to(known, shown, ties)
 
@@ -183,14 +196,14 @@ proof fn ends_round_as_values_do(known: Bounds, shown: Rounded, ties: Ties, x: R
       shown.tie_below().is_at_most(y) and y.is_at_most(shown.tie_above())
     }
   } by {
-    rounding.lies_between_ties(shown, y, ties.mode)
+    numeral.lies_between_ties(shown, y, ties.mode)
   }
 
   bounds.low_end_is_tight(known, x, shown.tie_below())
   bounds.high_end_is_tight(known, x, shown.tie_above())
   if known.low is some(low) and known.high is some(high) {
-    rounding.lies_between_ties(shown, low.at.value(), mode_at_low(low, ties))
-    rounding.lies_between_ties(shown, high.at.value(), mode_at_high(high, ties))
+    numeral.lies_between_ties(shown, low.at.value(), mode_at_low(low, ties))
+    numeral.lies_between_ties(shown, high.at.value(), mode_at_high(high, ties))
     rational.order_is_transitive(low.at.value(), x, high.at.value())
     rational.order_is_transitive(low.at.value(), x, shown.tie_above())
     rational.order_is_transitive(shown.tie_below(), x, high.at.value())
