@@ -30,7 +30,7 @@ pub fn assess(
 
   claim every truth: Map<Text, Fraction> {
     if is_possible(truth, inputs) and result.reported is not :unknown {
-      true_value(formula, truth) is some(x) and result.reported.is_true_of(x, rounding.ties.mode)
+      true_value(formula, truth) is some(x) and result.reported.is_true_of(x, rounding)
     }
   }
 

@@ -115,3 +115,65 @@ pub proof fn carry_drops_a_zero(
   prove tenth.comes_from(x, mode)
   numeral.has_one_result(x, mode, tenth, coarse)
 }
+
+// Numbers just under 10 have one more place than 10 has, so the tie on that side is a finer one.
+pub spec fn lower_edge(count: Int, shown: Numeral) -> Numeral {
+  if shown.units == power(10, count - 1) { shown.finer() } else { shown }
+}
+
+pub spec fn upper_edge(count: Int, shown: Numeral) -> Numeral {
+  if shown.units == -power(10, count - 1) { shown.finer() } else { shown }
+}
+
+pub proof fn lies_between_ties(count: Int, shown: Numeral, x: Rational, mode: Round) {
+  require count >= 1, has_digits(shown.units, count), mode is :half_even | :half_up | :half_down
+  claim (shown.comes_from(x, mode) and gives(count, x, mode, shown))
+    == (lower_edge(count, shown).is_high_enough(x, mode)
+      and upper_edge(count, shown).is_low_enough(x, mode))
+
+  spec coarse = scaled(x, shown.places)
+  spec fine = scaled(x, shown.places + 1)
+  numeral.one_more_place(x, shown.places)
+  numeral.ties_when_scaled(shown, x, mode)
+  numeral.ties_when_scaled(shown.finer(), x, mode)
+  prove power(10, count) == 10 * power(10, count - 1)
+  prove (x.top > 0) == (coarse.top > 0) and (x.top < 0) == (coarse.top < 0)
+  prove if shown.units.abs() > power(10, count - 1) {
+    (shown.units.abs() - 1) * coarse.bottom >= power(10, count - 1) * coarse.bottom
+  }
+
+  prove (shown.units.abs() + 1) * coarse.bottom <= power(10, count) * coarse.bottom
+  prove if shown.units.abs() > power(10, count - 1) {
+    not is_rounded_at_last(count, x, mode, shown.finer())
+  }
+}
+
+// At any later place, `x` has more digits.
+proof fn grows_with_places(x: Rational, count: Int, places: Int, later: Int) {
+  require count >= 1, ends_at(x, count, places), places < later
+  claim scaled(x, later).top.abs() >= power(10, count) * scaled(x, later).bottom
+  decreases later - places
+
+  numeral.one_more_place(x, later - 1)
+  if places + 1 < later { grows_with_places(x, count, places, later - 1) }
+}
+
+proof fn ends_at_one_place(x: Rational, count: Int, a: Int, b: Int) {
+  require count >= 1
+  claim if ends_at(x, count, a) and ends_at(x, count, b) { a == b }
+
+  if ends_at(x, count, a) and a < b { grows_with_places(x, count, a, b) }
+  if ends_at(x, count, b) and b < a { grows_with_places(x, count, b, a) }
+}
+
+pub proof fn has_one_result(count: Int, x: Rational, mode: Round, a: Numeral, b: Numeral) {
+  require count >= 1, gives(count, x, mode, a), gives(count, x, mode, b)
+  claim a == b
+
+  if x.top != 0 {
+    first = if is_rounded_at_last(count, x, mode, a) { a } else { a.finer() }
+    second = if is_rounded_at_last(count, x, mode, b) { b } else { b.finer() }
+    ends_at_one_place(x, count, first.places, second.places)
+    numeral.has_one_result(x, mode, first, second)
+  }
+}

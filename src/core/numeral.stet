@@ -65,3 +65,16 @@ pub proof fn lies_between_ties(shown: Numeral, x: Rational, mode: Round) {
 pub proof fn has_one_result(x: Rational, mode: Round, a: Numeral, b: Numeral) {
   claim if a.places == b.places and a.comes_from(x, mode) and b.comes_from(x, mode) { a == b }
 }
+
+// The ties, in the terms that `comes_from` uses.
+pub proof fn ties_when_scaled(shown: Numeral, x: Rational, mode: Round) {
+  spec moved = scaled(x, shown.places)
+  spec error = shown.units * moved.bottom - moved.top
+
+  claim shown.is_high_enough(x, mode)
+    == (2 * error < moved.bottom
+      or (2 * error == moved.bottom and shown.wins_tie(shown.units > 0, mode)))
+  claim shown.is_low_enough(x, mode)
+    == (-2 * error < moved.bottom
+      or (-2 * error == moved.bottom and shown.wins_tie(shown.units < 0, mode)))
+}

@@ -14,9 +14,9 @@ pub type Reported =
   | unknown
 
 // Whether a client who reads this has been told the truth, if the value is really `x`.
-pub spec fn Reported.is_true_of(self, x: Rational, ties: Round) -> Bool {
+pub spec fn Reported.is_true_of(self, x: Rational, rule: Rounding) -> Bool {
   match self {
-    :number(shown) => shown.numeral().comes_from(x, ties)
+    :number(shown) => rule.gives(x, rule.ties.mode, shown.numeral())
     :less_than(high) => x.is_below(high.value())
     :at_most(high) => x.is_at_most(high.value())
     :greater_than(low) => low.value().is_below(x)
@@ -35,9 +35,9 @@ pub spec fn Reported.says_none_is_there(self) -> Bool {
 }
 
 // Whether the range has a value, and each one that it has rounds to `shown`.
-pub spec fn all_round_to(known: Bounds, shown: Numeral, ties: Round) -> Bool {
+pub spec fn all_round_to(known: Bounds, shown: Numeral, rule: Rounding) -> Bool {
   known.has_a_value() and every x: Rational {
-    if known.could_be(x) { shown.comes_from(x, ties) }
+    if known.could_be(x) { rule.gives(x, rule.ties.mode, shown) }
   }
 }
 
@@ -45,16 +45,14 @@ pub spec fn all_round_to(known: Bounds, shown: Numeral, ties: Round) -> Bool {
 // rounding never makes a range look narrower than it is.
 pub fn report(known: Bounds, rule: Rounding) -> Reported {
   claim every x: Rational {
-    if known.could_be(x) { result.is_true_of(x, rule.ties.mode) }
+    if known.could_be(x) { result.is_true_of(x, rule) }
   }
 
   claim if known.reaches_above_zero() { not result.says_none_is_there() }
 
   // A client isn't given a range where the laboratory knows the number.
   claim every shown: Numeral {
-    if rule.has_places_of(shown)
-        and shown.value().top != 0
-        and all_round_to(known, shown, rule.ties.mode) {
+    if shown.units != 0 and all_round_to(known, shown, rule) {
       result is :number(number) and number.numeral() == shown
     }
   }
@@ -77,41 +75,38 @@ pub fn report(known: Bounds, rule: Rounding) -> Reported {
 // Only a value that's exactly zero is shown as zero.
 fn single_number(known: Bounds, rule: Rounding) -> Rounded? {
   claim every x: Rational {
-    if known.could_be(x) and result is some(shown) { shown.numeral().comes_from(x, rule.ties.mode) }
+    if known.could_be(x) and result is some(shown) {
+      rule.gives(x, rule.ties.mode, shown.numeral())
+    }
   } by {
-    if result is some(shown) {
-      values_round_as_ends_do(known, shown.numeral(), rule.ties, x)
+    if result is some(shown) and rule.fits(shown.numeral()) {
+      values_round_as_ends_do(known, shown.numeral(), rule, x)
     }
   }
 
   claim if known.reaches_above_zero() and result is some(shown) { shown.value().top != 0 }
 
   claim every shown: Numeral {
-    if rule.has_places_of(shown)
-        and shown.value().top != 0
-        and all_round_to(known, shown, rule.ties.mode) {
+    if shown.units != 0 and all_round_to(known, shown, rule) {
       result is some(number) and number.numeral() == shown
     }
   } by {
     prove every x: Rational {
-      if known.could_be(x) { ends_round_to(known, shown, rule.ties) }
+      if known.could_be(x) { ends_round_to(known, shown, rule) }
     } by {
-      ends_round_as_values_do(known, shown, rule.ties, x)
+      ends_round_as_values_do(known, shown, rule, x)
     }
 
     if known.low is some(first) and known.high is some(last) {
-      numeral.has_one_result(
+      (down, up) = (mode_at_low(first, rule.ties), mode_at_high(last, rule.ties))
+      rounding.has_one_result(
+        rule,
         first.at.value(),
-        mode_at_low(first, rule.ties),
+        down,
         shown,
-        rule.apply(first.at, mode_at_low(first, rule.ties)).numeral(),
+        rule.apply(first.at, down).numeral(),
       )
-      numeral.has_one_result(
-        last.at.value(),
-        mode_at_high(last, rule.ties),
-        shown,
-        rule.apply(last.at, mode_at_high(last, rule.ties)).numeral(),
-      )
+      rounding.has_one_result(rule, last.at.value(), up, shown, rule.apply(last.at, up).numeral())
     }
   }
 
@@ -134,7 +129,7 @@ fn mode_at_high(high: End, ties: Ties) -> Round {
 
 fn ceiling_of(high: End, rule: Rounding) -> Reported {
   claim every x: Rational {
-    if bounds.is_under(x, high) { result.is_true_of(x, rule.ties.mode) }
+    if bounds.is_under(x, high) { result.is_true_of(x, rule) }
   }
 
   claim if high.at.value().top > 0 { not result.says_none_is_there() }
@@ -145,7 +140,7 @@ fn ceiling_of(high: End, rule: Rounding) -> Reported {
 
 fn floor_of(low: End, rule: Rounding) -> Reported {
   claim every x: Rational {
-    if bounds.is_over(x, low) { result.is_true_of(x, rule.ties.mode) }
+    if bounds.is_over(x, low) { result.is_true_of(x, rule) }
   }
 
   claim not result.says_none_is_there()
@@ -167,46 +162,47 @@ pub fn Reported.words(self) -> Text? {
   }
 }
 
-spec fn ends_round_to(known: Bounds, shown: Numeral, ties: Ties) -> Bool {
+spec fn ends_round_to(known: Bounds, shown: Numeral, rule: Rounding) -> Bool {
   known.low is some(low)
-    and shown.comes_from(low.at.value(), mode_at_low(low, ties))
+    and rule.gives(low.at.value(), mode_at_low(low, rule.ties), shown)
     and known.high is some(high)
-    and shown.comes_from(high.at.value(), mode_at_high(high, ties))
+    and rule.gives(high.at.value(), mode_at_high(high, rule.ties), shown)
 }
 
-proof fn values_round_as_ends_do(known: Bounds, shown: Numeral, ties: Ties, x: Rational) {
-  require known.could_be(x), ends_round_to(known, shown, ties)
-  claim shown.comes_from(x, ties.mode)
+proof fn values_round_as_ends_do(known: Bounds, shown: Numeral, rule: Rounding, x: Rational) {
+  require known.could_be(x), rule.fits(shown), ends_round_to(known, shown, rule)
+  claim rule.gives(x, rule.ties.mode, shown)
 
-  numeral.lies_between_ties(shown, x, ties.mode)
+  rounding.lies_between_ties(rule, shown, x, rule.ties.mode)
   if known.low is some(low) and known.high is some(high) {
-    numeral.lies_between_ties(shown, low.at.value(), mode_at_low(low, ties))
-    numeral.lies_between_ties(shown, high.at.value(), mode_at_high(high, ties))
-    rational.order_is_transitive(shown.tie_below(), low.at.value(), x)
-    rational.order_is_transitive(x, high.at.value(), shown.tie_above())
+    rounding.lies_between_ties(rule, shown, low.at.value(), mode_at_low(low, rule.ties))
+    rounding.lies_between_ties(rule, shown, high.at.value(), mode_at_high(high, rule.ties))
+    rational.order_is_transitive(rule.lower_edge(shown).tie_below(), low.at.value(), x)
+    rational.order_is_transitive(x, high.at.value(), rule.upper_edge(shown).tie_above())
   }
 }
 
-proof fn ends_round_as_values_do(known: Bounds, shown: Numeral, ties: Ties, x: Rational) {
-  require known.could_be(x), all_round_to(known, shown, ties.mode)
-  claim ends_round_to(known, shown, ties)
+proof fn ends_round_as_values_do(known: Bounds, shown: Numeral, rule: Rounding, x: Rational) {
+  require known.could_be(x), shown.units != 0, all_round_to(known, shown, rule)
+  claim ends_round_to(known, shown, rule)
 
+  (floor, ceiling) = (rule.lower_edge(shown).tie_below(), rule.upper_edge(shown).tie_above())
+  prove rule.gives(x, rule.ties.mode, shown)
+  prove rule.fits(shown)
   prove every y: Rational {
-    if known.could_be(y) {
-      shown.tie_below().is_at_most(y) and y.is_at_most(shown.tie_above())
-    }
+    if known.could_be(y) { floor.is_at_most(y) and y.is_at_most(ceiling) }
   } by {
-    numeral.lies_between_ties(shown, y, ties.mode)
+    rounding.lies_between_ties(rule, shown, y, rule.ties.mode)
   }
 
-  bounds.low_end_is_tight(known, x, shown.tie_below())
-  bounds.high_end_is_tight(known, x, shown.tie_above())
+  bounds.low_end_is_tight(known, x, floor)
+  bounds.high_end_is_tight(known, x, ceiling)
   if known.low is some(low) and known.high is some(high) {
-    numeral.lies_between_ties(shown, low.at.value(), mode_at_low(low, ties))
-    numeral.lies_between_ties(shown, high.at.value(), mode_at_high(high, ties))
+    rounding.lies_between_ties(rule, shown, low.at.value(), mode_at_low(low, rule.ties))
+    rounding.lies_between_ties(rule, shown, high.at.value(), mode_at_high(high, rule.ties))
     rational.order_is_transitive(low.at.value(), x, high.at.value())
-    rational.order_is_transitive(low.at.value(), x, shown.tie_above())
-    rational.order_is_transitive(shown.tie_below(), x, high.at.value())
+    rational.order_is_transitive(low.at.value(), x, ceiling)
+    rational.order_is_transitive(floor, x, high.at.value())
     prove if low.is_included { known.could_be(low.at.value()) }
     prove if high.is_included { known.could_be(high.at.value()) }
   }

@@ -54,11 +54,6 @@ pub spec fn Rounding.gives(self, x: Rational, mode: Round, shown: Numeral) -> Bo
   }
 }
 
-// Whether the rule asks for decimal places, and for as many as `shown` has.
-pub spec fn Rounding.has_places_of(self, shown: Numeral) -> Bool {
-  @to is :decimal_places and shown.places == @digits
-}
-
 pub fn Rounding.apply(self, exact: Fraction, mode: Round) -> Rounded {
   claim @gives(exact.value(), mode, result.numeral())
   claim if mode is :floor { result.value().is_at_most(exact.value()) }
@@ -119,3 +114,43 @@ fn digit_count(n: Integer) -> Int {
 }
 
 fn power_of_ten(exponent: Int) -> Fraction { fraction.decimal(Integer.from_int(1), exponent) }
+
+// Whether `shown` has the places or figures that the rule asks for. Zero has no figures.
+pub spec fn Rounding.fits(self, shown: Numeral) -> Bool {
+  if @to is :decimal_places {
+    shown.places == @digits
+  } else {
+    figures.has_digits(shown.units, @digits)
+  }
+}
+
+// What rounds to `shown` runs from the tie below the first of these to the tie above the second.
+pub spec fn Rounding.lower_edge(self, shown: Numeral) -> Numeral {
+  if @to is :decimal_places { shown } else { figures.lower_edge(@digits, shown) }
+}
+
+pub spec fn Rounding.upper_edge(self, shown: Numeral) -> Numeral {
+  if @to is :decimal_places { shown } else { figures.upper_edge(@digits, shown) }
+}
+
+pub proof fn lies_between_ties(rule: Rounding, shown: Numeral, x: Rational, mode: Round) {
+  require rule.fits(shown), mode is :half_even | :half_up | :half_down
+  claim rule.gives(x, mode, shown)
+    == (rule.lower_edge(shown).is_high_enough(x, mode)
+      and rule.upper_edge(shown).is_low_enough(x, mode))
+
+  if rule.to is :decimal_places {
+    numeral.lies_between_ties(shown, x, mode)
+  } else {
+    figures.lies_between_ties(rule.digits, shown, x, mode)
+  }
+}
+
+pub proof fn has_one_result(rule: Rounding, x: Rational, mode: Round, a: Numeral, b: Numeral) {
+  claim if rule.gives(x, mode, a) and rule.gives(x, mode, b) { a == b }
+
+  numeral.has_one_result(x, mode, a, b)
+  if rule.to is :significant_figures and rule.gives(x, mode, a) and rule.gives(x, mode, b) {
+    figures.has_one_result(rule.digits, x, mode, a, b)
+  }
+}
