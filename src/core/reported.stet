@@ -34,10 +34,30 @@ pub spec fn Reported.says_none_is_there(self) -> Bool {
   }
 }
 
+spec fn Reported.floor(self) -> Rounded? {
+  match self {
+    :greater_than(low) | :at_least(low) | :between(low, _) => low
+    :number(_) | :less_than(_) | :at_most(_) | :unknown => none
+  }
+}
+
+spec fn Reported.ceiling(self) -> Rounded? {
+  match self {
+    :less_than(high) | :at_most(high) | :between(_, high) => high
+    :number(_) | :greater_than(_) | :at_least(_) | :unknown => none
+  }
+}
+
 // Whether the range has a value, and each one that it has rounds to `shown`.
 pub spec fn all_round_to(known: Bounds, shown: Numeral, rule: Rounding) -> Bool {
   known.has_a_value() and every x: Rational {
     if known.could_be(x) { rule.gives(x, rule.ties.mode, shown) }
+  }
+}
+
+spec fn is_only_zero(known: Bounds) -> Bool {
+  every x: Rational {
+    if known.could_be(x) { x.top == 0 }
   }
 }
 
@@ -55,6 +75,33 @@ pub fn report(known: Bounds, rule: Rounding) -> Reported {
     if shown.units != 0 and all_round_to(known, shown, rule) {
       result is :number(number) and number.numeral() == shown
     }
+  }
+
+  claim if known.has_a_value() {
+    (result is :number(shown) and shown.value().top == 0) == is_only_zero(known)
+  }
+
+  // Otherwise each end is shown as closely as the rule allows. Only a low end of zero is left out.
+  claim if result is not :number(_) and known.high is some(high) {
+    result.ceiling() is some(shown) and rule.gives(high.at.value(), :ceiling, shown.numeral())
+  }
+
+  claim if result is not :number(_) and known.low is some(low) {
+    if result.floor() is some(shown) {
+      rule.gives(low.at.value(), :floor, shown.numeral())
+    } else {
+      low.at.value().top == 0
+        or any zero: Numeral { zero.units == 0 and rule.gives(low.at.value(), :floor, zero) }
+    }
+  }
+
+  claim if known.has_a_value() and result is :at_most(end) | :at_least(end) {
+    known.could_be(end.value())
+  }
+
+  // Nothing is shown only if the result could be anything from zero up.
+  claim every x: Rational {
+    if result is :unknown and x.top >= 0 { known.could_be(x) }
   }
 
   if single_number(known, rule) is some(shown) { return :number(shown) }
@@ -85,6 +132,21 @@ fn single_number(known: Bounds, rule: Rounding) -> Rounded? {
   }
 
   claim if known.reaches_above_zero() and result is some(shown) { shown.value().top != 0 }
+  claim if known.has_a_value() {
+    (result is some(shown) and shown.value().top == 0) == is_only_zero(known)
+  } by {
+    prove every x: Rational {
+      if known.could_be(x) and is_only_zero(known) {
+        known.low is some(first)
+          and first.at.value().top == 0
+          and known.high is some(last)
+          and last.at.value().top == 0
+      }
+    } by {
+      bounds.low_end_is_tight(known, x, Rational { top: 0, bottom: 1 })
+      bounds.high_end_is_tight(known, x, Rational { top: 0, bottom: 1 })
+    }
+  }
 
   claim every shown: Numeral {
     if shown.units != 0 and all_round_to(known, shown, rule) {
@@ -133,6 +195,9 @@ fn ceiling_of(high: End, rule: Rounding) -> Reported {
   }
 
   claim if high.at.value().top > 0 { not result.says_none_is_there() }
+  claim result is :less_than(shown) | :at_most(shown)
+    and rule.gives(high.at.value(), :ceiling, shown.numeral())
+  claim if result is :at_most(shown) { high.is_included and shown.value().equals(high.at.value()) }
 
   shown = rule.apply(high.at, :ceiling)
   if high.is_included and shown.equals(high.at) { :at_most(shown) } else { :less_than(shown) }
@@ -144,6 +209,9 @@ fn floor_of(low: End, rule: Rounding) -> Reported {
   }
 
   claim not result.says_none_is_there()
+  claim result is :greater_than(shown) | :at_least(shown)
+    and rule.gives(low.at.value(), :floor, shown.numeral())
+  claim if result is :at_least(shown) { low.is_included and shown.value().equals(low.at.value()) }
 
   shown = rule.apply(low.at, :floor)
   if low.is_included and shown.equals(low.at) { :at_least(shown) } else { :greater_than(shown) }
