@@ -1,10 +1,16 @@
 // Arithmetic on ranges. Each function claims that its result has every value that the operation
-// could give. That it has no others is tested.
+// could give, and that exact numbers give an exact result. For ranges, it's only tested that the
+// result has no other values.
 import ./bounds { Bounds, End }
 import ./fraction
 import ./rational { Rational }
 
 pub fn negated(a: Bounds) -> Bounds {
+  claim result.is_exact() == a.is_exact()
+  claim every x: Rational {
+    if is_just(a, x) { is_just(result, x.negated()) }
+  }
+
   claim every x: Rational { result.could_be(x.negated()) == a.could_be(x) }
   claim every x: Rational { result.could_be(x) == a.could_be(x.negated()) }
 
@@ -17,6 +23,7 @@ fn negated_end(given: End?) -> End? {
 }
 
 pub fn sum(a: Bounds, b: Bounds) -> Bounds {
+  claim if a.is_exact() and b.is_exact() { result.is_exact() }
   claim every x: Rational, y: Rational {
     if a.could_be(x) and b.could_be(y) { result.could_be(x.plus(y)) }
   } by {
@@ -38,6 +45,7 @@ fn sum_of_ends(first: End?, second: End?) -> End? {
 }
 
 pub fn larger(a: Bounds, b: Bounds) -> Bounds {
+  claim if a.is_exact() and b.is_exact() { result.is_exact() }
   claim every x: Rational, y: Rational {
     if a.could_be(x) and b.could_be(y) { result.could_be(x.max(y)) }
   } by {
@@ -49,6 +57,7 @@ pub fn larger(a: Bounds, b: Bounds) -> Bounds {
 }
 
 pub fn smaller(a: Bounds, b: Bounds) -> Bounds {
+  claim if a.is_exact() and b.is_exact() { result.is_exact() }
   claim every x: Rational, y: Rational {
     if a.could_be(x) and b.could_be(y) { result.could_be(x.min(y)) }
   } by {
@@ -69,6 +78,10 @@ spec fn Magnitude.could_be(self, x: Rational) -> Bool {
 // Returns the values from zero up, or none if there aren't any.
 fn from_zero(a: Bounds) -> Magnitude? {
   claim every x: Rational {
+    if is_just(a, x) and result is some(part) { is_at(part.low, x) and is_at(part.high, x) }
+  }
+
+  claim every x: Rational {
     if a.could_be(x) and x.top >= 0 { result is some(part) and part.could_be(x) }
   }
 
@@ -86,6 +99,17 @@ fn Magnitude.is_zero(self) -> Bool { @high is some(end) and end.at.is_zero() }
 fn Magnitude.has_zero(self) -> Bool { @low.is_included and @low.at.is_zero() }
 
 fn Magnitude.times(self, other: Magnitude) -> Bounds {
+  claim every x: Rational, y: Rational {
+    if is_at(@low, x) and is_at(@high, x) and is_at(other.low, y) and is_at(other.high, y) {
+      is_just(result, x.times(y))
+    }
+  } by {
+    rational.products_of_equals(@low.at.value(), x, other.low.at.value(), y)
+    if @high is some(p) and other.high is some(q) {
+      rational.products_of_equals(p.at.value(), x, q.at.value(), y)
+    }
+  }
+
   claim every x: Rational, y: Rational {
     if @could_be(x) and other.could_be(y) { result.could_be(x.times(y)) }
   } by {
@@ -109,8 +133,22 @@ fn product_of_ends(first: End?, second: End?) -> End? {
   End { at: a.at.times(b.at), is_included: a.is_included and b.is_included }
 }
 
+spec fn is_just(a: Bounds, x: Rational) -> Bool { is_at(a.low, x) and is_at(a.high, x) }
+
+spec fn is_at(given: End?, x: Rational) -> Bool {
+  given is some(end) and end.is_included and end.at.value().equals(x)
+}
+
+spec fn is_none_or_just(given: Bounds?, x: Rational) -> Bool {
+  if given is some(a) { is_just(a, x) } else { true }
+}
+
 // Returns the products of the values from zero up, or none if there aren't any.
 fn product_from_zero(a: Bounds, b: Bounds) -> Bounds? {
+  claim every x: Rational, y: Rational {
+    if is_just(a, x) and is_just(b, y) { is_none_or_just(result, x.times(y)) }
+  }
+
   claim every x: Rational, y: Rational {
     if a.could_be(x) and b.could_be(y) and x.top >= 0 and y.top >= 0 {
       result is some(products) and products.could_be(x.times(y))
@@ -121,6 +159,10 @@ fn product_from_zero(a: Bounds, b: Bounds) -> Bounds? {
 }
 
 fn cover_of(first: Bounds?, second: Bounds?) -> Bounds? {
+  claim every x: Rational {
+    if is_none_or_just(first, x) and is_none_or_just(second, x) { is_none_or_just(result, x) }
+  }
+
   claim every x: Rational {
     if (first is some(a) and a.could_be(x)) or (second is some(b) and b.could_be(x)) {
       result is some(both) and both.could_be(x)
@@ -133,6 +175,18 @@ fn cover_of(first: Bounds?, second: Bounds?) -> Bounds? {
 
 // Splits each range at zero, and covers the four products.
 pub fn product(a: Bounds, b: Bounds) -> Bounds {
+  claim if a.is_exact() and b.is_exact() { result.is_exact() } by {
+    if a.low is some(p) and b.low is some(q) {
+      (x, y) = (p.at.value(), q.at.value())
+      prove is_just(a, x) and is_just(b, y)
+      prove is_just(negated(a), x.negated()) and is_just(negated(b), y.negated())
+      prove x.negated().times(y.negated()) == x.times(y)
+      prove x.negated().times(y) == x.times(y).negated()
+      prove x.times(y.negated()) == x.times(y).negated()
+      prove is_just(result, x.times(y))
+    }
+  }
+
   claim every x: Rational, y: Rational {
     if a.could_be(x) and b.could_be(y) { result.could_be(x.times(y)) }
   } by {
@@ -150,6 +204,8 @@ pub fn product(a: Bounds, b: Bounds) -> Bounds {
 
 // Returns one divided by each value, or none if one of them could be zero.
 pub fn inverse(a: Bounds) -> Bounds? {
+  claim if a.is_exact() and result is some(inverses) { inverses.is_exact() }
+  claim if a.has_a_value() and result is none { a.could_be(Rational { top: 0, bottom: 1 }) }
   claim every x: Rational {
     if a.could_be(x) and result is some(inverses) { x.top != 0 and inverses.could_be(x.inverse()) }
   }

@@ -1,6 +1,6 @@
 // The last step for one test, from what's known of its methods to what the client is told.
 import ./bounds { Bounds }
-import ./formula { Formula, is_possible, true_value }
+import ./formula { Formula, are_exact, is_possible, true_value }
 import ./fraction { Fraction }
 import ./limit { Limit, Verdict }
 import ./reported { Reported }
@@ -39,6 +39,22 @@ pub fn assess(
     if is_possible(truth, inputs) and true_value(formula, truth) is some(x) and x.top > 0 {
       not result.reported.says_none_is_there()
     }
+  }
+
+  // If every input is an exact number, so is the result, and the client gets a firm verdict.
+  claim every truth: Map<Text, Fraction> {
+    if is_possible(truth, inputs) and are_exact(inputs) and true_value(formula, truth) is not none {
+      result.verdict != :undetermined
+        and result.reported is not :unknown
+        and not result.may_divide_by_zero
+    }
+  }
+
+  // So all that `report` and `judge` claim holds of the range that was worked out.
+  claim result.may_divide_by_zero == (formula.evaluate(inputs) is none)
+  claim if formula.evaluate(inputs) is some(range) {
+    result.reported == reported.report(range, rounding)
+      and if client_limit is some(limit) { result.verdict == limit.judge(range) }
   }
 
   known = formula.evaluate(inputs) else return Assessment {

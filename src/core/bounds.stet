@@ -24,6 +24,15 @@ pub spec fn Bounds.has_a_value(self) -> Bool {
   any x: Rational { @could_be(x) }
 }
 
+// Whether the range is a single value.
+pub spec fn Bounds.is_exact(self) -> Bool {
+  @low is some(low)
+    and @high is some(high)
+    and low.is_included
+    and high.is_included
+    and low.at.value().equals(high.at.value())
+}
+
 pub spec fn Bounds.reaches_above_zero(self) -> Bool {
   end = @high else return true
   end.at.value().top > 0

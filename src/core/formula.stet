@@ -36,12 +36,22 @@ pub spec fn is_possible(truth: Map<Text, Fraction>, inputs: Map<Text, Bounds>) -
   }
 }
 
+pub spec fn are_exact(inputs: Map<Text, Bounds>) -> Bool {
+  every _, known in inputs { known.is_exact() }
+}
+
 // Returns none if the formula might divide by zero, since it may then have no value at all.
 pub fn Formula.evaluate(self, inputs: Map<Text, Bounds>) -> Bounds? {
   require @uses_only(inputs)
   claim every truth: Map<Text, Fraction> {
     if is_possible(truth, inputs) and result is some(known) {
       true_value(self, truth) is some(x) and known.could_be(x)
+    }
+  }
+
+  claim every truth: Map<Text, Fraction> {
+    if is_possible(truth, inputs) and are_exact(inputs) and true_value(self, truth) is not none {
+      result is some(known) and known.is_exact()
     }
   }
 
@@ -69,6 +79,8 @@ fn step(operator: Operator, a: Bounds, b: Bounds) -> Bounds? {
   }
 
   claim operator is :divided_by or result is not none
+  claim if result is none and b.has_a_value() { b.could_be(Rational { top: 0, bottom: 1 }) }
+  claim if a.is_exact() and b.is_exact() and result is some(known) { known.is_exact() }
 
   match operator {
     :plus => arithmetic.sum(a, b)

@@ -69,6 +69,11 @@ pub proof fn products_keep_order(a: Rational, b: Rational, c: Rational, d: Ratio
   whole_products_keep_order(a.top * b.bottom, b.top * a.bottom, c.top * d.bottom, d.top * c.bottom)
 }
 
+pub proof fn products_of_equals(a: Rational, b: Rational, c: Rational, d: Rational) {
+  require a.equals(b), c.equals(d)
+  claim a.times(c).equals(b.times(d))
+}
+
 proof fn whole_products_keep_order(a: Int, b: Int, c: Int, d: Int) {
   require 0 <= a <= b, 0 <= c <= d
   claim a * c <= b * d
