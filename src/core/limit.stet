@@ -2,6 +2,7 @@
 import ./amount { Amount }
 import ./bounds { Bounds, End }
 import ./rational { Rational }
+import ./writing
 
 // "10" allows 10 itself. "<10" is strict, and doesn't.
 pub data Limit { amount: Amount, is_strict: Bool }
@@ -36,14 +37,22 @@ pub fn Limit.judge(self, known: Bounds) -> Verdict {
   :undetermined
 }
 
+spec fn Limit.is_written_as(self, text: [u8]) -> Bool {
+  writing.read_after(if @is_strict { "<" } else { "" }, text) == @amount.numeral()
+}
+
 pub Limit is Shown, FromText {
   misfit = "must be a decimal in quotes, such as \"10\" or \"<1\""
 
   fn text(self) -> Text {
+    claim @is_written_as(result)
+
     if @is_strict { "<{@amount}" } else { "{@amount}" }
   }
 
   fn read(text: Str) -> Limit? {
+    claim if result is some(limit) { limit.is_written_as(text) }
+
     amount = try Amount.read(text.strip_prefix("<") else text)
     Limit { amount, is_strict: text.starts_with("<") }
   }

@@ -4,6 +4,7 @@ import ./amount { Amount }
 import ./bounds { Bounds }
 import ./fraction { Fraction }
 import ./rational { Rational }
+import ./writing
 
 pub type Positive = Amount where it.units > 0, "must be more than 0"
 
@@ -23,10 +24,22 @@ pub data Observation { mark: Mark, amount: Amount }
 
 pub data Reading { observed: Observation, dilution: Dilution }
 
+spec fn Observation.is_written_as(self, text: [u8]) -> Bool {
+  sign = match @mark {
+    :plain => ""
+    :less_than => "<"
+    :greater_than => ">"
+  }
+
+  writing.read_after(sign, text) == @amount.numeral()
+}
+
 pub Observation is Shown, FromText {
   misfit = "must be a decimal in quotes, such as \"2.5\", \"<0.5\" or \">100\""
 
   fn text(self) -> Text {
+    claim @is_written_as(result)
+
     match @mark {
       :plain => "{@amount}"
       :less_than => "<{@amount}"
@@ -35,6 +48,8 @@ pub Observation is Shown, FromText {
   }
 
   fn read(text: Str) -> Observation? {
+    claim if result is some(observed) { observed.is_written_as(text) }
+
     if text.strip_prefix("<") is some(rest) {
       return Observation { mark: :less_than, amount: try Amount.read(rest) }
     }
