@@ -3,6 +3,7 @@ import ./bounds { Bounds, End }
 import ./numeral { Numeral }
 import ./rational { Rational }
 import ./rounding { Rounded, Rounding, Ties }
+import ./wording { Statement }
 
 pub type Reported =
   | number(Rounded)
@@ -217,8 +218,39 @@ fn floor_of(low: End, rule: Rounding) -> Reported {
   if low.is_included and shown.equals(low.at) { :at_least(shown) } else { :greater_than(shown) }
 }
 
+spec fn Reported.statement(self) -> Statement? {
+  match self {
+    :number(shown) => :number(shown.written())
+    :less_than(high) => :less_than(high.written())
+    :at_most(high) => :at_most(high.written())
+    :greater_than(low) => :greater_than(low.written())
+    :at_least(low) => :at_least(low.written())
+    :between(low, high) => :between(low.written(), high.written())
+    :unknown => none
+  }
+}
+
 // Returns none if there's nothing to show.
 pub fn Reported.words(self) -> Text? {
+  claim (result is none) == (self is :unknown)
+  claim if result is some(words) { wording.read(words) == @statement() } by {
+    if self is :between(low, high) {
+      wording.reads_a_range(low.text(), low.written(), high.text(), high.written())
+    } else if self is :number(shown)
+        | :less_than(shown)
+        | :at_most(shown)
+        | :greater_than(shown)
+        | :at_least(shown) {
+      wording.reads_each_form(shown.text(), shown.written())
+    }
+  }
+
+  claim every x: Rational, rule: Rounding {
+    if result is some(words) and @is_true_of(x, rule) { wording.is_true(words, x, rule) }
+  }
+
+  claim if result is some(words) { wording.says_none_is_there(words) == @says_none_is_there() }
+
   match self {
     :number(shown) => "{shown}"
     :less_than(high) => "<{high}"

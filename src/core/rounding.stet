@@ -6,6 +6,7 @@ import ./figures
 import ./fraction { Fraction }
 import ./numeral { Numeral }
 import ./rational { Rational }
+import ./writing
 
 pub type Precision = decimal_places | significant_figures
 pub type Digits = Int where 0 <= it <= 18
@@ -23,6 +24,7 @@ pub type Rounded { units: Integer, places: Int }
 
 pub spec fn Rounded.numeral(self) -> Numeral { Numeral { units: @units.value(), places: @places } }
 pub spec fn Rounded.value(self) -> Rational { @numeral().value() }
+pub spec fn Rounded.written(self) -> Numeral { writing.in_full(@numeral()) }
 
 pub fn Rounded.is_zero(self) -> Bool {
   claim result == (@value().top == 0)
@@ -43,7 +45,11 @@ pub fn Rounded.is_same_as(self, other: Rounded) -> Bool {
 }
 
 pub Rounded is Shown {
-  fn text(self) -> Text { amount.decimal_text(@units, @places) }
+  fn text(self) -> Text {
+    claim writing.read(result) == @written()
+
+    amount.decimal_text(@units, @places)
+  }
 }
 
 // Whether `shown` is `x`, correctly rounded to just the places or figures that the rule asks for.

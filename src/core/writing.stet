@@ -83,3 +83,10 @@ pub proof fn sign_before(sign: [u8], text: [u8]) {
       == Numeral { units: if sign == "-" { -size.units } else { size.units }, places: size.places }
   }
 }
+
+pub proof fn has_only_decimal_bytes(text: [u8]) {
+  require read(text) is not none
+  claim text.size > 0 and every c in text { c is '0'..='9' | '.' | '-' }
+}
+
+pub proof fn in_full_keeps_value(shown: Numeral) { claim in_full(shown).value() == shown.value() }
