@@ -1,7 +1,8 @@
 // Writes a test out in terms of methods alone. A total that uses another gets its formula, and not
 // its result, so there's no rounded value for it to pick up.
 import ./definition { Source }
-import ./formula { Formula }
+import ./formula { Formula, true_value }
+import ./fraction { Fraction }
 import ./syntax
 
 // `codes` has the test itself, and each one that it uses, directly or not.
@@ -11,14 +12,42 @@ pub type BadReference = unknown(Text) | circular(Text)
 
 type Progress { codes: Set<Text> = Set(), path: List<Text> = [], term_count: Int = 0 }
 
+// Whether `truth` gives a total the value of its formula, just as that was written, with other
+// totals still in it by name. A total that divides by zero has no entry.
+pub spec fn obeys(truth: Map<Text, Fraction>, code: Str, text: Str) -> Bool {
+  if syntax.parse(text) returns parsed {
+    true_value(:name(code), truth) == true_value(parsed, truth)
+  } else {
+    true
+  }
+}
+
+spec fn obeys_all(truth: Map<Text, Fraction>, source_of: fn(Str) -> Source?) -> Bool {
+  every code: Text {
+    if source_of(code) is some(:total(text)) { obeys(truth, code, text) }
+  }
+}
+
 // Fails with a BadReference or a BadFormula. A total's terms count each time that it's used.
 pub fn expand(code: Str, source_of: fn(Str) -> Source?) -> Expansion {
+  claim every truth: Map<Text, Fraction> {
+    if succeeds and obeys_all(truth, source_of) {
+      true_value(result.formula, truth) == true_value(:name(code), truth)
+    }
+  }
+
   var progress = Progress {}
   expanded = progress.expand_name(code, source_of)
   Expansion { formula: expanded, codes: progress.codes, term_count: max(progress.term_count, 1) }
 }
 
 fn Progress.expand_name(edit self, code: Str, source_of: fn(Str) -> Source?) -> Formula {
+  claim every truth: Map<Text, Fraction> {
+    if succeeds and obeys_all(truth, source_of) {
+      true_value(result, truth) == true_value(:name(code), truth)
+    }
+  }
+
   source = source_of(code) else fail BadReference.unknown(code)
   @codes.add(code)
   :total(text) = source else return :name(code)
@@ -37,6 +66,12 @@ fn Progress.expand_name(edit self, code: Str, source_of: fn(Str) -> Source?) -> 
 }
 
 fn Progress.expand_formula(edit self, parsed: Formula, source_of: fn(Str) -> Source?) -> Formula {
+  claim every truth: Map<Text, Fraction> {
+    if succeeds and obeys_all(truth, source_of) {
+      true_value(result, truth) == true_value(parsed, truth)
+    }
+  }
+
   match parsed {
     :number(_) => parsed
     :name(code) => @expand_name(code, source_of)
