@@ -1,8 +1,13 @@
 // Works out a sample's results from the readings and the limits as they are now.
 import server/http
+import ./accuracy { are_standing, is_for, is_possible, is_true, readings_allow }
 import ./core/assessment
 import ./core/bounds { Bounds }
 import ./core/expansion
+import ./core/formula { true_value }
+import ./core/fraction { Fraction }
+import ./core/rational { Rational }
+import ./core/reading { MeasuringRange, Reading }
 import ./core/selection
 import ./state { Caveat, Sample, State, TestResult }
 
@@ -13,28 +18,88 @@ pub const allowance = http.Options { cpu: 2s }
 data Evidence { known: Bounds, caveat: Caveat?, used: List<Text> }
 
 pub fn of_sample(state: State, id: Str, sample: Sample) -> List<TestResult> {
-  var evidence = Map<Text, Evidence>()
-  for code, _ in sample.revisions {
-    range = state.range_for(sample, code) else continue
-    standing = state.standing_readings(id, code)
-    found = selection.pick(range, standing.map(((_, reading)) => reading))
-    evidence[code] = Evidence {
-      known: found.known,
-      caveat: if standing.is_empty() {
-        :missing_reading
-      } else if found.is_conflict {
-        :conflicting_readings
-      } else {
-        none
-      },
-      used: found.used.map(at => standing[at].0),
+  proved require identical(state.samples.row(id), some(sample))
+  claim result.size == sample.tests.size
+  claim every at, told in result {
+    told.test == sample.tests[at] and is_for(state, sample, told)
+  }
+
+  claim every truth: Map<Text, Fraction> {
+    if is_possible(state, id, sample, truth) {
+      every told in result { is_true(state, told, true_value(:name(told.test), truth)) }
     }
   }
 
+  evidence = all_evidence(state, id, sample)
   sample.tests.map(code => of_test(state, sample, code, evidence))
 }
 
+spec fn fits(evidence: Map<Text, Evidence>, truth: Map<Text, Fraction>) -> Bool {
+  every code, method in evidence {
+    truth.get(code) is some(real) and method.known.could_be(real.value())
+  }
+}
+
+spec fn obeys_totals(state: State, sample: Sample, truth: Map<Text, Fraction>) -> Bool {
+  every code, number in sample.revisions {
+    if state.tests.row((code, number))?.definition.source is some(:total(text)) {
+      expansion.obeys(truth, code, text)
+    }
+  }
+}
+
+fn all_evidence(state: State, id: Str, sample: Sample) -> Map<Text, Evidence> {
+  claim every truth: Map<Text, Fraction> {
+    if is_possible(state, id, sample, truth) { fits(result, truth) }
+  }
+
+  var evidence = Map<Text, Evidence>()
+  for code, _ in sample.revisions {
+    range = state.range_for(sample, code) else continue
+    evidence[code] = evidence_for(state, id, code, range)
+  }
+
+  evidence
+}
+
+fn evidence_for(state: State, id: Str, code: Str, range: MeasuringRange) -> Evidence {
+  claim every x: Rational {
+    if readings_allow(state, id, code, range, x) { result.known.could_be(x) }
+  }
+
+  standing = state.standing_readings(id, code)
+  readings = standing.map(((_, reading)) => reading)
+  prove are_standing(state, id, code, readings)
+  prove every x: Rational, same: List<Reading> {
+    if are_standing(state, id, code, same) {
+      selection.could_be(range, same, x) == selection.could_be(range, readings, x)
+    }
+  } by {
+    selection.order_is_ignored(range, same, readings, x)
+  }
+
+  found = selection.pick(range, readings)
+  Evidence {
+    known: found.known,
+    caveat: if standing.is_empty() {
+      :missing_reading
+    } else if found.is_conflict {
+      :conflicting_readings
+    } else {
+      none
+    },
+    used: found.used.map(at => standing[at].0),
+  }
+}
+
 fn of_test(state: State, sample: Sample, code: Str, evidence: Map<Text, Evidence>) -> TestResult {
+  claim result.test == code and is_for(state, sample, result)
+  claim every truth: Map<Text, Fraction> {
+    if fits(evidence, truth) and obeys_totals(state, sample, truth) {
+      is_true(state, result, true_value(:name(code), truth))
+    }
+  }
+
   definition =
     state.definition_for(sample, code) else panic("a sample has a revision of each of its tests")
   expanded = expansion.expand(code, name => state.definition_for(sample, name)?.source) catch _ {
@@ -43,6 +108,10 @@ fn of_test(state: State, sample: Sample, code: Str, evidence: Map<Text, Evidence
 
   var inputs = Map<Text, Bounds>(), caveats = List<Caveat>(), readings = List<Text>()
   for name in expanded.codes {
+    invariant every used, known in inputs {
+      evidence.get(used) is some(method) and method.known == known
+    }
+
     method = evidence.get(name) else continue  // It's a total.
     inputs[name] = method.known
     readings.extend(method.used)
@@ -51,13 +120,24 @@ fn of_test(state: State, sample: Sample, code: Str, evidence: Map<Text, Evidence
 
   limit = state.limits.get((sample.client, code))?.limit
   assessed = assessment.assess(expanded.formula, inputs, definition.rounding, limit)
+  words = assessed.reported.words()
+  prove every truth: Map<Text, Fraction> {
+    if fits(evidence, truth) { formula.is_possible(truth, inputs) }
+  }
+
+  prove every truth: Map<Text, Fraction> {
+    if obeys_totals(state, sample, truth) {
+      true_value(expanded.formula, truth) == true_value(:name(code), truth)
+    }
+  }
+
   if assessed.may_divide_by_zero { caveats.push(:may_divide_by_zero) }
   TestResult {
     test: code,
     revision: sample.revisions[code],
     name: definition.name,
     unit: definition.unit,
-    reported: assessed.reported.words(),
+    reported: words,
     limit,
     verdict: assessed.verdict,
     caveats,

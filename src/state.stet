@@ -121,10 +121,32 @@ pub fn State.range_for(self, sample: Sample, code: Str) -> MeasuringRange? {
   if (try @definition_for(sample, code)).source is :method(range) { range } else { none }
 }
 
+// The reading with this id, if it's this sample's, is for this method and hasn't been withdrawn.
+pub spec fn State.standing(self, sample_id: Str, method: Str, id: Str) -> Reading? {
+  entry = try @readings.row((sample_id, id))
+  if entry.method == method and @withdrawals.row((sample_id, id)) is none {
+    entry.reading
+  } else {
+    none
+  }
+}
+
 // Returns a sample's readings for one method, with their ids, leaving out any that were withdrawn.
 pub fn State.standing_readings(self, sample_id: Str, method: Str) -> List<(Text, Reading)> {
+  claim every (id, reading) in result { @standing(sample_id, method, id) == reading }
+  claim every id: Text {
+    if @standing(sample_id, method, id) is some(reading) { result.has((id, reading)) }
+  }
+
   var standing = List<(Text, Reading)>()
   for row in @readings.all_with_key(it => it.method, (sample_id, method)) {
+    invariant every (id, reading) in standing { @standing(sample_id, method, id) == reading }
+    invariant every id: Text {
+      if @standing(sample_id, method, id) is some(reading) {
+        _rest.rows_left().has((sample_id, id)) or standing.has((id, reading))
+      }
+    }
+
     if not @withdrawals.has(row.key()) { standing.push((row.key().1, row.value().reading)) }
   }
 

@@ -15,11 +15,13 @@ type Progress { codes: Set<Text> = Set(), path: List<Text> = [], term_count: Int
 // Whether `truth` gives a total the value of its formula, just as that was written, with other
 // totals still in it by name. A total that divides by zero has no entry.
 pub spec fn obeys(truth: Map<Text, Fraction>, code: Str, text: Str) -> Bool {
-  if syntax.parse(text) returns parsed {
-    true_value(:name(code), truth) == true_value(parsed, truth)
-  } else {
-    true
-  }
+  parsed = try_parse(text) else return true
+  true_value(:name(code), truth) == true_value(parsed, truth)
+}
+
+// A spec function can only call the parser through an ordinary function with an optional result.
+fn try_parse(text: Str) -> Formula? {
+  syntax.parse(text) catch _ { return none }
 }
 
 spec fn obeys_all(truth: Map<Text, Fraction>, source_of: fn(Str) -> Source?) -> Bool {

@@ -143,3 +143,12 @@ fn cover_of(meanings: [Bounds]) -> Bounds {
   for meaning in meanings { known = known.cover(meaning) }
   known
 }
+
+// The order in which readings were entered makes no difference, and nor does an exact repeat.
+pub proof fn order_is_ignored(range: MeasuringRange, a: [Reading], b: [Reading], x: Rational) {
+  require every reading in a { b.has(reading) }, every reading in b { a.has(reading) }
+  claim could_be(range, a, x) == could_be(range, b, x)
+
+  prove every reading: Reading { counts(range, a, reading) == counts(range, b, reading) }
+  prove every y: Rational { all_allow(range, a, y) == all_allow(range, b, y) }
+}
