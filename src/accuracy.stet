@@ -33,6 +33,21 @@ pub spec fn readings_allow(
   }
 }
 
+// Whether each of the sample's methods has a usable number, which nothing contradicts.
+pub spec fn is_fully_measured(state: State, id: Str, sample: Sample) -> Bool {
+  every code, number in sample.revisions {
+    if state.tests.row((code, number))?.definition.source is some(:method(range)) {
+      is_measured(state, id, code, range)
+    }
+  }
+}
+
+pub spec fn is_measured(state: State, id: Str, code: Str, range: MeasuringRange) -> Bool {
+  any readings: List<Reading> {
+    are_standing(state, id, code, readings) and selection.are_settled(range, readings)
+  }
+}
+
 // Whether these are all of the sample's standing readings for the method, in any order.
 pub spec fn are_standing(state: State, id: Str, code: Str, readings: [Reading]) -> Bool {
   (every reading in readings {
@@ -67,4 +82,8 @@ pub spec fn is_true(state: State, told: TestResult, real: Rational?) -> Bool {
   verdict_is_true
     and wording.is_true(words, x, revision.definition.rounding)
     and (x.top <= 0 or not wording.says_none_is_there(words))
+}
+
+pub spec fn is_firm(told: TestResult) -> Bool {
+  told.reported is not none and told.verdict != :undetermined
 }

@@ -1,8 +1,12 @@
 // Works out a sample's results from the readings and the limits as they are now.
 import server/http
-import ./accuracy { are_standing, is_for, is_possible, is_true, readings_allow }
+import ./accuracy {
+  are_standing, is_firm, is_for, is_fully_measured, is_measured, is_possible, is_true,
+  readings_allow,
+}
 import ./core/assessment
 import ./core/bounds { Bounds }
+import ./core/definition { Source }
 import ./core/expansion
 import ./core/formula { true_value }
 import ./core/fraction { Fraction }
@@ -30,6 +34,13 @@ pub fn of_sample(state: State, id: Str, sample: Sample) -> List<TestResult> {
     }
   }
 
+  // Saying nothing would be true too. But with every number in, only dividing by zero excuses it.
+  claim every truth: Map<Text, Fraction> {
+    if is_possible(state, id, sample, truth) and is_fully_measured(state, id, sample) {
+      every told in result { is_firm(told) or true_value(:name(told.test), truth) is none }
+    }
+  }
+
   evidence = all_evidence(state, id, sample)
   sample.tests.map(code => of_test(state, sample, code, evidence))
 }
@@ -38,6 +49,10 @@ spec fn fits(evidence: Map<Text, Evidence>, truth: Map<Text, Fraction>) -> Bool 
   every code, method in evidence {
     truth.get(code) is some(real) and method.known.could_be(real.value())
   }
+}
+
+spec fn is_exact(evidence: Map<Text, Evidence>) -> Bool {
+  every _, method in evidence { method.known.is_exact() }
 }
 
 spec fn obeys_totals(state: State, sample: Sample, truth: Map<Text, Fraction>) -> Bool {
@@ -53,6 +68,8 @@ fn all_evidence(state: State, id: Str, sample: Sample) -> Map<Text, Evidence> {
     if is_possible(state, id, sample, truth) { fits(result, truth) }
   }
 
+  claim if is_fully_measured(state, id, sample) { is_exact(result) }
+
   var evidence = Map<Text, Evidence>()
   for code, _ in sample.revisions {
     range = state.range_for(sample, code) else continue
@@ -67,12 +84,15 @@ fn evidence_for(state: State, id: Str, code: Str, range: MeasuringRange) -> Evid
     if readings_allow(state, id, code, range, x) { result.known.could_be(x) }
   }
 
+  claim if is_measured(state, id, code, range) { result.known.is_exact() }
+
   standing = state.standing_readings(id, code)
   readings = standing.map(((_, reading)) => reading)
   prove are_standing(state, id, code, readings)
   prove every x: Rational, same: List<Reading> {
     if are_standing(state, id, code, same) {
       selection.could_be(range, same, x) == selection.could_be(range, readings, x)
+        and selection.are_settled(range, same) == selection.are_settled(range, readings)
     }
   } by {
     selection.order_is_ignored(range, same, readings, x)
@@ -100,9 +120,15 @@ fn of_test(state: State, sample: Sample, code: Str, evidence: Map<Text, Evidence
     }
   }
 
+  claim every truth: Map<Text, Fraction> {
+    if fits(evidence, truth) and obeys_totals(state, sample, truth) and is_exact(evidence) {
+      is_firm(result) or true_value(:name(code), truth) is none
+    }
+  }
+
   definition =
     state.definition_for(sample, code) else panic("a sample has a revision of each of its tests")
-  expanded = expansion.expand(code, name => state.definition_for(sample, name)?.source) catch _ {
+  expanded = expansion.expand(code, name => source_for(state, sample, name)) catch _ {
     panic("these revisions were expanded when the sample was registered")
   }
 
@@ -129,6 +155,12 @@ fn of_test(state: State, sample: Sample, code: Str, evidence: Map<Text, Evidence
     if obeys_totals(state, sample, truth) {
       true_value(expanded.formula, truth) == true_value(:name(code), truth)
     }
+  } by {
+    prove every name: Text {
+      if source_for(state, sample, name) is some(:total(text)) {
+        expansion.obeys(truth, name, text)
+      }
+    }
   }
 
   if assessed.may_divide_by_zero { caveats.push(:may_divide_by_zero) }
@@ -143,4 +175,16 @@ fn of_test(state: State, sample: Sample, code: Str, evidence: Map<Text, Evidence
     caveats,
     readings,
   }
+}
+
+// Unlike `definition_for`, this never panics, so `expand`'s claim covers every name.
+fn source_for(state: State, sample: Sample, code: Str) -> Source? {
+  claim result
+    == if sample.revisions.get(code) is some(number) {
+      state.tests.row((code, number))?.definition.source
+    } else {
+      none
+    }
+
+  state.tests.get((code, try sample.revisions.get(code)))?.definition.source
 }

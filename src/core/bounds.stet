@@ -213,3 +213,19 @@ pub proof fn has_value_under(known: Bounds, end: End) {
     }
   }
 }
+
+pub proof fn one_value_is_exact(known: Bounds, only: Rational) {
+  require known.has_a_value(),
+    every y: Rational {
+      if known.could_be(y) { y.equals(only) }
+    }
+
+  claim known.is_exact()
+
+  prove every x: Rational {
+    if known.could_be(x) { known.is_exact() }
+  } by {
+    low_end_is_tight(known, x, only)
+    high_end_is_tight(known, x, only)
+  }
+}

@@ -15,6 +15,8 @@ type Progress { codes: Set<Text> = Set(), path: List<Text> = [], term_count: Int
 // Whether `truth` gives a total the value of its formula, just as that was written, with other
 // totals still in it by name. A total that divides by zero has no entry.
 pub spec fn obeys(truth: Map<Text, Fraction>, code: Str, text: Str) -> Bool {
+  opaque
+
   parsed = try_parse(text) else return true
   true_value(:name(code), truth) == true_value(parsed, truth)
 }

@@ -34,6 +34,12 @@ pub spec fn could_be(range: MeasuringRange, readings: [Reading], x: Rational) ->
   }
 }
 
+// Whether there's a usable number, which nothing contradicts.
+pub spec fn are_settled(range: MeasuringRange, readings: [Reading]) -> Bool {
+  not conflict(range, readings)
+    and any reading in readings { range.has(reading) and counts(range, readings, reading) }
+}
+
 // With no readings, the result is anything from zero up.
 pub fn pick(range: MeasuringRange, readings: [Reading]) -> Finding {
   claim result.is_conflict == conflict(range, readings)
@@ -53,6 +59,17 @@ pub fn pick(range: MeasuringRange, readings: [Reading]) -> Finding {
       and any reading in readings {
         counts(range, readings, reading) and range.meaning(reading).high == result.known.high
       }
+  }
+
+  claim if are_settled(range, readings) { result.known.is_exact() } by {
+    prove every reading in readings {
+      if range.has(reading) and counts(range, readings, reading) { result.known.is_exact() }
+    } by {
+      bounds.one_value_is_exact(
+        result.known,
+        reading.observed.amount.value().times(reading.dilution.value()),
+      )
+    }
   }
 
   claim result.known.reaches_above_zero() and result.known.has_a_value()
@@ -148,6 +165,7 @@ fn cover_of(meanings: [Bounds]) -> Bounds {
 pub proof fn order_is_ignored(range: MeasuringRange, a: [Reading], b: [Reading], x: Rational) {
   require every reading in a { b.has(reading) }, every reading in b { a.has(reading) }
   claim could_be(range, a, x) == could_be(range, b, x)
+  claim are_settled(range, a) == are_settled(range, b)
 
   prove every reading: Reading { counts(range, a, reading) == counts(range, b, reading) }
   prove every y: Rational { all_allow(range, a, y) == all_allow(range, b, y) }
