@@ -6,6 +6,7 @@ every combination, and rounds with Python's decimal module. A formula here uses 
 once, so its extremes are among those combinations. That checks what the proofs leave out: that a
 result is no vaguer than it has to be, and that the right words are sent.
 """
+import ast
 import decimal
 import itertools
 import operator
@@ -122,11 +123,23 @@ def any_formula(terms):
     return rng.choice(list(OPERATORS)), any_formula(terms[:split]), any_formula(terms[split:])
 
 
-def written(formula):
+def written(formula, name_of):
+    """Writes a formula with all of its brackets. `name_of` may put a total in place of any part."""
     if isinstance(formula, str):
         return formula
-    sign, left, right = formula[0], written(formula[1]), written(formula[2])
-    return f"{sign}({left}, {right})" if sign.isalpha() else f"({left} {sign} {right})"
+    sign, left, right = formula
+    first, second = (name_of(part) or written(part, name_of) for part in (left, right))
+    if not sign.isalpha():
+        return f"({first} {sign} {second})"
+    if first.startswith(sign + "(") and rng.random() < 0.5:
+        return f"{first[:-1]}, {second})"
+    return f"{sign}({first}, {second})"
+
+
+def in_any_style(text):
+    """Python decides which brackets can go, so the server's parser has to agree with Python's."""
+    bare = ast.unparse(ast.parse(text))
+    return rng.choice([text, bare, bare.replace(" ", "")])
 
 
 def check_one_sample(server, client, verdicts, draw_rule, draw_reading):
@@ -138,6 +151,16 @@ def check_one_sample(server, client, verdicts, draw_rule, draw_reading):
         server.call("PUT", f"/clients/{client}/limits/{code}", {"limit": limit})
         tests[code] = formula, rule, limit
 
+    def define_total(code, formula):
+        numbers = itertools.count()
+
+        def name_of(part):
+            if isinstance(part, tuple) and rng.random() < 0.3:
+                return define_total(f"{code}_{next(numbers)}", part)
+
+        define("totals", code, formula, {"formula": in_any_style(written(formula, name_of))})
+        return code
+
     for code in METHODS:
         low, high = rng.choice(["0.005", "0.5", "1"]), rng.choice(["10", "100"])
         define("methods", code, code, {"range": {"low": low, "high": high}})
@@ -147,7 +170,7 @@ def check_one_sample(server, client, verdicts, draw_rule, draw_reading):
     for number in range(8):
         terms = METHODS + [any_number(), "-" + any_number()]
         formula = any_formula(rng.sample(terms, rng.randint(2, 5)))
-        define("totals", f"total{number}", formula, {"formula": written(formula)})
+        define_total(f"total{number}", formula)
 
     sample = server.call("POST", "/samples", {"client": client, "label": "Tap", "tests": list(tests)})
     path = "/samples/" + sample["id"]
