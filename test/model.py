@@ -5,6 +5,9 @@ The model does no arithmetic on ranges. It tries each method's lowest and highes
 every combination, and rounds with Python's decimal module. A formula here uses each method at most
 once, so its extremes are among those combinations. That checks what the proofs leave out: that a
 result is no vaguer than it has to be, and that the right words are sent.
+
+Two clients have different limits. Each sample is looked at again after the tests have been revised,
+the limits changed and a reading withdrawn, and each client reads its own reports at the end.
 """
 import ast
 import decimal
@@ -12,7 +15,7 @@ import itertools
 import operator
 import random
 import sys
-from collections import Counter
+from collections import Counter, namedtuple
 from fractions import Fraction
 
 sys.dont_write_bytecode = True
@@ -25,20 +28,36 @@ OPERATORS = {"+": operator.add, "-": operator.sub, "*": operator.mul, "/": opera
 decimal.getcontext().prec = 1000  # This has room for a product of three TINYs.
 rng = random.Random(1)
 
+# A method has a range, and its formula is its own code. A total's formula has only methods in it.
+Test = namedtuple("Test", "revision formula rule range")
+Finding = namedtuple("Finding", "extremes caveats readings")
 
-def extremes_of_readings(low, high, readings):
-    numbers, spans = [], []
-    for text, dilution in readings:
+
+def finding(low, high, readings):
+    """`readings` has the value and the dilution of each standing reading, by its id."""
+    if not readings:
+        return Finding((Fraction(0), HUGE), ["missing_reading"], [])
+    numbers, spans = {}, {}
+    for key, (text, dilution) in readings.items():
         value, dilution = Fraction(text.lstrip("<>")), Fraction(dilution)
         if text[0] == "<" or value < low:
-            spans.append((Fraction(0), max(value, low) * dilution - TINY))
+            spans[key] = Fraction(0), max(value, low) * dilution - TINY
         elif text[0] == ">" or value > high:
-            spans.append((min(value, high) * dilution + TINY, HUGE))
+            spans[key] = min(value, high) * dilution + TINY, HUGE
         else:
-            numbers.append((dilution, value * dilution))
-    spans += [(value, value) for dilution, value in numbers if dilution == min(numbers)[0]]
-    lows, highs = zip(*spans or [(Fraction(0), HUGE)])
-    return (max(lows), min(highs)) if max(lows) <= min(highs) else (min(lows), max(highs))
+            numbers[key] = dilution, value * dilution
+    usable = {key: (value, value) for key, (dilution, value) in numbers.items()
+              if dilution == min(numbers.values())[0]}
+    lows, highs = zip(*spans.values(), *usable.values())
+    if max(lows) <= min(highs):
+        return Finding((max(lows), min(highs)), [], list(usable or spans))
+    return Finding((min(lows), max(highs)), ["conflicting_readings"], [*spans, *usable])
+
+
+def methods_in(formula):
+    if isinstance(formula, str):
+        return {formula} & set(METHODS)
+    return methods_in(formula[1]) | methods_in(formula[2])
 
 
 def possible_values(formula, extremes):
@@ -79,14 +98,23 @@ def reported(least, most, rule):
     return f"{floor:f} to {ceiling:f}"
 
 
-def expected(formula, extremes, rule, limit):
-    try:
-        values = possible_values(formula, extremes)
-    except ZeroDivisionError:
-        return None, "undetermined"
+def verdict(values, limit):
     passes = [x < Fraction(limit[1:]) if limit[0] == "<" else x <= Fraction(limit) for x in values]
-    verdict = "within" if all(passes) else "undetermined" if any(passes) else "over"
-    return reported(min(values), max(values), rule), verdict
+    return "within" if all(passes) else "undetermined" if any(passes) else "over"
+
+
+def expected(code, test, findings, limit):
+    used = [findings[method] for method in methods_in(test.formula)]
+    caveats = {caveat for found in used for caveat in found.caveats}
+    try:
+        values = possible_values(test.formula, {method: findings[method].extremes for method in METHODS})
+        words, judged = reported(min(values), max(values), test.rule), limit and verdict(values, limit)
+    except ZeroDivisionError:
+        words, judged = None, limit and "undetermined"
+        caveats.add("may_divide_by_zero")
+    return {"test": code, "revision": test.revision, "name": f"{code} {test.revision}", "unit": f"{code}/L",
+            "reported": words, "limit": limit, "verdict": judged, "caveats": sorted(caveats),
+            "readings": sorted(key for found in used for key in found.readings)}
 
 
 def any_number():
@@ -142,54 +170,136 @@ def in_any_style(text):
     return rng.choice([text, bare, bare.replace(" ", "")])
 
 
-def check_one_sample(server, client, verdicts, draw_rule, draw_reading):
-    tests, readings, extremes = {}, {}, {}
+class Lab:
+    def __init__(self, server):
+        self.server, self.revisions, self.seen = server, Counter(), Counter()
+        self.clients = [server.call("POST", "/clients", {"name": name})["id"] for name in ("Farm", "Town")]
+        self.limits = {}  # by client and test
 
-    def define(kind, code, formula, fields):
-        rule, limit = draw_rule(), rng.choice(["", "<"]) + any_number()
-        server.call("PUT", f"/{kind}/{code}", {"name": code, "unit": "", "rounding": rule, **fields})
-        server.call("PUT", f"/clients/{client}/limits/{code}", {"limit": limit})
-        tests[code] = formula, rule, limit
+    def revise_tests(self, draw_rule):
+        """Returns the tests that it defined, and those of them that a sample should ask for."""
+        tests, asked = {}, []
 
-    def define_total(code, formula):
-        numbers = itertools.count()
+        def define(kind, code, formula, fields, measures=None):
+            self.revisions[code] += 1
+            test = tests[code] = Test(self.revisions[code], formula, draw_rule(), measures)
+            body = {"name": f"{code} {test.revision}", "unit": f"{code}/L", "rounding": test.rule, **fields}
+            self.server.call("PUT", f"/{kind}/{code}", body)
+            for client in self.clients:
+                self.change_limit(client, code)
 
-        def name_of(part):
-            if isinstance(part, tuple) and rng.random() < 0.3:
-                return define_total(f"{code}_{next(numbers)}", part)
+        def define_total(code, formula):
+            numbers = itertools.count()
 
-        define("totals", code, formula, {"formula": in_any_style(written(formula, name_of))})
-        return code
+            def name_of(part):
+                if isinstance(part, tuple) and rng.random() < 0.3:
+                    return define_total(f"{code}_{next(numbers)}", part)
 
+            define("totals", code, formula, {"formula": in_any_style(written(formula, name_of))})
+            if "_" not in code or rng.random() < 0.5:
+                asked.append(code)
+            return code
+
+        for code in METHODS:
+            low, high = rng.choice(["0.005", "0.5", "1"]), rng.choice(["10", "100"])
+            define("methods", code, code, {"range": {"low": low, "high": high}}, (Fraction(low), Fraction(high)))
+        for number in range(8):
+            terms = METHODS + [any_number(), "-" + any_number()]
+            define_total(f"total{number}", any_formula(rng.sample(terms, rng.randint(2, 5))))
+        return tests, METHODS + asked
+
+    def change_limit(self, client, code):
+        path = f"/clients/{client}/limits/{code}"
+        if rng.random() < 0.9:
+            self.limits[client, code] = rng.choice(["", "<"]) + any_number()
+            self.server.call("PUT", path, {"limit": self.limits[client, code]})
+        elif self.limits.pop((client, code), None):
+            self.server.call("DELETE", path, expect=(204,))
+
+
+class Sample:
+    def __init__(self, lab, tests, asked):
+        self.lab, self.tests, self.asked, self.client = lab, tests, asked, rng.choice(lab.clients)
+        self.id = lab.server.call("POST", "/samples", {"client": self.client, "label": "Tap", "tests": asked})["id"]
+        self.standing = {code: {} for code in METHODS}
+        self.editions = []
+
+    def post(self, path, body=None):
+        return self.lab.server.call("POST", f"/samples/{self.id}/{path}", body)
+
+    def enter(self, code, draw_reading):
+        value, dilution = draw_reading(*self.tests[code].range)
+        entered = self.post("readings", {"method": code, "value": value, "dilution": dilution})
+        self.standing[code][entered["id"]] = value, dilution
+
+    def withdraw_one(self, code):
+        key = rng.choice(list(self.standing[code]))
+        self.post(f"readings/{key}/withdrawal", {"reason": "Wrong vial"})
+        del self.standing[code][key]
+
+    def issue_and_check(self):
+        report = self.post("reports")
+        if not self.editions or self.editions[-1] != report["results"]:
+            self.editions.append(report["results"])
+        assert (report["client"], report["edition"]) == (self.client, len(self.editions))
+        assert [result["test"] for result in report["results"]] == self.asked
+
+        findings = {code: finding(*self.tests[code].range, self.standing[code]) for code in METHODS}
+        for code, result in zip(self.asked, report["results"]):
+            wanted = expected(code, self.tests[code], findings, self.lab.limits.get((self.client, code)))
+            found = {**result, "caveats": sorted(result["caveats"]), "readings": sorted(result["readings"])}
+            assert found == wanted, (found, wanted, self.tests[code], self.standing)
+            self.lab.seen.update([result["verdict"], *result["caveats"]])
+
+
+def add_sample(lab, earlier, draw_rule, draw_reading):
+    sample = Sample(lab, *lab.revise_tests(draw_rule))
     for code in METHODS:
-        low, high = rng.choice(["0.005", "0.5", "1"]), rng.choice(["10", "100"])
-        define("methods", code, code, {"range": {"low": low, "high": high}})
-        low, high = Fraction(low), Fraction(high)
-        readings[code] = [draw_reading(low, high) for _ in range(rng.choice([0, 1, 1, 1, 1, 2, 3]))]
-        extremes[code] = extremes_of_readings(low, high, readings[code])
-    for number in range(8):
-        terms = METHODS + [any_number(), "-" + any_number()]
-        formula = any_formula(rng.sample(terms, rng.randint(2, 5)))
-        define_total(f"total{number}", formula)
+        withdrawn = rng.choice([0, 0, 0, 1])
+        for _ in range(rng.choice([0, 1, 1, 1, 1, 2, 3]) + withdrawn):
+            sample.enter(code, draw_reading)
+        if withdrawn:
+            sample.withdraw_one(code)
+    sample.issue_and_check()
 
-    sample = server.call("POST", "/samples", {"client": client, "label": "Tap", "tests": list(tests)})
-    path = "/samples/" + sample["id"]
-    for code in METHODS:
-        for value, dilution in readings[code]:
-            server.call("POST", path + "/readings", {"method": code, "value": value, "dilution": dilution})
-    results = server.call("POST", path + "/reports")["results"]
-    assert [result["test"] for result in results] == list(tests)
-    for result in results:
-        formula, rule, limit = tests[result["test"]]
-        wanted = expected(formula, extremes, rule, limit)
-        assert (result["reported"], result["verdict"]) == wanted, (result, wanted, formula, rule, readings)
-        verdicts[result["verdict"]] += 1
+    # The one before keeps its revisions, but it's judged by the new limits.
+    if earlier:
+        code = rng.choice(METHODS)
+        earlier[-1].enter(code, draw_reading)
+        earlier[-1].withdraw_one(code)
+        earlier[-1].issue_and_check()
+    return sample
+
+
+def check_what_a_client_reads(server, client, samples):
+    invitation = server.call("POST", "/people", {"name": f"reader{client[-6:]}", "role": "client", "client": client})
+    password, manager_token = "a long password", server.token
+    server.token = None
+    server.call("POST", "/accept", {"invitation": invitation["invitation"], "password": password}, (204,))
+    server.token = server.call("POST", "/login", {"name": invitation["name"], "password": password})["token"]
+
+    listed, cursor = [], ""
+    while cursor is not None:
+        page = server.call("GET", f"/clients/{client}/reports?from={cursor}")
+        listed, cursor = listed + page["items"], page["next"]
+    own = [sample for sample in reversed(samples) if sample.client == client]
+    assert [(report["sample"], report["results"]) for report in listed] == [(it.id, it.editions[-1]) for it in own]
+    for sample in own:
+        editions = server.call("GET", f"/clients/{client}/reports/{sample.id}")["items"]
+        assert [report["results"] for report in reversed(editions)] == sample.editions
+
+    other = next(sample for sample in samples if sample.client != client)
+    for owner in client, other.client:
+        server.call("GET", f"/clients/{owner}/reports/{other.id}", expect=(404,))
+    server.token = manager_token
 
 
 with Server() as server:
-    client, verdicts = server.call("POST", "/clients", {"name": "Hill Farm"})["id"], Counter()
+    lab, samples = Lab(server), []
     for draws in (any_rule, any_reading), (whole_number_rule, reading_beside_a_tie):
         for _ in range(int(sys.argv[1]) if len(sys.argv) > 1 else 200):
-            check_one_sample(server, client, verdicts, *draws)
-    assert len(verdicts) == 3, verdicts
-    print(dict(verdicts))
+            samples.append(add_sample(lab, samples, *draws))
+    for client in lab.clients:
+        check_what_a_client_reads(server, client, samples)
+    assert len(lab.seen) == 7, lab.seen  # three verdicts, none at all, and three caveats
+    print(dict(lab.seen))

@@ -38,4 +38,4 @@ class Server:
         response = self.connection.getresponse()
         text = response.read()
         assert response.status in expect, (method, path, response.status, text)
-        return json.loads(text)
+        return json.loads(text) if text else None
