@@ -88,7 +88,6 @@ fn evidence_for(state: State, id: Str, code: Str, range: MeasuringRange) -> Evid
 
   standing = state.standing_readings(id, code)
   readings = standing.map(((_, reading)) => reading)
-  prove are_standing(state, id, code, readings)
   prove every x: Rational, same: List<Reading> {
     if are_standing(state, id, code, same) {
       selection.could_be(range, same, x) == selection.could_be(range, readings, x)

@@ -60,9 +60,7 @@ pub fn decimal_text(units: Integer, places: Int) -> Text {
 
   sign = if units.negative { "-" } else { "" }
   digits = units.magnitude.decimal()
-  proof writing.digits_read_back(units.magnitude.value())
   proof writing.zeros_after(digits, max(-places, 0))
-  proof writing.sign_before(sign, digits + "0".repeat(-places))
   if places <= 0 { return "{sign}{digits}{"0".repeat(-places)}" }
   padded = digits.pad_start(places + 1, '0')
   point = padded.size - places

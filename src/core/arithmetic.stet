@@ -49,6 +49,7 @@ pub fn larger(a: Bounds, b: Bounds) -> Bounds {
   claim every x: Rational, y: Rational {
     if a.could_be(x) and b.could_be(y) { result.could_be(x.max(y)) }
   } by {
+    // The larger value is over its own low end, and through the other value, over the other's.
     if a.low is some(p) { rational.order_is_transitive(p.at.value(), x, y) }
     if b.low is some(q) { rational.order_is_transitive(q.at.value(), y, x) }
   }

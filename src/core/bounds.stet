@@ -180,13 +180,6 @@ pub proof fn has_value_over(known: Bounds, end: End) {
   } by {
     if every y: Rational { not known.could_be(y) or is_under(y, end) } {
       high_end_is_tight(known, x, end.at.value())
-      if known.high is some(high) {
-        if known.low is some(low) {
-          rational.order_is_transitive(low.at.value(), x, high.at.value())
-        }
-
-        prove if high.is_included { known.could_be(high.at.value()) }
-      }
     }
   }
 }
@@ -203,13 +196,6 @@ pub proof fn has_value_under(known: Bounds, end: End) {
   } by {
     if every y: Rational { not known.could_be(y) or is_over(y, end) } {
       low_end_is_tight(known, x, end.at.value())
-      if known.low is some(low) {
-        if known.high is some(high) {
-          rational.order_is_transitive(low.at.value(), x, high.at.value())
-        }
-
-        prove if low.is_included { known.could_be(low.at.value()) }
-      }
     }
   }
 }

@@ -38,12 +38,6 @@ pub proof fn counts_digits(n: Int) {
 pub proof fn longer_is_larger(n: Int, length: Int, count: Int) {
   require has_digits(n, length), count >= 1
   claim (length > count) == (n.abs() >= power(10, count))
-
-  if length > count {
-    big.exponents_add(10, count, length - 1 - count)
-  } else {
-    big.exponents_add(10, length, count - length)
-  }
 }
 
 // The lengths of a fraction's top and bottom put its first digit in one of two places.
@@ -60,23 +54,18 @@ pub proof fn first_digit_is_near(x: Rational, top_count: Int, bottom_count: Int)
     ends_at(x, 1, places)
   }
 
-  numeral.one_more_place(x, places)
+  // Adding zeros to the shorter one makes them the same length, so neither is ten times the other.
   if places >= 0 {
-    big.exponents_add(10, top_count - 1, places)
     lengths_match(x.top.abs(), top_count, places)
   } else {
     big.exponents_add(10, bottom_count - 1, -places)
     lengths_match(x.bottom, bottom_count, -places)
   }
-
-  prove moved.bottom < 10 * moved.top.abs() and moved.top.abs() < 10 * moved.bottom
 }
 
 proof fn lengths_match(n: Int, count: Int, zeros: Int) {
   require n > 0, count >= 1, zeros >= 0, has_digits(n, count)
   claim power(10, count + zeros - 1) <= n * power(10, zeros) < 10 * power(10, count + zeros - 1)
-
-  big.exponents_add(10, count - 1, zeros)
 }
 
 // Each further place adds a digit.
@@ -85,10 +74,7 @@ pub proof fn counts_from_first(x: Rational, places: Int, count: Int) {
   claim ends_at(x, count, places + count - 1)
   decreases count
 
-  if count > 1 {
-    counts_from_first(x, places, count - 1)
-    numeral.one_more_place(x, places + count - 2)
-  }
+  if count > 1 { counts_from_first(x, places, count - 1) }
 }
 
 // Rounding leaves as many digits as there were, unless it carries to the next power of ten.
@@ -143,9 +129,6 @@ pub proof fn lies_between_ties(count: Int, shown: Numeral, x: Rational, mode: Ro
   }
 
   prove (shown.units.abs() + 1) * coarse.bottom <= power(10, count) * coarse.bottom
-  prove if shown.units.abs() > power(10, count - 1) {
-    not is_rounded_at_last(count, x, mode, shown.finer())
-  }
 }
 
 // At any later place, `x` has more digits.
@@ -154,7 +137,6 @@ proof fn grows_with_places(x: Rational, count: Int, places: Int, later: Int) {
   claim scaled(x, later).top.abs() >= power(10, count) * scaled(x, later).bottom
   decreases later - places
 
-  numeral.one_more_place(x, later - 1)
   if places + 1 < later { grows_with_places(x, count, places, later - 1) }
 }
 
@@ -162,7 +144,10 @@ proof fn ends_at_one_place(x: Rational, count: Int, a: Int, b: Int) {
   require count >= 1
   claim if ends_at(x, count, a) and ends_at(x, count, b) { a == b }
 
+  // Whichever place is later has too many digits.
   if ends_at(x, count, a) and a < b { grows_with_places(x, count, a, b) }
+
+  // The same, the other way around.
   if ends_at(x, count, b) and b < a { grows_with_places(x, count, b, a) }
 }
 

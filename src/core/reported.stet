@@ -233,17 +233,7 @@ spec fn Reported.statement(self) -> Statement? {
 // Returns none if there's nothing to show.
 pub fn Reported.words(self) -> Text? {
   claim (result is none) == (self is :unknown)
-  claim if result is some(words) { wording.read(words) == @statement() } by {
-    if self is :between(low, high) {
-      wording.reads_a_range(low.text(), low.written(), high.text(), high.written())
-    } else if self is :number(shown)
-        | :less_than(shown)
-        | :at_most(shown)
-        | :greater_than(shown)
-        | :at_least(shown) {
-      wording.reads_each_form(shown.text(), shown.written())
-    }
-  }
+  claim if result is some(words) { wording.read(words) == @statement() }
 
   claim every x: Rational, rule: Rounding {
     if result is some(words) and @is_true_of(x, rule) { wording.is_true(words, x, rule) }
@@ -287,8 +277,6 @@ proof fn ends_round_as_values_do(known: Bounds, shown: Numeral, rule: Rounding, 
   claim ends_round_to(known, shown, rule)
 
   (floor, ceiling) = (rule.lower_edge(shown).tie_below(), rule.upper_edge(shown).tie_above())
-  prove rule.gives(x, rule.ties.mode, shown)
-  prove rule.fits(shown)
   prove every y: Rational {
     if known.could_be(y) { floor.is_at_most(y) and y.is_at_most(ceiling) }
   } by {

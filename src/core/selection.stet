@@ -91,7 +91,6 @@ pub fn pick(range: MeasuringRange, readings: [Reading]) -> Finding {
       }
     }
 
-    prove meanings[0].has_a_value()
     return Finding { known: cover_of(meanings), is_conflict: true, used: counted }
   }
 

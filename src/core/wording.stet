@@ -45,25 +45,3 @@ pub spec fn says_none_is_there(words: [u8]) -> Bool {
     :greater_than(_) | :at_least(_) => false
   }
 }
-
-// A decimal has no space or mark in it, so it can't be mistaken for any of the other forms.
-pub proof fn reads_each_form(text: [u8], shown: Numeral) {
-  require writing.read(text) == shown
-  claim read(text) == :number(shown)
-  claim read("<" + text) == :less_than(shown)
-  claim read("<=" + text) == :at_most(shown)
-  claim read(">" + text) == :greater_than(shown)
-  claim read(">=" + text) == :at_least(shown)
-
-  writing.has_only_decimal_bytes(text)
-}
-
-pub proof fn reads_a_range(first: [u8], low: Numeral, second: [u8], high: Numeral) {
-  require writing.read(first) == low, writing.read(second) == high
-  claim read(first + " to " + second) == :between(low, high)
-
-  writing.has_only_decimal_bytes(first)
-  words = first + " to " + second
-  prove words.find(' ') == first.size
-  prove words[..first.size] == first and words[first.size + 1..] == "to " + second
-}

@@ -30,13 +30,6 @@ pub spec fn in_full(shown: Numeral) -> Numeral {
   Numeral { units: shown.units * power(10, -shown.places), places: max(shown.places, 0) }
 }
 
-pub proof fn digits_read_back(n: Int) {
-  require n >= 0
-  claim are_digits(signed_decimal(n)) and value_of_digits(signed_decimal(n), 10) == n
-
-  decimal_back(n)
-}
-
 pub proof fn zeros_after(digits: Str, count: Int) {
   require count >= 0, are_digits(digits)
   claim read_unsigned(digits + "0".repeat(count))
@@ -70,10 +63,6 @@ pub proof fn point_inside(digits: [u8], point: Int) {
   require are_digits(digits), 0 < point < digits.size
   claim read_unsigned(digits[..point] + "." + digits[point..])
     == Numeral { units: value_of_digits(digits, 10), places: digits.size - point }
-
-  text = digits[..point] + "." + digits[point..]
-  prove text.find('.') == point
-  prove text[..point] + text[point + 1..] == digits
 }
 
 pub proof fn sign_before(sign: [u8], text: [u8]) {
@@ -83,10 +72,3 @@ pub proof fn sign_before(sign: [u8], text: [u8]) {
       == Numeral { units: if sign == "-" { -size.units } else { size.units }, places: size.places }
   }
 }
-
-pub proof fn has_only_decimal_bytes(text: [u8]) {
-  require read(text) is not none
-  claim text.size > 0 and every c in text { c is '0'..='9' | '.' | '-' }
-}
-
-pub proof fn in_full_keeps_value(shown: Numeral) { claim in_full(shown).value() == shown.value() }
