@@ -76,31 +76,56 @@ The report has chloroform as `80` and bromoform as `<0.50`. Their total is `79.8
 
 ## What's proved
 
+The first three run from a sample's saved rows to the words in each of its results. They go by that
+sample's readings that weren't withdrawn, the revisions that it was registered with, and its own
+client's limits. src/accuracy.stet states them.
+
 - **Verdicts.** A result is called within its limit only if every value that it could have is within
-  it, and over only if every one is over. That holds through any formula, for the exact values, so
-  rounding plays no part in it.
-- **Readings.** One below detection stands for everything from zero up to its diluted detection
-  limit, and one above the range for everything over the top of it. A method's result is what the
-  readings that count all allow, or else it's marked as a conflict and has all that any of them allows.
-- **Reported values.** A single number is the exact value, correctly rounded to the places shown. A
-  bound or a range has every value that the result could have. A result that could be above zero is
-  never reported as zero. With decimal places, if every value in the range that was worked out rounds
-  to one number other than zero, that number is reported.
+  it, and over only if every one is over. That holds through any formula, and through totals inside
+  totals, for the exact values, so rounding plays no part in it.
+- **Reported values.** A single number is what every possible value rounds to, with just the places
+  or significant figures that its test asks for. A bound or a range has every possible value. A
+  result that could be above zero never reads as zero.
+- **An answer is given.** If each of a sample's methods has a usable number that nothing contradicts,
+  every result has a value and none is undetermined, unless it divides by zero.
+
+These are each about one step on the way:
+
+- **Readings.** A reading or a limit that's accepted means what its text says. One below detection
+  stands for everything from zero up to its diluted detection limit, and one above the range for
+  everything over the top of it. Readings conflict exactly when no value fits all that count.
+  Otherwise a method's range is just what they all allow. In a conflict, it has all that any of them
+  allows, and ends where they do.
+- **No needless doubt.** Given the range that was worked out for a result, the verdict is
+  undetermined only if that range has values on both sides of the limit. One number is reported
+  exactly when all of its values round to that number, and zero only if that's its only value.
+  Otherwise each end is rounded outward by no more than the rule needs, and only a low end that
+  rounds to zero is left out. There's no value only if the range has everything from zero up.
+
+These are about the server. They trust the library's store and sign-in.
+
 - **Records.** No route changes or removes a test's revision, a sample, a reading, a withdrawal or a
-  report. A report belongs to its sample's client, and a saved one can only be read for staff or that
-  client's people. These trust the library's store and sign-in.
+  report.
+- **Who changes what.** Whatever the route, only a manager changes clients, tests, limits or whom a
+  person works for, and only staff add samples, readings, withdrawals or reports.
+- **Privacy.** A report belongs to its sample's client, and a saved one can only be read for staff or
+  that client's people. Anyone else who is signed in and asks for that client's reports gets the same
+  refusal, whatever is saved.
 
-## What's only tested, or checked as it runs
+## What's only tested
 
-- The proofs are about the calculations in src/core. Finding a sample's readings, definitions and
-  limits for them is only tested. So are reading numbers and formulas from text, writing one total
-  out inside another, counting significant figures, and writing a reported value as text.
-- With significant figures, it's only tested that a result is one number whenever all of its values
-  round to it. So is showing an exact zero as zero.
-- That a range is no wider than it has to be is only tested, and may not hold if a formula mentions
-  a method twice. test/model.py compares 4,400 random results from the built server with a plain
-  model.
-- That only a manager changes definitions, limits and people, and only staff work on samples, is
-  checked on every change, and tested for each route.
-- Crashes, a failing disk and callers who act at once are tested by simulation. test/largest.py runs
-  the largest samples that are allowed.
+- Reading a formula from its text. The proofs take the parser's word for what a formula says.
+- That every valid decimal is accepted, and every valid request.
+- That a sample is registered with the latest revisions. A result's `caveats`, and its list of
+  `readings`. Saving the results in a report, numbering its editions, and sending them as JSON.
+- That the range for a result is no wider than it has to be, once any of the sample's methods has a
+  bound, a conflict or no reading. That may not hold if a formula mentions a method twice.
+- That only a manager invites or removes people, and that staff's routes refuse clients. Each route
+  is called as each kind of person.
+- That nothing else a client is sent, even a page of its own reports, shows whether another client
+  has a report. Timing isn't compared.
+- Crashes, a failing disk and callers who act at once, by simulation.
+
+test/model.py compares about 10,000 random results from the built server with a plain model. It has
+two clients, totals inside totals, withdrawals, later revisions and formulas with and without
+brackets. test/largest.py runs the largest samples that are allowed.
