@@ -24,6 +24,18 @@ test "each change to a method is a new revision" {
   })
 }
 
+test "a test that's revised between two pages isn't listed again" {
+  with_server(() => {
+    manager = log_in("quinn")
+    for code in ["lead", "tin"] { _ = put_method(manager, code) }
+    first = manager.get("/tests?limit=1")
+    _ = put_method(manager, "lead", low: "0.1")
+    second = manager.get("/tests?from={first.text_at("next")}")
+    expect first.text_at("items.0.code") == "lead"
+    expect second.text_at("items.0.code") == "tin"
+  })
+}
+
 test "a method that makes no sense is refused" {
   with_server(() => {
     manager = log_in("quinn")
