@@ -44,11 +44,17 @@ fn view(code: Str, number: Int, revision: Revision) -> TestView {
   }
 }
 
-// Lists the latest revision of each test.
+fn view_latest(state: State, code: Str) -> TestView {
+  latest = state.latest_revision(code)
+  view(code, latest, state.tests.get((code, latest)) else panic("a revision is never removed"))
+}
+
+// Lists the latest revision of each test. It takes the place of the first revision, so that a new
+// one can't move the test past a page's cursor.
 fn list(_: Staff, request: Request, wanted: Wanted) -> Listing<TestView> {
   database.read(request, state => {
-    page = state.tests.all().page(wanted.from, wanted.limit, ((code, number), revision) => {
-      if number == state.latest_revision(code) { view(code, number, revision) } else { none }
+    page = state.tests.all().page(wanted.from, wanted.limit, ((code, number), _) => {
+      if number == 1 { view_latest(state, code) } else { none }
     })
 
     paging.listing(page)
