@@ -148,3 +148,21 @@ test "a method between two ties is one number, unless it could be one of them" {
     expect lab.issue().json_at("results") == lab.results().json_at("results")
   })
 }
+
+// The laboratory measures oxidized nitrogen, and takes nitrite from it to get nitrate. Total
+// nitrogen adds nitrite back, so it's the same whatever nitrite is.
+test "a method that a total takes away and adds back leaves no doubt" {
+  (oxidized, expected) = each(("8.98", "9.98 within"), ("9.02", "10.02 over"))
+  with_server(() => {
+    var lab = nitrogen_lab(["nitrite"])
+    for code in ["oxidized", "kjeldahl"] { _ = put_method(lab.manager, code) }
+    _ = put_total(lab.manager, "nitrate_n", "oxidized - nitrite")
+    _ = put_total(lab.manager, "total", "kjeldahl + nitrate_n + nitrite", places(2))
+    lab.sample = post_sample(lab.analyst, lab.farm, ["total"]).text_at("id")
+
+    _ = lab.enter("oxidized", oxidized)
+    _ = lab.enter("kjeldahl", "1")
+    _ = lab.enter("nitrite", "<0.05")
+    expect told(lab) == expected
+  })
+}
