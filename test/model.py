@@ -2,9 +2,9 @@
 """Compares the built server with a plain model, on random methods, totals, limits and readings.
 
 The model does no arithmetic on ranges. It tries each method's lowest and highest possible value in
-every combination, and rounds with Python's decimal module. A formula here uses each method at most
-once, so its extremes are among those combinations. That checks what the proofs leave out: that a
-result is no vaguer than it has to be, and that the right words are sent.
+every combination, and rounds with Python's decimal module. A formula here only repeats a method
+inside one weighted sum, so its extremes are among those combinations. That checks what the proofs
+leave out: that a result is no vaguer than it has to be, and that the right words are sent.
 
 Two clients have different limits. Each sample is looked at again after the tests have been revised,
 the limits changed and a reading withdrawn, and each client reads its own reports at the end.
@@ -60,15 +60,15 @@ def methods_in(formula):
     return methods_in(formula[1]) | methods_in(formula[2])
 
 
-def possible_values(formula, extremes):
-    """Raises ZeroDivisionError if a divisor could be zero."""
+def possible_values(formula, combinations):
+    """Returns a value for each combination. Raises ZeroDivisionError if a divisor could be zero."""
     if isinstance(formula, str):
-        return extremes.get(formula) or [Fraction(formula)]
+        return [values[METHODS.index(formula)] if formula in METHODS else Fraction(formula) for values in combinations]
     sign, left, right = formula
-    lefts, rights = possible_values(left, extremes), possible_values(right, extremes)
+    lefts, rights = possible_values(left, combinations), possible_values(right, combinations)
     if sign == "/" and min(rights) <= 0 <= max(rights):
         raise ZeroDivisionError
-    return [OPERATORS[sign](x, y) for x, y in itertools.product(lefts, rights)]
+    return [OPERATORS[sign](x, y) for x, y in zip(lefts, rights)]
 
 
 def rounded(value, rule, mode):
@@ -106,8 +106,9 @@ def verdict(values, limit):
 def expected(code, test, findings, limit):
     used = [findings[method] for method in methods_in(test.formula)]
     caveats = {caveat for found in used for caveat in found.caveats}
+    combinations = list(itertools.product(*(findings[method].extremes for method in METHODS)))
     try:
-        values = possible_values(test.formula, {method: findings[method].extremes for method in METHODS})
+        values = possible_values(test.formula, combinations)
         words, judged = reported(min(values), max(values), test.rule), limit and verdict(values, limit)
     except ZeroDivisionError:
         words, judged = None, limit and "undetermined"
@@ -149,6 +150,24 @@ def any_formula(terms):
         return terms[0]
     split = rng.randrange(1, len(terms))
     return rng.choice(list(OPERATORS)), any_formula(terms[:split]), any_formula(terms[split:])
+
+
+def any_sum(terms):
+    """Adds and subtracts the terms, and multiplies or divides some of its parts by a number."""
+    if len(terms) == 1:
+        part = terms[0]
+    else:
+        split = rng.randrange(1, len(terms))
+        part = rng.choice("+-"), any_sum(terms[:split]), any_sum(terms[split:])
+    factor = rng.choice(["-1", "0.5", "2", "3", "-0.2"])
+    return rng.choice([("*", factor, part), ("*", part, factor), ("/", part, factor)] + [part] * 6)
+
+
+def formula_with_repeats():
+    repeated = rng.sample(METHODS, rng.randint(1, 3))
+    terms = repeated * 2 + rng.choices(repeated + [any_number()], k=rng.randint(0, 2))
+    parts = [any_sum(rng.sample(terms, len(terms)))] + [code for code in METHODS if code not in repeated]
+    return any_formula(rng.sample(parts, len(parts)))
 
 
 def written(formula, name_of):
@@ -206,6 +225,8 @@ class Lab:
         for number in range(8):
             terms = METHODS + [any_number(), "-" + any_number()]
             define_total(f"total{number}", any_formula(rng.sample(terms, rng.randint(2, 5))))
+        for number in range(3):
+            define_total(f"repeats{number}", formula_with_repeats())
         return tests, METHODS + asked
 
     def change_limit(self, client, code):
