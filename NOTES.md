@@ -1,7 +1,7 @@
 # Notes
 
 ## Open questions
-- **Should a formula that mentions a method twice know that both are one value?** Today each mention ranges by itself, even through another total. So with nitrate "4.32" and nitrite "<0.05", `nitrate + nitrite - nitrite` is "4.2 to 4.4", though it can only be 4.32. For such a formula, rule 8 goes by that wider range. Narrowing it would change verdicts and caveats too.
+- **Does rule 8 have to hold when a method is on both sides of a ratio, a product, `max` or `min`?** Today it may not, if that method isn't an exact number. With `a` ">100" and `b` "1", `100 * a / (a + b)` is ">0.0", though it's between 99 and 100. `max(a - b, 0) + b` can be too wide as well. Such a result is true, but may be a range or undetermined for no need. No quick method is exact for every formula, so the alternatives are to refuse these formulas, or to name the shapes that matter and handle each.
 
 ## Rules that must always hold
 1. A result is called within my limit only if every value it could have is within it, and over only if every value is over.
@@ -30,7 +30,7 @@ Results
 - Only an exact zero is shown as zero, so 0.004 to two places is "<0.01".
 - A total that might divide by zero, as by something that wasn't detected, is null and undetermined.
 - A result's `caveats` say if it rests on a `missing_reading` or `conflicting_readings`, or `may_divide_by_zero`. A report may be issued with them.
-- Each mention of a method in a formula ranges by itself, so `a - a` is wider than zero when `a` is a bound.
+- A method is one value wherever a formula adds it, subtracts it or scales it by an exact number, even through another total. So `a + b - b` is just `a`, though it keeps `b`'s caveats and readings. Any other step goes by the range of each side.
 - Units are labels. A formula has to do its own converting, and a limit is in its test's unit.
 
 Verdicts

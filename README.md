@@ -119,13 +119,14 @@ These are about the server. They trust the library's store and sign-in.
 - That a sample is registered with the latest revisions. A result's `caveats`, and its list of
   `readings`. Saving the results in a report, numbering its editions, and sending them as JSON.
 - That the range for a result is no wider than it has to be, once any of the sample's methods has a
-  bound, a conflict or no reading. That may not hold if a formula mentions a method twice.
+  bound, a conflict or no reading. That may not hold if a method is on both sides of a product, a
+  quotient, `max` or `min`, or both inside and outside one.
 - That only a manager invites or removes people, and that staff's routes refuse clients. Each route
   is called as each kind of person.
 - That nothing else a client is sent, even a page of its own reports, shows whether another client
   has a report. Timing isn't compared.
 - Crashes, a failing disk and callers who act at once, by simulation.
 
-test/model.py compares about 10,000 random results from the built server with a plain model. It has
-two clients, totals inside totals, withdrawals, later revisions and formulas with and without
-brackets. test/largest.py runs the largest samples that are allowed.
+test/model.py compares about 15,000 random results from the built server with a plain model. It has
+two clients, totals inside totals, sums that repeat a method, withdrawals, later revisions and
+formulas with and without brackets. test/largest.py runs the largest samples that are allowed.

@@ -64,6 +64,21 @@ with Server() as server:
     reports.append(issue(server, sample, "5,000 readings in four totals of 500 terms"))
     assert all(result["reported"] for result in reports[-1]["results"])
 
+    # The longest weights, for the most methods that are bounds and are mentioned twice.
+    plain = "+".join(methods[:166])
+    define_total(server, "heavy0", f"({plain}){f'/{LONGEST}' * 168} + {plain}")
+    define_total(server, "heavy1", f"({plain}){f'*{LONGEST}' * 168} - ({plain})")
+    define_total(server, "heavy2", "+".join(f"{code}/{LONGEST}-{code}" for code in methods[:166]))
+
+    # Each level is exactly 1, and scales the next. Its fraction mustn't double in length each time.
+    define_total(server, "heavy3", "min(1, (m0 + 1) * " * 30 + f"{LONGEST}/{LONGEST}" + ")" * 30)
+    sample = register([f"heavy{number}" for number in range(4)])
+    for code in methods[:166]:
+        enter(server, sample, code, f"<{LONGEST}")
+    reports.append(issue(server, sample, "166 repeated methods with long weights"))
+    assert all(result["reported"] for result in reports[-1]["results"])
+    assert reports[-1]["results"][3]["reported"] == "1." + "0" * 17
+
     server.crash_and_restart()
     for report in reports:
         assert server.call("GET", f"/clients/{client}/reports/{report['sample']}")["items"] == [report]

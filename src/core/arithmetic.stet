@@ -2,7 +2,7 @@
 // could give, and that exact numbers give an exact result. For ranges, it's only tested that the
 // result has no other values.
 import ./bounds { Bounds, End }
-import ./fraction
+import ./fraction { Fraction }
 import ./rational { Rational }
 
 pub fn negated(a: Bounds) -> Bounds {
@@ -42,6 +42,31 @@ pub fn sum(a: Bounds, b: Bounds) -> Bounds {
 fn sum_of_ends(first: End?, second: End?) -> End? {
   (a, b) = (try first, try second)
   End { at: a.at.plus(b.at), is_included: a.is_included and b.is_included }
+}
+
+// This is much quicker than a `product`, since it compares no fractions.
+pub fn scaled(a: Bounds, factor: Fraction) -> Bounds {
+  claim if a.is_exact() { result.is_exact() }
+  claim every x: Rational {
+    if a.could_be(x) { result.could_be(x.times(factor.value())) }
+  } by {
+    if a.low is some(p) {
+      rational.scaling_keeps_order(p.at.value(), x, factor.value())
+    }
+
+    if a.high is some(p) {
+      rational.scaling_keeps_order(x, p.at.value(), factor.value())
+    }
+  }
+
+  if factor.is_zero() { return bounds.exactly(factor) }
+  (low, high) = (scaled_end(a.low, factor), scaled_end(a.high, factor))
+  if factor.is_negative() { Bounds { low: high, high: low } } else { Bounds { low, high } }
+}
+
+fn scaled_end(given: End?, factor: Fraction) -> End? {
+  end = try given
+  End { at: end.at.times(factor), is_included: end.is_included }
 }
 
 pub fn larger(a: Bounds, b: Bounds) -> Bounds {

@@ -123,6 +123,25 @@ pub fn Bounds.is_empty(self) -> Bool {
   }
 }
 
+// Returns none unless the range is a single value.
+pub fn Bounds.only_value(self) -> Fraction? {
+  claim (result is not none) == @is_exact()
+  claim every x: Rational {
+    if result is some(only) and @could_be(x) { x.equals(only.value()) }
+  }
+
+  (low, high) = (try @low, try @high)
+  if low.is_included and high.is_included and low.at.equals(high.at) { low.at } else { none }
+}
+
+pub proof fn equals_are_alike(known: Bounds, x: Rational, y: Rational) {
+  require known.could_be(x), x.equals(y)
+  claim known.could_be(y)
+
+  if known.low is some(low) { rational.order_is_transitive(low.at.value(), x, y) }
+  if known.high is some(high) { rational.order_is_transitive(y, x, high.at.value()) }
+}
+
 // If a range has a value, such as `x`, and none under `floor`, then its low end isn't under it
 // either.
 pub proof fn low_end_is_tight(known: Bounds, x: Rational, floor: Rational) {

@@ -69,6 +69,23 @@ pub proof fn products_keep_order(a: Rational, b: Rational, c: Rational, d: Ratio
   whole_products_keep_order(a.top * b.bottom, b.top * a.bottom, c.top * d.bottom, d.top * c.bottom)
 }
 
+// A negative factor turns the order around.
+pub proof fn scaling_keeps_order(a: Rational, b: Rational, factor: Rational) {
+  spec first = if factor.top > 0 { a.times(factor) } else { b.times(factor) }
+  spec second = if factor.top > 0 { b.times(factor) } else { a.times(factor) }
+
+  claim if a.is_at_most(b) { first.is_at_most(second) }
+  claim if a.is_below(b) and factor.top != 0 { first.is_below(second) }
+
+  gap = b.top * a.bottom - a.top * b.bottom
+  stretch = factor.top.abs() * factor.bottom
+  prove second.top * first.bottom - first.top * second.bottom == gap * stretch by {
+    cases factor.top > 0
+  }
+
+  prove if gap > 0 and factor.top != 0 { stretch > 0 and gap * stretch > 0 }
+}
+
 pub proof fn products_of_equals(a: Rational, b: Rational, c: Rational, d: Rational) {
   require a.equals(b), c.equals(d)
   claim a.times(c).equals(b.times(d))
