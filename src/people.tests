@@ -1,6 +1,6 @@
 import tasks
 import server/scenarios
-import ./scenes { accept, add_client, invited_by, joined, log_in, with_server }
+import ./scenes { accept, add_client, invited_by, joined, log_in, set_up_lab, with_server }
 
 with scenarios
 
@@ -15,6 +15,15 @@ test "an invitation works once, and gives the role that the manager chose" {
     expect fay.get("/me").text_at("role") == "client" and fay.get("/me").text_at("client") == farm
     expect invited_by(fay, "eve", "manager").status() == 403
     expect manager.get("/people").int_at("items.size") == 2
+  })
+}
+
+test "an invitation lasts a week" {
+  (delay, status) = each((167h, 204), (169h, 403))
+  with_server(() => {
+    invited = invited_by(log_in("quinn"), "ann", "analyst")
+    scenarios.wait(delay)
+    expect accept(invited).status() == status
   })
 }
 
@@ -35,6 +44,27 @@ test "a manager who is removed loses their sessions and their open invitations" 
     expect manager.delete("/people/{leaver.get("/me").text_at("id")}").status() == 204
     expect leaver.get("/me").status() == 401 and accept(spare).status() == 403
     expect analyst.get("/me").status() == 200
+  })
+}
+
+test "a reading that races its analyst's removal is either refused, or kept with their name" {
+  with_server(() => {
+    lab = set_up_lab()
+    path = "/people/{lab.analyst.get("/me").text_at("id")}"
+    replies = simulate(only: [], () => tasks.map_index(2, i => if i == 0 {
+      lab.manager.delete(path)
+    } else {
+      lab.enter("lead", "12")
+    }))
+
+    expect replies[0].status() == 204
+
+    saved = lab.manager.get("/samples/{lab.sample}/readings")
+    if replies[1].status() == 201 {
+      expect saved.text_at("items.0.entered.name") == "ann"
+    } else {
+      expect replies[1].status() == 401 and saved.int_at("items.size") == 0
+    }
   })
 }
 

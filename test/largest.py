@@ -64,6 +64,11 @@ with Server() as server:
     reports.append(issue(server, sample, "5,000 readings in four totals of 500 terms"))
     assert all(result["reported"] for result in reports[-1]["results"])
 
+    # A withdrawal makes room for a method's reading, but not once the sample has 5,000.
+    first = server.call("GET", f"/samples/{sample}/readings")["items"][0]
+    server.call("POST", f"/samples/{sample}/readings/{first['id']}/withdrawal", {"reason": "Wrong vial"})
+    enter(server, sample, first["method"], "1", expect=(409,))
+
     # The longest weights, for the most methods that are bounds and are mentioned twice.
     plain = "+".join(methods[:166])
     define_total(server, "heavy0", f"({plain}){f'/{LONGEST}' * 168} + {plain}")
