@@ -16,6 +16,17 @@ pub table Ties | mode: Round {
   half_up      | :half_up
 }
 
+// The code and the other claims both take that table's word, so this says what each name has to
+// mean. Halfway between `lower` and the next number up, it says when `lower` is the answer.
+pub proof fn ties_mean_what_they_say(ties: Ties, lower: Numeral) {
+  claim lower.comes_from(lower.tie_above(), ties.mode) == match ties {
+    :half_even => lower.units % 2 == 0
+    :half_up => lower.units < 0
+  }
+
+  numeral.lies_between_ties(lower, lower.tie_above(), ties.mode)
+}
+
 pub data Rounding is Json { to: Precision, digits: Digits, ties: Ties = :half_even }
   where to is :decimal_places or digits > 0, "needs at least one significant figure"
 
