@@ -137,9 +137,6 @@ pub fn Bounds.only_value(self) -> Fraction? {
 pub proof fn equals_are_alike(known: Bounds, x: Rational, y: Rational) {
   require known.could_be(x), x.equals(y)
   claim known.could_be(y)
-
-  if known.low is some(low) { rational.order_is_transitive(low.at.value(), x, y) }
-  if known.high is some(high) { rational.order_is_transitive(y, x, high.at.value()) }
 }
 
 // If a range has a value, such as `x`, and none under `floor`, then its low end isn't under it

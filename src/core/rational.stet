@@ -79,11 +79,7 @@ pub proof fn scaling_keeps_order(a: Rational, b: Rational, factor: Rational) {
 
   gap = b.top * a.bottom - a.top * b.bottom
   stretch = factor.top.abs() * factor.bottom
-  prove second.top * first.bottom - first.top * second.bottom == gap * stretch by {
-    cases factor.top > 0
-  }
-
-  prove if gap > 0 and factor.top != 0 { stretch > 0 and gap * stretch > 0 }
+  prove second.top * first.bottom - first.top * second.bottom == gap * stretch
 }
 
 pub proof fn products_of_equals(a: Rational, b: Rational, c: Rational, d: Rational) {

@@ -23,8 +23,6 @@ pub proof fn ties_mean_what_they_say(ties: Ties, lower: Numeral) {
     :half_even => lower.units % 2 == 0
     :half_up => lower.units < 0
   }
-
-  numeral.lies_between_ties(lower, lower.tie_above(), ties.mode)
 }
 
 pub data Rounding is Json { to: Precision, digits: Digits, ties: Ties = :half_even }

@@ -100,7 +100,6 @@ fn WeightedSum.scaled(self, top: Integer, bottom: Integer) -> WeightedSum {
     weights_scale(@weights, top.value(), result.weights, values, values.size)
     (before, after) =
       (weighted(@weights, values, values.size), weighted(result.weights, values, values.size))
-    left_overs_scale(x, z, factor, @divisor.value(), before, after)
     bounds.equals_are_alike(
       result.rest,
       left_over(x, @divisor.value(), before).times(whole(top.value())),
@@ -121,11 +120,6 @@ pub fn WeightedSum.plus(self, other: WeightedSum) -> WeightedSum {
   claim if @is_exact() and other.is_exact() { result.is_exact() }
   claim every x: Rational, y: Rational, values: List<Rational> {
     if @could_be(x, values) and other.could_be(y, values) { result.could_be(x.plus(y), values) }
-  } by {
-    prove x.equals(x.times(Rational { top: other.divisor.value(), bottom: other.divisor.value() }))
-    prove y.equals(y.times(Rational { top: @divisor.value(), bottom: @divisor.value() }))
-    prove @scaled(other.divisor, other.divisor).could_be(x, values)
-    prove other.scaled(@divisor, @divisor).could_be(y, values)
   }
 
   over_one_divisor(@scaled(other.divisor, other.divisor), other.scaled(@divisor, @divisor))
@@ -284,20 +278,8 @@ proof fn left_overs_add(
 
   (apart, together) =
     (left_over(x, divisor, p).plus(left_over(y, divisor, q)), left_over(x.plus(y), divisor, both))
+
+  // One is the other with its top and its bottom multiplied by the same number.
   prove apart.top == together.top * both.bottom
   prove apart.bottom == together.bottom * both.bottom
-}
-
-proof fn left_overs_scale(
-  x: Rational,
-  z: Rational,
-  factor: Rational,
-  divisor: Int,
-  before: Rational,
-  after: Rational,
-) {
-  require z.equals(x.times(factor)), after == before.times(whole(factor.top))
-  claim left_over(x, divisor, before)
-    .times(whole(factor.top))
-    .equals(left_over(z, divisor * factor.bottom, after))
 }
