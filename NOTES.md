@@ -2,6 +2,9 @@
 
 ## Open questions
 - **Does rule 8 have to hold when a method is on both sides of a ratio, a product, `max` or `min`?** Today it may not, if that method isn't an exact number. With `a` ">100" and `b` "1", `100 * a / (a + b)` is ">0.0", though it's between 99 and 100. `max(a - b, 0) + b` can be too wide as well. Such a result is true, but may be a range or undetermined for no need. No quick method is exact for every formula, so the alternatives are to refuse these formulas, or to name the shapes that matter and handle each.
+- **Should there be a limit on what staff store?** There's none. Every edition of a report stays in memory for good, and the largest takes about 3 MB. One analyst who reissued it 84 times filled a server with 400 MB, which then refused such reports with 507. The alternatives are a cap on a sample's editions, or keeping reports on disk.
+- **Should a revision be refused if it takes another total past 500 terms?** Today it's saved without a warning. An analyst finds out when a new sample is refused, and isn't told which total is at fault.
+- **Should removing a manager also remove the people whom they invited and who have accepted?** Today those stay. So a manager who accepted one of their own invitations keeps that account, and the list of people doesn't say who invited whom.
 
 ## Rules that must always hold
 1. A result is called within my limit only if every value it could have is within it, and over only if every value is over.

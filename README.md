@@ -72,13 +72,16 @@ The report has chloroform as `80` and bromoform as `<0.50`. Their total is `79.8
 - A formula has numbers, the codes of other tests, `+ - * /`, brackets, `max(…)` and `min(…)`.
 - `ties` is `half_even`, unless you choose `half_up`.
 - A list is `{"items", "next"}`, and takes `?limit=` and `?from=NEXT`.
-- A write with an `Idempotency-Key` header can safely be sent again.
+- A request's body has up to 64 KiB.
+- A write with an `Idempotency-Key` header can safely be sent again within a day. If the first reply
+  was too large to keep, the repeat gets 409 `already_done`.
 
 ## What's proved
 
 The first three run from a sample's saved rows to the words in each of its results. They go by that
 sample's readings that weren't withdrawn, the revisions that it was registered with, and its own
-client's limits. src/accuracy.stet states them.
+client's limits. A number that's more diluted than the usable one counts for nothing, and readings
+that conflict allow whatever any of them does. src/accuracy.stet states them.
 
 - **Verdicts.** A result is called within its limit only if every value that it could have is within
   it, and over only if every one is over. That holds through any formula, and through totals inside
@@ -116,11 +119,14 @@ These are about the server. They trust the library's store and sign-in.
 
 - Reading a formula from its text. The proofs take the parser's word for what a formula says.
 - That every valid decimal is accepted, and every valid request.
+- That a test, a limit or a reading is saved as it was sent, and that a test keeps its unit. That
+  staff are shown a reading below detection as "<", and not as the zero that they entered.
 - That a sample is registered with the latest revisions. A result's `caveats`, and its list of
   `readings`. Saving the results in a report, numbering its editions, and sending them as JSON.
-- That the range for a result is no wider than it has to be, once any of the sample's methods has a
-  bound, a conflict or no reading. That may not hold if a method is on both sides of a product, a
-  quotient, `max` or `min`, or both inside and outside one.
+- That a result has a value at all, and is no vaguer than it has to be, once any of the sample's
+  methods has a bound, a conflict or no reading. That may not hold if a method is on both sides of a
+  product, a quotient, `max` or `min`, or both inside and outside one.
+- That a list has each item once, whatever is saved between its pages.
 - That only a manager invites or removes people, and that staff's routes refuse clients. Each route
   is called as each kind of person.
 - That nothing else a client is sent, even a page of its own reports, shows whether another client
