@@ -1,10 +1,7 @@
 # Notes
 
 ## Open questions
-- **Does rule 8 have to hold when a method is on both sides of a ratio, a product, `max` or `min`?** Today it may not, if that method isn't an exact number. With `a` ">100" and `b` "1", `100 * a / (a + b)` is ">0.0", though it's between 99 and 100. `max(a - b, 0) + b` can be too wide as well. Such a result is true, but may be a range or undetermined for no need. No quick method is exact for every formula, so the alternatives are to refuse these formulas, or to name the shapes that matter and handle each.
-- **Should there be a limit on what staff store?** There's none. Every edition of a report stays in memory for good, and the largest takes about 3 MB. One analyst who reissued it 84 times filled a server with 400 MB, which then refused such reports with 507. The alternatives are a cap on a sample's editions, or keeping reports on disk.
-- **Should a revision be refused if it takes another total past 500 terms?** Today it's saved without a warning. An analyst finds out when a new sample is refused, and isn't told which total is at fault.
-- **Should removing a manager also remove the people whom they invited and who have accepted?** Today those stay. So a manager who accepted one of their own invitations keeps that account, and the list of people doesn't say who invited whom.
+None.
 
 ## Rules that must always hold
 1. A result is called within my limit only if every value it could have is within it, and over only if every value is over.
@@ -14,18 +11,28 @@
 5. A report that I was given never changes, and nobody can alter or erase a reading.
 6. No other client sees my reports.
 7. Only the quality manager changes a method, a total or a limit, and only staff enter readings.
-8. A result is one number exactly when every value that it could have rounds to that number, except that only an exact zero is shown as zero.
+8. A result is reported as one number exactly when every value that it could have rounds to that number, except that only an exact zero is shown as zero. Where a method is on both sides of a ratio, a product, `max` or `min`, this goes by the wider range that's worked out.
+9. A result is within, or over, only if it is so across the whole margin of every usable number, however many repeats agree.
+10. No margin and no mean is rounded before it's used.
 
 ## Other rules
 Readings
 - A number under the detection limit, even zero or a negative one, is taken and shown as "<" that limit. So is a "<" that's lower than it. A number or a ">" over the range is taken as ">" its top.
 - A ">" under the detection limit, or a "<" over the range, is refused, since the instrument can't know it.
 - A dilution is at least 1, and multiplies the range too.
-- The usable reading is the least diluted one inside the measuring range. If two of those tie and differ, or a "less than" or "greater than" reading contradicts it, the result covers both until one is withdrawn.
-- A more diluted number is ignored, however far it is from the usable one. A number in the range is taken as exact, with no measurement uncertainty.
+- The usable numbers are the least diluted ones inside the measuring range.
+- If a method has no uncertainty, a usable number is exact, and a more diluted number is ignored, however far off it is. If two usable numbers differ, or a "less than" or "greater than" reading contradicts one, the result covers both until one is withdrawn.
 - With no number in the range, the bounds narrow each other: ">100" undiluted and "<0.5" at 1,000 times give 100 to 500.
 - A method without readings could be anything from zero up, so a total may be over before all of its readings are in.
 - Any staff member may withdraw a reading, with a reason. It then counts for nothing, and stays on record.
+
+Methods with an uncertainty
+- An uncertainty has a `percent` under 100 and an `absolute` under the detection limit. Neither is negative, at least one is above zero, and one that's left out counts as zero. A total can't have one.
+- It's shown as it was sent. An `uncertainty` of null is none, but a part that's null is refused.
+- A number in the range has a margin: the larger of `absolute` and `percent` of what the instrument showed, times the dilution. It stands for every value within that margin, ends included, even past the measuring range. No other reading has a margin.
+- Readings agree if one value fits them all, including bounds and more diluted numbers. The method then runs from the lowest to the highest value of any usable number, and `readings` lists only those.
+- Otherwise they conflict. The method runs from the lowest to the highest value of any reading, and `readings` lists them all.
+- A result that uses such a method, through any total and even if it cancels out, also has `measured`. That's the same test with each such method as the exact mean of its usable numbers, if it has one and no conflict. It's rounded and worded as `reported` is, and has no say in the verdict or the caveats.
 
 Results
 - An end that a result can't reach isn't one of its values. So to one place, 4.3 plus "<0.05" is "4.3", however ties are broken.
@@ -34,6 +41,7 @@ Results
 - A total that might divide by zero, as by something that wasn't detected, is null and undetermined.
 - A result's `caveats` say if it rests on a `missing_reading` or `conflicting_readings`, or `may_divide_by_zero`. A report may be issued with them.
 - A method is one value wherever a formula adds it, subtracts it or scales it by an exact number, even through another total. So `a + b - b` is just `a`, though it keeps `b`'s caveats and readings. Any other step goes by the range of each side.
+- In a total, margins add in full, with no statistical combining.
 - Units are labels. A formula has to do its own converting, and a limit is in its test's unit.
 
 Verdicts
@@ -44,6 +52,7 @@ Verdicts
 
 Changes
 - Changing a test adds a revision. Its unit can't change, a method can't become a total, and no test is ever removed. A total can't depend on itself.
+- Adding, changing or dropping an uncertainty adds a revision. So does writing "10.0" for "10", as in a range, but writing "0" for a part that was left out doesn't.
 - A sample keeps the revisions that it was registered with. It's judged by its client's limits as they are when a report is issued.
 - A client sees a report once staff issue it, and nobody has to approve it. It can be superseded but not taken back, even if the sample was registered to the wrong client.
 - Issuing again makes a new edition if the results differ, and the earlier ones stay readable, marked as superseded.
