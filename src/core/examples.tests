@@ -2,6 +2,7 @@
 import ./amount { Amount }
 import ./bounds { Bounds, End }
 import ./fraction { Fraction }
+import ./method { Method, Uncertainty }
 import ./reading { MeasuringRange, Observation, Reading }
 import ./rounding { Digits, Rounding, Ties }
 
@@ -34,6 +35,12 @@ fn is_same_end(first: End?, second: End?) -> Bool {
 
 pub fn half_to_hundred() -> MeasuringRange {
   MeasuringRange { low: amount("0.5"), high: amount("100") }
+}
+
+// A method with that range, which is good to 10 percent or to 0.2, whichever is more.
+pub fn uncertain() -> Method {
+  uncertainty = Uncertainty { percent: amount("10"), absolute: amount("0.2") }
+  Method { range: half_to_hundred(), uncertainty }
 }
 
 // Reads a reading such as "<0.5", or "25x10" for one that was diluted ten times.

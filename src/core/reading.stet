@@ -24,6 +24,8 @@ pub data Observation { mark: Mark, amount: Amount }
 
 pub data Reading { observed: Observation, dilution: Dilution }
 
+pub spec fn Reading.value(self) -> Rational { @observed.amount.value().times(@dilution.value()) }
+
 spec fn Observation.is_written_as(self, text: [u8]) -> Bool {
   sign = match @mark {
     :plain => ""
