@@ -2,6 +2,7 @@
 // itself, so that a mistake in one of State's lookups can't change the rule along with the code.
 import ./core/expansion
 import ./core/fraction { Fraction }
+import ./core/method { Method }
 import ./core/rational { Rational }
 import ./core/reading { MeasuringRange, Reading }
 import ./core/selection
@@ -29,7 +30,7 @@ pub spec fn readings_allow(
   x: Rational,
 ) -> Bool {
   any readings: List<Reading> {
-    are_standing(state, id, code, readings) and selection.could_be(range, readings, x)
+    are_standing(state, id, code, readings) and selection.could_be(Method { range }, readings, x)
   }
 }
 
@@ -44,7 +45,7 @@ pub spec fn is_fully_measured(state: State, id: Str, sample: Sample) -> Bool {
 
 pub spec fn is_measured(state: State, id: Str, code: Str, range: MeasuringRange) -> Bool {
   any readings: List<Reading> {
-    are_standing(state, id, code, readings) and selection.are_settled(range, readings)
+    are_standing(state, id, code, readings) and selection.are_settled(Method { range }, readings)
   }
 }
 

@@ -10,6 +10,7 @@ import ./core/definition { Source }
 import ./core/expansion
 import ./core/formula { true_value }
 import ./core/fraction { Fraction }
+import ./core/method { Method }
 import ./core/rational { Rational }
 import ./core/reading { MeasuringRange, Reading }
 import ./core/selection
@@ -90,14 +91,16 @@ fn evidence_for(state: State, id: Str, code: Str, range: MeasuringRange) -> Evid
   readings = standing.map(((_, reading)) => reading)
   prove every x: Rational, same: List<Reading> {
     if are_standing(state, id, code, same) {
-      selection.could_be(range, same, x) == selection.could_be(range, readings, x)
-        and selection.are_settled(range, same) == selection.are_settled(range, readings)
+      selection.could_be(Method { range }, same, x)
+          == selection.could_be(Method { range }, readings, x)
+        and selection.are_settled(Method { range }, same)
+          == selection.are_settled(Method { range }, readings)
     }
   } by {
-    selection.order_is_ignored(range, same, readings, x)
+    selection.order_is_ignored(Method { range }, same, readings, x)
   }
 
-  found = selection.pick(range, readings)
+  found = selection.pick(Method { range }, readings)
   Evidence {
     known: found.known,
     caveat: if standing.is_empty() {

@@ -1,92 +1,120 @@
 // Picks the usable reading from all that were taken for one method on one sample.
 import ./bounds { Bounds }
 import ./fraction
+import ./method { Method }
 import ./rational { Rational }
 import ./reading { MeasuringRange, Reading }
 
 // `used` has the positions of the readings that `known` rests on.
 pub data Finding { known: Bounds, is_conflict: Bool, used: List<Int> }
 
-// Diluting adds error, so a number gives way to one that was diluted less. Every other reading
-// counts, including each one that only gives a bound.
-spec fn counts(range: MeasuringRange, readings: [Reading], reading: Reading) -> Bool {
-  not range.has(reading) or every other in readings {
+// Diluting adds error, so a number gives way to one that was diluted less.
+spec fn is_usable(range: MeasuringRange, readings: [Reading], reading: Reading) -> Bool {
+  range.has(reading) and every other in readings {
     not range.has(other) or reading.dilution.value().is_at_most(other.dilution.value())
   }
 }
 
-pub spec fn all_allow(range: MeasuringRange, readings: [Reading], x: Rational) -> Bool {
+// Every reading counts, including each one that only gives a bound. The exception is a more diluted
+// number that has no margin, since it would hardly ever agree.
+spec fn counts(method: Method, readings: [Reading], reading: Reading) -> Bool {
+  method.uncertainty is not none
+    or not method.range.has(reading)
+    or is_usable(method.range, readings, reading)
+}
+
+pub spec fn all_allow(method: Method, readings: [Reading], x: Rational) -> Bool {
   x.top >= 0 and every reading in readings {
-    not counts(range, readings, reading) or range.allows(reading, x)
+    not counts(method, readings, reading) or method.allows(reading, x)
   }
 }
 
-pub spec fn conflict(range: MeasuringRange, readings: [Reading]) -> Bool {
-  not any x: Rational { all_allow(range, readings, x) }
-}
-
-// Whether the sample could have the value `x`. If the readings that count conflict, nothing says
-// which is wrong, so any of them may be right.
-pub spec fn could_be(range: MeasuringRange, readings: [Reading], x: Rational) -> Bool {
-  if not conflict(range, readings) { return all_allow(range, readings, x) }
-  any reading in readings {
-    counts(range, readings, reading) and range.allows(reading, x)
-  }
+pub spec fn conflict(method: Method, readings: [Reading]) -> Bool {
+  not any x: Rational { all_allow(method, readings, x) }
 }
 
 // Whether there's a usable number, which nothing contradicts.
-pub spec fn are_settled(range: MeasuringRange, readings: [Reading]) -> Bool {
-  not conflict(range, readings)
-    and any reading in readings { range.has(reading) and counts(range, readings, reading) }
+pub spec fn are_settled(method: Method, readings: [Reading]) -> Bool {
+  not conflict(method, readings)
+    and any reading in readings { is_usable(method.range, readings, reading) }
+}
+
+// Whether the sample could have the value `x`. Repeats that agree don't narrow a usable number's
+// margin. If the readings that count conflict, nothing says which is wrong, so any may be right.
+pub spec fn could_be(method: Method, readings: [Reading], x: Rational) -> Bool {
+  if are_settled(method, readings) {
+    return any reading in readings {
+      is_usable(method.range, readings, reading) and method.allows(reading, x)
+    }
+  }
+
+  if not conflict(method, readings) { return all_allow(method, readings, x) }
+  any reading in readings {
+    counts(method, readings, reading) and method.allows(reading, x)
+  }
 }
 
 // With no readings, the result is anything from zero up.
-pub fn pick(range: MeasuringRange, readings: [Reading]) -> Finding {
-  claim result.is_conflict == conflict(range, readings)
+pub fn pick(method: Method, readings: [Reading]) -> Finding {
+  claim result.is_conflict == conflict(method, readings)
   claim every x: Rational {
-    if not result.is_conflict { result.known.could_be(x) == all_allow(range, readings, x) }
+    if not result.is_conflict { result.known.could_be(x) == could_be(method, readings, x) }
   }
 
   claim every x: Rational {
-    if could_be(range, readings, x) { result.known.could_be(x) }
+    if not result.is_conflict and method.uncertainty is none {
+      result.known.could_be(x) == all_allow(method, readings, x)
+    }
+  }
+
+  // No repeat, whether it agrees or not, takes away any part of a usable number's margin.
+  claim every x: Rational {
+    every reading in readings {
+      if is_usable(method.range, readings, reading) and method.allows(reading, x) {
+        result.known.could_be(x)
+      }
+    }
+  }
+
+  claim every x: Rational {
+    if could_be(method, readings, x) { result.known.could_be(x) }
   }
 
   // A conflict makes the result no wider than the readings that count.
   claim if result.is_conflict {
     (any reading in readings {
-      counts(range, readings, reading) and range.meaning(reading).low == result.known.low
+      counts(method, readings, reading) and method.meaning(reading).low == result.known.low
     })
       and any reading in readings {
-        counts(range, readings, reading) and range.meaning(reading).high == result.known.high
+        counts(method, readings, reading) and method.meaning(reading).high == result.known.high
       }
   }
 
-  claim if are_settled(range, readings) { result.known.is_exact() } by {
+  claim if are_settled(method, readings) and method.uncertainty is none {
+    result.known.is_exact()
+  } by {
     prove every reading in readings {
-      if range.has(reading) and counts(range, readings, reading) { result.known.is_exact() }
+      if is_usable(method.range, readings, reading) { result.known.is_exact() }
     } by {
-      bounds.one_value_is_exact(
-        result.known,
-        reading.observed.amount.value().times(reading.dilution.value()),
-      )
+      bounds.one_value_is_exact(result.known, reading.value())
     }
   }
 
   claim result.known.reaches_above_zero() and result.known.has_a_value()
   claim every at in result.used {
-    0 <= at < readings.size and counts(range, readings, readings[at])
+    0 <= at < readings.size and counts(method, readings, readings[at])
   }
 
-  counted = counted_readings(range, readings)
-  meanings = counted.map(at => range.meaning(readings[at]))
+  counted = counted_readings(method, readings)
+  meanings = counted.map(at => method.meaning(readings[at]))
   agreed = overlap_of(meanings)
-  prove every x: Rational { agreed.could_be(x) == all_allow(range, readings, x) }
+  prove every x: Rational { agreed.could_be(x) == all_allow(method, readings, x) }
   if agreed.is_empty() {
-    prove conflict(range, readings)
+    prove conflict(method, readings)
     prove every reading in readings {
-      if counts(range, readings, reading) {
+      if counts(method, readings, reading) {
         any each in meanings {
-          every x: Rational { each.could_be(x) == range.allows(reading, x) }
+          every x: Rational { each.could_be(x) == method.allows(reading, x) }
         }
       }
     }
@@ -94,33 +122,41 @@ pub fn pick(range: MeasuringRange, readings: [Reading]) -> Finding {
     return Finding { known: cover_of(meanings), is_conflict: true, used: counted }
   }
 
-  numbers = counted.filter(at => range.quantifies(readings[at]))
-  Finding {
-    known: agreed,
-    is_conflict: false,
-    used: if numbers.is_empty() { counted } else { numbers },
+  numbers = counted.filter(at => method.range.quantifies(readings[at]))
+  if numbers.is_empty() {
+    return Finding { known: agreed, is_conflict: false, used: counted }
   }
+
+  if method.uncertainty is none {
+    return Finding { known: agreed, is_conflict: false, used: numbers }
+  }
+
+  usable = numbers.filter(at => not gives_way(method.range, readings, readings[at]))
+  known = cover_of(usable.map(at => method.meaning(readings[at])))
+  Finding { known, is_conflict: false, used: usable }
 }
 
-fn counted_readings(range: MeasuringRange, readings: [Reading]) -> List<Int> {
+fn counted_readings(method: Method, readings: [Reading]) -> List<Int> {
   claim every at in result {
-    0 <= at < readings.size and counts(range, readings, readings[at])
+    0 <= at < readings.size and counts(method, readings, readings[at])
   }
 
   claim every at in 0..readings.size {
-    if counts(range, readings, readings[at]) { result.has(at) }
+    if counts(method, readings, readings[at]) { result.has(at) }
   }
 
   var counted = List<Int>()
   for at, reading in readings {
-    if not gives_way(range, readings, reading) { counted.push(at) }
+    if method.uncertainty is not none or not gives_way(method.range, readings, reading) {
+      counted.push(at)
+    }
   }
 
   counted
 }
 
 fn gives_way(range: MeasuringRange, readings: [Reading], reading: Reading) -> Bool {
-  claim result == not counts(range, readings, reading)
+  claim result == (range.has(reading) and not is_usable(range, readings, reading))
 
   if not range.quantifies(reading) { return false }
   for other in readings {
@@ -161,11 +197,11 @@ fn cover_of(meanings: [Bounds]) -> Bounds {
 }
 
 // The order in which readings were entered makes no difference, and nor does an exact repeat.
-pub proof fn order_is_ignored(range: MeasuringRange, a: [Reading], b: [Reading], x: Rational) {
+pub proof fn order_is_ignored(method: Method, a: [Reading], b: [Reading], x: Rational) {
   require every reading in a { b.has(reading) }, every reading in b { a.has(reading) }
-  claim could_be(range, a, x) == could_be(range, b, x)
-  claim are_settled(range, a) == are_settled(range, b)
+  claim could_be(method, a, x) == could_be(method, b, x)
+  claim are_settled(method, a) == are_settled(method, b)
 
-  prove every reading: Reading { counts(range, a, reading) == counts(range, b, reading) }
-  prove every y: Rational { all_allow(range, a, y) == all_allow(range, b, y) }
+  prove every reading: Reading { counts(method, a, reading) == counts(method, b, reading) }
+  prove every y: Rational { all_allow(method, a, y) == all_allow(method, b, y) }
 }

@@ -1,7 +1,7 @@
-import ./examples { half_to_hundred, is_range, reading_of }
+import ./examples { half_to_hundred, is_range, reading_of, uncertain }
 
-fn picked(readings: Str) -> Finding {
-  pick(half_to_hundred(), readings.words().map(text => reading_of(text)))
+fn picked(readings: Str, method: Method = Method { range: half_to_hundred() }) -> Finding {
+  pick(method, readings.words().map(text => reading_of(text)))
 }
 
 test "the least diluted number in the range is used" {
@@ -40,4 +40,33 @@ test "readings that contradict each other are all covered" {
 
 test "a repeat that gives the same number isn't a conflict" {
   expect not picked("5.0x2 5x2.0").is_conflict
+}
+
+test "with an uncertainty, readings that agree cover the margins of just the usable numbers" {
+  (readings, expected, used) = each(
+    ("4.11 4.12", "[3.699,4.532]", "[0, 1]"),
+    ("9 11", "[8.1,12.1]", "[0, 1]"),
+    ("8 8 8", "[7.2,8.8]", "[0, 1, 2]"),
+    ("1.05x10 8", "[7.2,8.8]", "[1]"),
+    (">100 9.9x10", "[89.1,108.9]", "[1]"),
+    ("0.5 <0.5", "[0.3,0.7]", "[0]"),
+    (">100 <0.5x1000", "(100,500)", "[0, 1]"),
+    ("", "[0,)", "[]"),
+  )
+  found = picked(readings, uncertain())
+  expect is_range(found.known, expected) and "{found.used}" == used and not found.is_conflict
+}
+
+test "with an uncertainty, any reading can conflict, and then all are covered" {
+  (readings, expected) = each(
+    ("9 11.01", "[8.1,12.111]"),
+    ("8 4x10", "[7.2,44]"),
+    ("8 9 10.5", "[7.2,11.55]"),
+    ("8 0.55x10 1.05x10", "[3.5,12.5]"),
+    ("8 <7.2", "[0,8.8]"),
+    ("8 >8.8", "[7.2,)"),
+  )
+  found = picked(readings, uncertain())
+  expect is_range(found.known, expected) and found.is_conflict
+  expect found.used.size == readings.words().count()
 }
