@@ -4,7 +4,7 @@ import ./core/expansion
 import ./core/fraction { Fraction }
 import ./core/method { Method }
 import ./core/rational { Rational }
-import ./core/reading { MeasuringRange, Reading }
+import ./core/reading { Reading }
 import ./core/selection
 import ./core/wording
 import ./state { Sample, State, TestResult }
@@ -15,37 +15,32 @@ import ./state { Sample, State, TestResult }
 pub spec fn is_possible(state: State, id: Str, sample: Sample, truth: Map<Text, Fraction>) -> Bool {
   every code, number in sample.revisions {
     state.tests.row((code, number)) is some(revision) and match revision.definition.source {
-      :method(range) =>
-        truth.get(code) is some(real) and readings_allow(state, id, code, range, real.value())
+      :method(method) =>
+        truth.get(code) is some(real) and readings_allow(state, id, code, method, real.value())
       :total(text) => expansion.obeys(truth, code, text)
     }
   }
 }
 
-pub spec fn readings_allow(
-  state: State,
-  id: Str,
-  code: Str,
-  range: MeasuringRange,
-  x: Rational,
-) -> Bool {
+pub spec fn readings_allow(state: State, id: Str, code: Str, method: Method, x: Rational) -> Bool {
   any readings: List<Reading> {
-    are_standing(state, id, code, readings) and selection.could_be(Method { range }, readings, x)
+    are_standing(state, id, code, readings) and selection.could_be(method, readings, x)
   }
 }
 
-// Whether each of the sample's methods has a usable number, which nothing contradicts.
+// Whether each of the sample's methods has a usable number with no margin, which nothing
+// contradicts.
 pub spec fn is_fully_measured(state: State, id: Str, sample: Sample) -> Bool {
   every code, number in sample.revisions {
-    if state.tests.row((code, number))?.definition.source is some(:method(range)) {
-      is_measured(state, id, code, range)
+    if state.tests.row((code, number))?.definition.source is some(:method(method)) {
+      is_measured(state, id, code, method)
     }
   }
 }
 
-pub spec fn is_measured(state: State, id: Str, code: Str, range: MeasuringRange) -> Bool {
-  any readings: List<Reading> {
-    are_standing(state, id, code, readings) and selection.are_settled(Method { range }, readings)
+pub spec fn is_measured(state: State, id: Str, code: Str, method: Method) -> Bool {
+  method.uncertainty is none and any readings: List<Reading> {
+    are_standing(state, id, code, readings) and selection.are_settled(method, readings)
   }
 }
 

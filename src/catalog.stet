@@ -5,6 +5,7 @@ import server/http { Request, Response }
 import server/verbs { Verbs }
 import ./core/definition { Definition, FormulaText, Name, Unit }
 import ./core/expansion { BadReference, Expansion }
+import ./core/method { Method, Uncertainty }
 import ./core/reading { MeasuringRange }
 import ./core/rounding { Rounding }
 import ./core/syntax { BadFormula, Code }
@@ -25,6 +26,7 @@ data TestView is Json {
   name: Text,
   unit: Text,
   range: MeasuringRange?,
+  uncertainty: Uncertainty?,
   formula: Text?,
   rounding: Rounding,
   defined: Signature,
@@ -37,7 +39,8 @@ fn view(code: Str, number: Int, revision: Revision) -> TestView {
     revision: number,
     name,
     unit,
-    range: if source is :method(range) { range } else { none },
+    range: if source is :method(method) { method.range } else { none },
+    uncertainty: if source is :method(method) { method.uncertainty } else { none },
     formula: if source is :total(formula) { formula } else { none },
     rounding,
     defined: revision.defined,
@@ -75,11 +78,22 @@ fn list_revisions(_: Staff, request: Request, code: Str, wanted: Wanted) -> List
   })
 }
 
-data NewMethod is Json { name: Name, unit: Unit, range: MeasuringRange, rounding: Rounding }
+data NewMethod is Json {
+  name: Name,
+  unit: Unit,
+  range: MeasuringRange,
+  uncertainty: Uncertainty?,
+  rounding: Rounding,
+}
 
 fn define_method(manager: Manager, request: Request, code: Str, new: NewMethod) -> Response {
-  NewMethod { name, unit, range, rounding } = new
-  define(manager, request, code, Definition { name, unit, source: :method(range), rounding })
+  NewMethod { name, unit, range, uncertainty, rounding } = new
+  method = error.check_field(
+    "uncertainty.absolute",
+    Method.of(range, uncertainty),
+    "must be under the detection limit",
+  )
+  define(manager, request, code, Definition { name, unit, source: :method(method), rounding })
 }
 
 data NewTotal is Json { name: Name, unit: Unit, formula: FormulaText, rounding: Rounding }
@@ -100,7 +114,7 @@ fn define(manager: Manager, request: Request, code: Str, definition: Definition)
     roles.confirm(tx, :manager)
     latest = state.latest_revision(code)
     if state.tests.get((code, latest)) is some(previous) {
-      if previous.definition == definition {
+      if definition.says_the_same_as(previous.definition) {
         return http.json_of(200, view(code, latest, previous))
       }
 

@@ -1,6 +1,7 @@
 import tasks
 import server/scenarios
-import ./scenes { joined, log_in, put_method, put_total, with_server }
+import ./core/examples { places }
+import ./scenes { joined, log_in, put_method, put_total, put_uncertain, with_server }
 
 with scenarios
 
@@ -46,6 +47,56 @@ test "a method that makes no sense is refused" {
     expect put_method(manager, "2-4-d").text_at("field") == "code"
     expect manager.put("/methods/lead", lead.replace(`"digits":2`, `"digits":0`)).status() == 400
     expect manager.get("/tests").int_at("items.size") == 0
+  })
+}
+
+test "adding, changing or dropping an uncertainty is a new revision" {
+  with_server(() => {
+    manager = log_in("quinn")
+    expect not put_method(manager, "lead", high: "50", rule: places(2)).contains("uncertainty")
+    expect put_uncertain(manager, "lead", "null").int_at("revision") == 1
+
+    for same in [`{"percent":"10"}`, `{"percent":"10"}`, `{"percent":"10","absolute":"0"}`] {
+      reply = put_uncertain(manager, "lead", same)
+      expect reply.int_at("revision") == 2 and reply.json_at("uncertainty") == `{"percent":"10"}`
+    }
+
+    expect put_uncertain(manager, "lead", `{"absolute":"0.49"}`).int_at("revision") == 3
+    expect manager.get("/tests").json_at("items.0.uncertainty") == `{"absolute":"0.49"}`
+    expect put_method(manager, "lead", high: "50", rule: places(2)).int_at("revision") == 4
+    expect not manager.get("/tests").contains("uncertainty")
+    expect manager.get("/tests/lead/revisions").text_at("items.1.uncertainty.percent") == "10"
+  })
+}
+
+test "an uncertainty that makes no sense is refused, and so is one on a total" {
+  with_server(() => {
+    manager = log_in("quinn")
+    _ = put_uncertain(manager, "lead")
+    refused = [
+      (`{}`, "uncertainty"),
+      (`{"percent":"0"}`, "uncertainty"),
+      (`{"percent":"0.0","absolute":"0"}`, "uncertainty"),
+      (`"10"`, "uncertainty"),
+      (`{"percent":"100"}`, "uncertainty.percent"),
+      (`{"percent":10}`, "uncertainty.percent"),
+      (`{"percent":"-1","absolute":"0.2"}`, "uncertainty.percent"),
+      (`{"percent":null,"absolute":"0.2"}`, "uncertainty.percent"),
+      (`{"percent":"10","absolute":"-0.2"}`, "uncertainty.absolute"),
+      (`{"absolute":"0.5"}`, "uncertainty.absolute"),
+      (`{"percent":"10","absolut":"0.2"}`, "uncertainty.absolut"),
+    ]
+    for (uncertainty, field) in refused {
+      reply = put_uncertain(manager, "lead", uncertainty)
+      expect reply.status() == 400 and reply.text_at("field") == field
+    }
+
+    expect manager.get("/tests/lead/revisions").int_at("items.size") == 1
+
+    total = lead.replace(`"range":{"low":"0.5","high":"100"}`, `"formula":"2 * lead"`)
+    uncertain = total.replace(`"formula"`, `"uncertainty":{"percent":"10"},"formula"`)
+    expect manager.put("/totals/twice", uncertain).status() == 400
+    expect manager.put("/totals/twice", total).status() == 201
   })
 }
 

@@ -4,8 +4,8 @@ import server/access_test { Customer }
 import server/request_search
 import server/scenarios { Reply }
 import ./scenes {
-  Lab, add_client, joined, log_in, post_sample, put_limit, put_method, put_total, renew_password,
-  set_up_lab, with_server,
+  Lab, add_client, joined, log_in, post_sample, put_limit, put_method, put_total, put_uncertain,
+  renew_password, set_up_lab, with_server,
 }
 
 with scenarios
@@ -15,12 +15,14 @@ fn set_up_customer(name: Str) -> Customer {
   manager = log_in("quinn")
   (analyst, client) = (joined(manager, "{name}-analyst", "analyst"), add_client(manager, name))
   _ = put_method(manager, "lead")
+  _ = put_uncertain(manager, "tin")
   _ = put_total(manager, "twice", "2 * lead")
   _ = put_limit(manager, client, "lead", "10")
-  sample = post_sample(analyst, client, ["lead", "twice"], label: "{name} tap").text_at("id")
+  sample = post_sample(analyst, client, ["lead", "tin", "twice"], label: "{name} tap").text_at("id")
   lab = Lab { manager, analyst, farm: client, sample }
   _ = lab.withdraw(lab.enter("lead", "12"))
   _ = lab.enter("lead", "<0.5", dilution: "10")
+  _ = lab.enter("tin", "8")
   _ = lab.issue()
 
   person = renew_password(joined(manager, name, "client", client), name)

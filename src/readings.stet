@@ -31,12 +31,12 @@ data ReadingView {
 ReadingView is Json { writes_null = true }
 
 fn view(state: State, sample: Sample, key: (Text, Text), entry: Entry) -> ReadingView {
-  range =
-    state.range_for(sample, entry.method) else panic("a reading is for one of its sample's methods")
+  method = state.method_for(sample, entry.method)
+    else panic("a reading is for one of its sample's methods")
   ReadingView {
     id: key.1,
     method: entry.method,
-    value: range.to_show(entry.reading.observed),
+    value: method.range.to_show(entry.reading.observed),
     dilution: entry.reading.dilution,
     entered: entry.entered,
     withdrawal: state.withdrawals.get(key),
@@ -49,12 +49,12 @@ fn enter(staff: Staff, request: Request, id: Str, new: NewReading) -> Response {
   database.write(request, staff.caller, (state, tx) => {
     roles.confirm(tx, :analyst)
     sample = error.found(state.samples.get(id))
-    range = error.check_field(
+    method = error.check_field(
       "method",
-      state.range_for(sample, new.method),
+      state.method_for(sample, new.method),
       "isn't one of this sample's methods",
     )
-    if not range.can_observe(new.value) {
+    if not method.range.can_observe(new.value) {
       refusal = error.bad_request("is a bound that the method can't measure", code: "outside_range")
       fail error.with_field(refusal, "value")
     }

@@ -12,7 +12,7 @@ import ./core/formula { true_value }
 import ./core/fraction { Fraction }
 import ./core/method { Method }
 import ./core/rational { Rational }
-import ./core/reading { MeasuringRange, Reading }
+import ./core/reading { Reading }
 import ./core/selection
 import ./state { Caveat, Sample, State, TestResult }
 
@@ -73,34 +73,32 @@ fn all_evidence(state: State, id: Str, sample: Sample) -> Map<Text, Evidence> {
 
   var evidence = Map<Text, Evidence>()
   for code, _ in sample.revisions {
-    range = state.range_for(sample, code) else continue
-    evidence[code] = evidence_for(state, id, code, range)
+    method = state.method_for(sample, code) else continue
+    evidence[code] = evidence_for(state, id, code, method)
   }
 
   evidence
 }
 
-fn evidence_for(state: State, id: Str, code: Str, range: MeasuringRange) -> Evidence {
+fn evidence_for(state: State, id: Str, code: Str, method: Method) -> Evidence {
   claim every x: Rational {
-    if readings_allow(state, id, code, range, x) { result.known.could_be(x) }
+    if readings_allow(state, id, code, method, x) { result.known.could_be(x) }
   }
 
-  claim if is_measured(state, id, code, range) { result.known.is_exact() }
+  claim if is_measured(state, id, code, method) { result.known.is_exact() }
 
   standing = state.standing_readings(id, code)
   readings = standing.map(((_, reading)) => reading)
   prove every x: Rational, same: List<Reading> {
     if are_standing(state, id, code, same) {
-      selection.could_be(Method { range }, same, x)
-          == selection.could_be(Method { range }, readings, x)
-        and selection.are_settled(Method { range }, same)
-          == selection.are_settled(Method { range }, readings)
+      selection.could_be(method, same, x) == selection.could_be(method, readings, x)
+        and selection.are_settled(method, same) == selection.are_settled(method, readings)
     }
   } by {
-    selection.order_is_ignored(Method { range }, same, readings, x)
+    selection.order_is_ignored(method, same, readings, x)
   }
 
-  found = selection.pick(Method { range }, readings)
+  found = selection.pick(method, readings)
   Evidence {
     known: found.known,
     caveat: if standing.is_empty() {

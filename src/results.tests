@@ -1,7 +1,9 @@
 import server/scenarios
 import ./core/examples { figures, places }
 import ./core/rounding { Rounding }
-import ./scenes { Lab, post_sample, put_limit, put_method, put_total, set_up_lab, with_server }
+import ./scenes {
+  Lab, post_sample, put_limit, put_method, put_total, put_uncertain, set_up_lab, with_server,
+}
 
 with scenarios
 
@@ -164,5 +166,52 @@ test "a method that a total takes away and adds back leaves no doubt" {
     _ = lab.enter("kjeldahl", "1")
     _ = lab.enter("nitrite", "<0.05")
     expect told(lab) == expected
+  })
+}
+
+// A laboratory where lead has an uncertainty and zinc doesn't. Its sample is tested for `codes`,
+// and has these readings for lead, such as "8 4x10" if the second was diluted ten times.
+fn uncertain_lab(readings: Str, codes: [Text] = ["lead"], formula: Str = "metals") -> Lab {
+  var lab = set_up_lab()
+  _ = put_uncertain(lab.manager, "lead")
+  _ = put_method(lab.manager, "zinc", high: "50", rule: places(2))
+  _ = put_total(lab.manager, "metals", "lead + zinc", places(2))
+  _ = put_total(lab.manager, "total", formula, places(2))
+  lab.sample = post_sample(lab.analyst, lab.farm, codes).text_at("id")
+  for reading in readings.words() {
+    (value, dilution) = reading.cut('x')
+    expect lab.enter("lead", value, dilution else "1").status() == 201
+  }
+
+  lab
+}
+
+test "a verdict has to hold across the whole margin, ends included" {
+  with_server(() => {
+    lab = uncertain_lab("8")
+    verdicts = [
+      ("8.8", "within"),
+      ("<8.8", "undetermined"),
+      ("7.2", "undetermined"),
+      ("<7.2", "over"),
+    ]
+    for (limit, verdict) in verdicts {
+      _ = put_limit(lab.manager, lab.farm, "lead", limit)
+      expect told(lab) == "7.20 to 8.80 {verdict}"
+    }
+  })
+}
+
+test "a sample keeps the uncertainty that it was registered with" {
+  with_server(() => {
+    earlier = uncertain_lab("0.5")
+    _ = put_uncertain(earlier.manager, "lead", `{"absolute":"0.49"}`)
+    later = Lab {
+      ..earlier,
+      sample: post_sample(earlier.analyst, earlier.farm, ["lead"]).text_at("id"),
+    }
+
+    _ = later.enter("lead", "0.5")
+    expect told(earlier) == "0.30 to 0.70 within" and told(later) == "0.01 to 0.99 within"
   })
 }

@@ -33,7 +33,7 @@ data SampleView is Json {
 
 fn view(state: State, id: Str, sample: Sample) -> SampleView {
   Sample { client, label, tests, revisions, registered } = sample
-  methods = revisions.keys().filter(code => state.range_for(sample, code) is not none)
+  methods = revisions.keys().filter(code => state.method_for(sample, code) is not none)
   SampleView { id, client, label, tests, methods, registered }
 }
 

@@ -1,7 +1,7 @@
 // The steps that scenes share. A scene runs the real server on a simulated network, disk and clock.
 import json
 import server/scenarios { Reply, TestClient, anonymous, as_user }
-import ./core/examples { figures }
+import ./core/examples { figures, places }
 import ./core/rounding { Rounding }
 import ./main
 
@@ -58,6 +58,21 @@ pub fn put_method(
     .put("unit", "ug/L")
     .object("range", json.object().put("low", low).put("high", high))
     .put("rounding", rule)
+  manager.put("/methods/{code}", body.finish())
+}
+
+// Defines a method that measures from 0.5 to 50, to two places. `uncertainty` is JSON.
+pub fn put_uncertain(
+  manager: TestClient,
+  code: Str,
+  uncertainty: Str = `{"percent":"10","absolute":"0.2"}`,
+) -> Reply {
+  body = json.object()
+    .put("name", code)
+    .put("unit", "ug/L")
+    .object("range", json.object().put("low", "0.5").put("high", "50"))
+    .put("uncertainty", json.try_decode<json.RawJson>(uncertainty) else panic("that isn't JSON"))
+    .put("rounding", places(2))
   manager.put("/methods/{code}", body.finish())
 }
 

@@ -5,7 +5,8 @@ import server/saved_state { Tx }
 import server/store
 import ./core/definition { Definition, Name }
 import ./core/limit { Limit, Verdict }
-import ./core/reading { MeasuringRange, Reading }
+import ./core/method { Method }
+import ./core/reading { Reading }
 import ./roles
 
 // A customer of the laboratory.
@@ -117,8 +118,8 @@ pub fn State.definition_for(self, sample: Sample, code: Str) -> Definition? {
 }
 
 // Returns none unless this is one of the sample's methods.
-pub fn State.range_for(self, sample: Sample, code: Str) -> MeasuringRange? {
-  if (try @definition_for(sample, code)).source is :method(range) { range } else { none }
+pub fn State.method_for(self, sample: Sample, code: Str) -> Method? {
+  if (try @definition_for(sample, code)).source is :method(method) { method } else { none }
 }
 
 // The reading with this id, if it's this sample's, is for this method and hasn't been withdrawn.

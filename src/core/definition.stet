@@ -1,6 +1,6 @@
 // What the quality manager defines. A test is a method, which is measured, or a total, which is
 // calculated from other tests.
-import ./reading { MeasuringRange }
+import ./method { Method }
 import ./rounding { Rounding }
 
 pub type Name = Text where not it.is_blank() and it.size <= 200, "must have 1 to 200 bytes"
@@ -9,8 +9,17 @@ pub type Name = Text where not it.is_blank() and it.size <= 200, "must have 1 to
 pub type Unit = Text where it.size <= 40
 
 pub type FormulaText = Text where it.size <= 10_000
-pub data Source = method(MeasuringRange) | total(FormulaText)
+pub data Source = method(Method) | total(FormulaText)
 pub data Definition { name: Name, unit: Unit, source: Source, rounding: Rounding }
+
+pub fn Definition.says_the_same_as(self, other: Definition) -> Bool {
+  @in_full() == other.in_full()
+}
+
+fn Definition.in_full(self) -> Definition {
+  :method(method) = @source else return self
+  Definition { ..self, source: :method(method.in_full()) }
+}
 
 // Limits and formulas are written in a test's unit, so a new one would silently change them.
 pub fn Definition.can_replace(self, previous: Definition) -> Bool {

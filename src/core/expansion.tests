@@ -1,9 +1,10 @@
 import ./examples { half_to_hundred }
+import ./method { Method }
 
 // Expands "top". There are methods called a and b, and these totals.
 fn expanded(totals: [(Text, Text)]) -> Expansion {
   expand("top", code => {
-    if code == "a" or code == "b" { return :method(half_to_hundred()) }
+    if code == "a" or code == "b" { return :method(Method { range: half_to_hundred() }) }
     :total((try totals.first_where(((name, _)) => name == code)).1)
   })
 }

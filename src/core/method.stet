@@ -1,4 +1,5 @@
 // How closely a method can measure, and so which values one of its numbers stands for.
+import bytes { Bytes }
 import json { Json }
 import ./amount { Amount }
 import ./bounds { Bounds }
@@ -22,6 +23,27 @@ pub Uncertainty is Json { null_is_none = false }
 // Without an uncertainty, a number in the range is exact.
 pub data Method { range: MeasuringRange, uncertainty: Uncertainty? = none }
   where (uncertainty?.absolute else zero).is_below(range.low)
+
+// The first version saved a method as just its range.
+pub Method is Bytes {
+  version = 2
+  fn upgrade(take range: MeasuringRange) -> Method { Method { range } }
+}
+
+// Returns none unless the absolute uncertainty is under the detection limit.
+pub fn Method.of(range: MeasuringRange, uncertainty: Uncertainty?) -> Method? {
+  if not (uncertainty?.absolute else zero).is_below(range.low) { return none }
+  Method { range, uncertainty }
+}
+
+// Writes a zero for any part of its uncertainty that was left out.
+pub fn Method.in_full(self) -> Method {
+  Uncertainty { percent, absolute } = @uncertainty else return self
+  Method {
+    ..self,
+    uncertainty: Uncertainty { percent: percent else zero, absolute: absolute else zero },
+  }
+}
 
 spec fn Uncertainty.margin(self, reading: Reading) -> Rational {
   share = (@percent else zero).value().times(Rational { top: 1, bottom: 100 })
