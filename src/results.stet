@@ -8,11 +8,12 @@ import ./core/assessment
 import ./core/bounds { Bounds }
 import ./core/definition { Source }
 import ./core/expansion
-import ./core/formula { true_value }
+import ./core/formula { Formula, true_value }
 import ./core/fraction { Fraction }
 import ./core/method { Method }
 import ./core/rational { Rational }
 import ./core/reading { Reading }
+import ./core/rounding { Rounding }
 import ./core/selection
 import ./state { Caveat, Sample, State, TestResult }
 
@@ -20,7 +21,13 @@ import ./state { Caveat, Sample, State, TestResult }
 pub const allowance = http.Options { cpu: 2s }
 
 // What a sample's standing readings say about one method.
-data Evidence { known: Bounds, caveat: Caveat?, used: List<Text> }
+data Evidence {
+  known: Bounds,
+  has_uncertainty: Bool,
+  mean: Fraction?,
+  caveat: Caveat?,
+  used: List<Text>,
+}
 
 pub fn of_sample(state: State, id: Str, sample: Sample) -> List<TestResult> {
   proved require identical(state.samples.row(id), some(sample))
@@ -101,6 +108,8 @@ fn evidence_for(state: State, id: Str, code: Str, method: Method) -> Evidence {
   found = selection.pick(method, readings)
   Evidence {
     known: found.known,
+    has_uncertainty: method.uncertainty is not none,
+    mean: found.mean,
     caveat: if standing.is_empty() {
       :missing_reading
     } else if found.is_conflict {
@@ -164,17 +173,38 @@ fn of_test(state: State, sample: Sample, code: Str, evidence: Map<Text, Evidence
   }
 
   if assessed.may_divide_by_zero { caveats.push(:may_divide_by_zero) }
+  has_uncertainty = inputs.any((name, _) => evidence[name].has_uncertainty)
   TestResult {
     test: code,
     revision: sample.revisions[code],
     name: definition.name,
     unit: definition.unit,
+    measured: if has_uncertainty {
+      some(measured(expanded.formula, inputs, evidence, definition.rounding))
+    } else {
+      none
+    },
     reported: words,
     limit,
     verdict: assessed.verdict,
     caveats,
     readings,
   }
+}
+
+// Works a test out again, with a method's mean in place of its range wherever it has one.
+fn measured(
+  expanded: Formula,
+  inputs: Map<Text, Bounds>,
+  evidence: Map<Text, Evidence>,
+  rounding: Rounding,
+) -> Text? {
+  var plain = Map<Text, Bounds>()
+  for name, known in inputs {
+    plain[name] = if evidence[name].mean is some(mean) { bounds.exactly(mean) } else { known }
+  }
+
+  assessment.assess(expanded, plain, rounding, none).reported.words()
 }
 
 // Unlike `definition_for`, this never panics, so `expand`'s claim covers every name.

@@ -1,4 +1,4 @@
-import server/scenarios
+import server/scenarios { kill, start }
 import ./core/examples { figures, places }
 import ./core/rounding { Rounding }
 import ./scenes {
@@ -213,5 +213,89 @@ test "a sample keeps the uncertainty that it was registered with" {
 
     _ = later.enter("lead", "0.5")
     expect told(earlier) == "0.30 to 0.70 within" and told(later) == "0.01 to 0.99 within"
+  })
+}
+
+// Returns the first result's measured value, and then what `told` does and its caveats.
+fn told_in_full(lab: Lab) -> Text {
+  reply = lab.results()
+  expect lab.issue().json_at("results") == reply.json_at("results")
+  (plain, caveats) = (reply.json_at("results.0.measured"), reply.json_at("results.0.caveats"))
+  "{plain}, {told(lab)} {caveats}".replace(`"`, "")
+}
+
+test "a method with an uncertainty is measured as its mean, and reported with its margins" {
+  (readings, expected, used) = each(
+    ("8", "8.00, 7.20 to 8.80 within []", 1),
+    ("9.5", "9.50, 8.55 to 10.45 undetermined []", 1),
+    ("50", "50.00, 45.00 to 55.00 over []", 1),
+    ("0.9x10", "9.00, 7.00 to 11.00 undetermined []", 1),
+    ("0.5", "0.50, 0.30 to 0.70 within []", 1),
+    ("0.4", "<0.50, <0.50 within []", 1),
+    ("", "null, null undetermined [missing_reading]", 0),
+    ("4.11 4.12", "4.12, 3.69 to 4.54 within []", 2),
+    ("9 11", "10.00, 8.10 to 12.10 undetermined []", 2),
+    (">50 4.9x10", "49.00, 44.10 to 53.90 over []", 1),
+    ("8 1.05x10", "8.00, 7.20 to 8.80 within []", 1),
+    ("9 11.01", "8.10 to 12.12, 8.10 to 12.12 undetermined [conflicting_readings]", 2),
+    ("8 4x10", "7.20 to 44.00, 7.20 to 44.00 undetermined [conflicting_readings]", 2),
+  )
+  with_server(() => {
+    lab = uncertain_lab(readings)
+    expect told_in_full(lab) == expected
+    expect lab.results().int_at("results.0.readings.size") == used
+  })
+}
+
+test "a withdrawn reading is in no conflict and no mean" {
+  with_server(() => {
+    lab = uncertain_lab("8")
+    _ = lab.withdraw(lab.enter("lead", "4", dilution: "10"))
+    _ = lab.withdraw(lab.enter("lead", "8.5"))
+    expect told_in_full(lab) == "8.00, 7.20 to 8.80 within []"
+  })
+}
+
+test "margins add in full in a total, and no mean or margin is rounded on the way" {
+  (formula, readings, expected) = each(
+    ("lead + zinc", "8", "8.00 to 8.50, 7.20 to 9.30 undetermined []"),
+    ("metals - zinc", "8", "8.00, 7.20 to 8.80 within []"),
+    ("metals - lead", "8", "<0.50, <0.50 within []"),
+    ("3 * lead - 2 * lead", "8", "8.00, 7.20 to 8.80 within []"),
+    ("1 / (lead - 7.5)", "8", "2.00, null undetermined [may_divide_by_zero]"),
+    ("1 / (lead - 8)", "8", "null, null undetermined [may_divide_by_zero]"),
+    ("3 * lead", "4.11 4.12 4.12", "12.35, 11.09 to 13.60 over []"),
+  )
+  with_server(() => {
+    lab = uncertain_lab(readings, ["total", "zinc"], formula)
+    _ = put_limit(lab.manager, lab.farm, "total", "9")
+    _ = lab.enter("zinc", "<0.5")
+    expect told_in_full(lab) == expected
+    expect lab.results().text_at("results.1.reported") == "<0.50"
+    expect not lab.results().json_at("results.1").contains("measured")
+  })
+}
+
+test "an uncertainty changes no earlier sample or report, even after a restart" {
+  with_server(() => {
+    earlier = uncertain_lab("", ["zinc"])
+    _ = put_limit(earlier.manager, earlier.farm, "zinc", "10")
+    _ = earlier.enter("zinc", "9.5")
+    report = earlier.issue()
+    expect put_uncertain(earlier.manager, "zinc", `{"percent":"10"}`).int_at("revision") == 2
+
+    // Lead has no reading, so this report saves a `measured` that's null.
+    sample = post_sample(earlier.analyst, earlier.farm, ["zinc", "lead"]).text_at("id")
+    later = Lab { ..earlier, sample }
+    _ = later.enter("zinc", "9.5")
+    for _ in 0..2 {
+      expect put_uncertain(earlier.manager, "zinc", `{"percent":"10"}`).int_at("revision") == 2
+      expect told(earlier) == "9.50 within" and not earlier.results().contains("measured")
+      expect earlier.issue().body == report.body
+      expect told_in_full(later) == "9.50, 8.55 to 10.45 undetermined []"
+      expect later.issue().int_at("edition") == 1
+      kill()
+      start([])
+    }
   })
 }

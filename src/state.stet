@@ -60,11 +60,13 @@ pub data Withdrawal is Json { reason: Reason, withdrawn: Signature }
 pub type Caveat = missing_reading | conflicting_readings | may_divide_by_zero
 
 // What a client is told about one test. `readings` has the ids of those that it rests on.
+// `measured` is left out unless the test uses a method with an uncertainty, and may then be null.
 pub data TestResult {
   test: Text,
   revision: Int,
   name: Text,
   unit: Text,
+  measured: Text?? = none,
   reported: Text?,
   limit: Limit?,
   verdict: Verdict?,

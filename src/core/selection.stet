@@ -1,12 +1,14 @@
 // Picks the usable reading from all that were taken for one method on one sample.
 import ./bounds { Bounds }
-import ./fraction
+import ./fraction { Fraction }
+import ./mean
 import ./method { Method }
 import ./rational { Rational }
 import ./reading { MeasuringRange, Reading }
 
-// `used` has the positions of the readings that `known` rests on.
-pub data Finding { known: Bounds, is_conflict: Bool, used: List<Int> }
+// `used` has the positions of the readings that `known` rests on. `mean` is that of the usable
+// numbers, if the method has an uncertainty and nothing contradicts them.
+pub data Finding { known: Bounds, is_conflict: Bool, used: List<Int>, mean: Fraction? = none }
 
 // Diluting adds error, so a number gives way to one that was diluted less.
 spec fn is_usable(range: MeasuringRange, readings: [Reading], reading: Reading) -> Bool {
@@ -100,6 +102,15 @@ pub fn pick(method: Method, readings: [Reading]) -> Finding {
     }
   }
 
+  claim (result.mean is not none)
+    == (method.uncertainty is not none and are_settled(method, readings))
+  claim if result.mean is some(found) {
+    mean.is_of(
+      found.value(),
+      readings.filter(reading => is_usable(method.range, readings, reading)),
+    )
+  }
+
   claim result.known.reaches_above_zero() and result.known.has_a_value()
   claim every at in result.used {
     0 <= at < readings.size and counts(method, readings, readings[at])
@@ -132,8 +143,13 @@ pub fn pick(method: Method, readings: [Reading]) -> Finding {
   }
 
   usable = numbers.filter(at => not gives_way(method.range, readings, readings[at]))
-  known = cover_of(usable.map(at => method.meaning(readings[at])))
-  Finding { known, is_conflict: false, used: usable }
+  repeats = usable.map(at => readings[at])
+  Finding {
+    known: cover_of(repeats.map(reading => method.meaning(reading))),
+    is_conflict: false,
+    used: usable,
+    mean: mean.of(repeats),
+  }
 }
 
 fn counted_readings(method: Method, readings: [Reading]) -> List<Int> {

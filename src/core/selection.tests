@@ -1,4 +1,4 @@
-import ./examples { half_to_hundred, is_range, reading_of, uncertain }
+import ./examples { half_to_hundred, is_range, number, reading_of, uncertain }
 
 fn picked(readings: Str, method: Method = Method { range: half_to_hundred() }) -> Finding {
   pick(method, readings.words().map(text => reading_of(text)))
@@ -69,4 +69,19 @@ test "with an uncertainty, any reading can conflict, and then all are covered" {
   found = picked(readings, uncertain())
   expect is_range(found.known, expected) and found.is_conflict
   expect found.used.size == readings.words().count()
+}
+
+test "the mean is of the usable numbers, and counts an exact repeat each time" {
+  (readings, expected) = each(
+    ("4.11 4.12", "4.115"),
+    ("8 8 8 9", "8.25"),
+    ("1.05x10 8 <9", "8"),
+    ("4x2.5 4.001x2.50", "10.00125"),
+  )
+  expect picked(readings, uncertain()).mean is some(found) and found.equals(number(expected))
+}
+
+test "there's no mean without an uncertainty, without a number, or in a conflict" {
+  expect picked("8").mean is none
+  expect picked(each("", "0.4", "9 11.01"), uncertain()).mean is none
 }
