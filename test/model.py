@@ -14,6 +14,7 @@ import decimal
 import itertools
 import operator
 import random
+import statistics
 import sys
 from collections import Counter, namedtuple
 from fractions import Fraction
@@ -29,11 +30,11 @@ decimal.getcontext().prec = 1000  # This has room for a product of three TINYs.
 rng = random.Random(1)
 
 # A method has a range, and its formula is its own code. A total's formula has only methods in it.
-Test = namedtuple("Test", "revision formula rule range")
-Finding = namedtuple("Finding", "extremes caveats readings")
+Test = namedtuple("Test", "revision formula rule range uncertainty")
+Finding = namedtuple("Finding", "extremes caveats readings mean", defaults=[None])
 
 
-def finding(low, high, readings):
+def finding(low, high, uncertainty, readings):
     """`readings` has the value and the dilution of each standing reading, by its id."""
     if not readings:
         return Finding((Fraction(0), HUGE), ["missing_reading"], [])
@@ -48,10 +49,25 @@ def finding(low, high, readings):
             numbers[key] = dilution, value * dilution
     usable = {key: (value, value) for key, (dilution, value) in numbers.items()
               if dilution == min(numbers.values())[0]}
+    if uncertainty and usable:
+        return finding_with_margins(uncertainty, numbers, spans, list(usable))
     lows, highs = zip(*spans.values(), *usable.values())
     if max(lows) <= min(highs):
         return Finding((max(lows), min(highs)), [], list(usable or spans))
     return Finding((min(lows), max(highs)), ["conflicting_readings"], [*spans, *usable])
+
+
+def finding_with_margins(uncertainty, numbers, bounds, usable):
+    percent, absolute = (Fraction(uncertainty.get(part, 0)) for part in ("percent", "absolute"))
+    spans = dict(bounds)
+    for key, (dilution, value) in numbers.items():
+        margin = max(absolute * dilution, value * percent / 100)
+        spans[key] = value - margin, value + margin
+    ends = [end for span in spans.values() for end in span]
+    if not any(all(low <= end <= high for low, high in spans.values()) for end in ends):
+        return Finding((min(ends), max(ends)), ["conflicting_readings"], list(spans))
+    ends = [end for key in usable for end in spans[key]]
+    return Finding((min(ends), max(ends)), [], usable, statistics.mean(numbers[key][1] for key in usable))
 
 
 def methods_in(formula):
@@ -103,7 +119,18 @@ def verdict(values, limit):
     return "within" if all(passes) else "undetermined" if any(passes) else "over"
 
 
-def expected(code, test, findings, limit):
+def measured(test, findings):
+    choices = [[findings[code].mean] if findings[code].mean else findings[code].extremes for code in METHODS]
+    try:
+        values = possible_values(test.formula, list(itertools.product(*choices)))
+    except ZeroDivisionError:
+        return None
+    return reported(min(values), max(values), test.rule)
+
+
+def expected(code, tests, findings, limit):
+    test = tests[code]
+    is_uncertain = any(tests[method].uncertainty for method in methods_in(test.formula))
     used = [findings[method] for method in methods_in(test.formula)]
     caveats = {caveat for found in used for caveat in found.caveats}
     combinations = list(itertools.product(*(findings[method].extremes for method in METHODS)))
@@ -115,7 +142,8 @@ def expected(code, test, findings, limit):
         caveats.add("may_divide_by_zero")
     return {"test": code, "revision": test.revision, "name": f"{code} {test.revision}", "unit": f"{code}/L",
             "reported": words, "limit": limit, "verdict": judged, "caveats": sorted(caveats),
-            "readings": sorted(key for found in used for key in found.readings)}
+            "readings": sorted(key for found in used for key in found.readings),
+            **({"measured": measured(test, findings)} if is_uncertain else {})}
 
 
 def any_number():
@@ -143,6 +171,21 @@ def whole_number_rule():
 def reading_beside_a_tie(low, high):
     """Sums of these often stop just short of a half, which those of any_reading almost never do."""
     return rng.choice(["<0.5", str(rng.randint(1, 10))]), "1"
+
+
+def no_uncertainty():
+    return None
+
+
+def any_uncertainty():
+    percent, absolute = rng.choice(["0.01", "2.5", "10", "10", "50", "99.9"]), rng.choice(["0.004", "0.2", "0.499"])
+    return rng.choice([None, {"percent": percent}, {"absolute": absolute}, {"percent": percent, "absolute": absolute}])
+
+
+def close_repeat(low, high):
+    """These often agree within a margin, and some only at its very end."""
+    return rng.choice([(text, "1") for text in ("8", "9", "9.01", "9.9", "10", "11", ">9.9", "<8.1", "<9")]
+                      + [("0.9", "10"), ("1.1", "10.0"), ("1.05", "10"), ("3.7", "2.5"), ("0", "20")])
 
 
 def any_formula(terms):
@@ -195,13 +238,13 @@ class Lab:
         self.clients = [server.call("POST", "/clients", {"name": name})["id"] for name in ("Farm", "Town")]
         self.limits = {}  # by client and test
 
-    def revise_tests(self, draw_rule):
+    def revise_tests(self, draw_rule, draw_uncertainty):
         """Returns the tests that it defined, and those of them that a sample should ask for."""
         tests, asked = {}, []
 
         def define(kind, code, formula, fields, measures=None):
             self.revisions[code] += 1
-            test = tests[code] = Test(self.revisions[code], formula, draw_rule(), measures)
+            test = tests[code] = Test(self.revisions[code], formula, draw_rule(), measures, fields.get("uncertainty"))
             body = {"name": f"{code} {test.revision}", "unit": f"{code}/L", "rounding": test.rule, **fields}
             self.server.call("PUT", f"/{kind}/{code}", body)
             for client in self.clients:
@@ -221,7 +264,10 @@ class Lab:
 
         for code in METHODS:
             low, high = rng.choice(["0.005", "0.5", "1"]), rng.choice(["10", "100"])
-            define("methods", code, code, {"range": {"low": low, "high": high}}, (Fraction(low), Fraction(high)))
+            fields, uncertainty = {"range": {"low": low, "high": high}}, draw_uncertainty()
+            if uncertainty and Fraction(uncertainty.get("absolute", 0)) < Fraction(low):
+                fields["uncertainty"] = uncertainty
+            define("methods", code, code, fields, (Fraction(low), Fraction(high)))
         for number in range(8):
             terms = METHODS + [any_number(), "-" + any_number()]
             define_total(f"total{number}", any_formula(rng.sample(terms, rng.randint(2, 5))))
@@ -265,16 +311,17 @@ class Sample:
         assert (report["client"], report["edition"]) == (self.client, len(self.editions))
         assert [result["test"] for result in report["results"]] == self.asked
 
-        findings = {code: finding(*self.tests[code].range, self.standing[code]) for code in METHODS}
+        findings = {code: finding(*self.tests[code].range, self.tests[code].uncertainty, self.standing[code])
+                    for code in METHODS}
         for code, result in zip(self.asked, report["results"]):
-            wanted = expected(code, self.tests[code], findings, self.lab.limits.get((self.client, code)))
+            wanted = expected(code, self.tests, findings, self.lab.limits.get((self.client, code)))
             found = {**result, "caveats": sorted(result["caveats"]), "readings": sorted(result["readings"])}
             assert found == wanted, (found, wanted, self.tests[code], self.standing)
-            self.lab.seen.update([result["verdict"], *result["caveats"]])
+            self.lab.seen.update([result["verdict"], *result["caveats"], *result.keys() & {"measured"}])
 
 
-def add_sample(lab, earlier, draw_rule, draw_reading):
-    sample = Sample(lab, *lab.revise_tests(draw_rule))
+def add_sample(lab, earlier, draw_rule, draw_reading, draw_uncertainty):
+    sample = Sample(lab, *lab.revise_tests(draw_rule, draw_uncertainty))
     for code in METHODS:
         withdrawn = rng.choice([0, 0, 0, 1])
         for _ in range(rng.choice([0, 1, 1, 1, 1, 2, 3]) + withdrawn):
@@ -317,10 +364,11 @@ def check_what_a_client_reads(server, client, samples):
 
 with Server() as server:
     lab, samples = Lab(server), []
-    for draws in (any_rule, any_reading), (whole_number_rule, reading_beside_a_tie):
+    for draws in [(any_rule, any_reading, no_uncertainty), (whole_number_rule, reading_beside_a_tie, no_uncertainty),
+                  (any_rule, any_reading, any_uncertainty), (any_rule, close_repeat, any_uncertainty)]:
         for _ in range(int(sys.argv[1]) if len(sys.argv) > 1 else 200):
             samples.append(add_sample(lab, samples, *draws))
     for client in lab.clients:
         check_what_a_client_reads(server, client, samples)
-    assert len(lab.seen) == 7, lab.seen  # three verdicts, none at all, and three caveats
+    assert len(lab.seen) == 8, lab.seen  # three verdicts, none at all, three caveats, and `measured`
     print(dict(lab.seen))
