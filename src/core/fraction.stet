@@ -2,6 +2,8 @@
 import big { Integer }
 import ./rational { Rational }
 
+const leading_bits = 256
+
 // Fractions aren't reduced, so compare them with their methods and not with `==`.
 pub type Fraction { pub readonly top: Integer, pub readonly bottom: Integer }
   claim @bottom.value() > 0
@@ -40,13 +42,57 @@ pub fn Fraction.is_negative(self) -> Bool {
 pub fn Fraction.is_below(self, other: Fraction) -> Bool {
   claim result == @value().is_below(other.value())
 
-  @top.mul(other.bottom).compare(other.top.mul(@bottom)) < 0
+  @compare(other) < 0
 }
 
 pub fn Fraction.equals(self, other: Fraction) -> Bool {
   claim result == (@value().is_at_most(other.value()) and other.value().is_at_most(@value()))
 
-  @top.mul(other.bottom).compare(other.top.mul(@bottom)) == 0
+  @compare(other) == 0
+}
+
+// Multiplying two long fractions out would be most of the work in a long formula, and their leading
+// bits nearly always settle it.
+fn Fraction.compare(self, other: Fraction) -> Int {
+  claim (result < 0) == @value().is_below(other.value())
+  claim (result > 0) == other.value().is_below(@value())
+
+  if @is_long() and other.is_long() {
+    shift = leading_bits + @bottom.magnitude.bit_length() - @top.magnitude.bit_length()
+    (a, b) = (@shifted(shift), other.shifted(shift))
+    (first, second) = (a.floor(), b.floor())
+    order = first.compare(second)
+    proof rational.order_is_transitive(
+      a.value(),
+      Rational { top: second.value(), bottom: 1 },
+      b.value(),
+    )
+    proof rational.order_is_transitive(
+      b.value(),
+      Rational { top: first.value(), bottom: 1 },
+      a.value(),
+    )
+    spec factor = Rational { top: big.power(2, shift), bottom: big.power(2, -shift) }
+    prove a.value() == @value().times(factor) and b.value() == other.value().times(factor)
+    proof rational.scaling_keeps_order(@value(), other.value(), factor)
+    proof rational.scaling_keeps_order(other.value(), @value(), factor)
+    if order != 0 { return order }
+  }
+
+  @top.mul(other.bottom).compare(other.top.mul(@bottom))
+}
+
+fn Fraction.is_long(self) -> Bool { @bottom.magnitude.bit_length() > 8 * leading_bits }
+
+// Returns this number times two to the power `shift`.
+fn Fraction.shifted(self, shift: Int) -> Fraction {
+  Fraction { top: @top.shl(max(shift, 0)), bottom: @bottom.shl(max(-shift, 0)) }
+}
+
+fn Fraction.floor(self) -> Integer {
+  claim result.value() * @value().bottom <= @value().top < (result.value() + 1) * @value().bottom
+
+  (@top.div_rem_floor(@bottom) else panic("a denominator isn't zero")).quotient
 }
 
 pub fn Fraction.negated(self) -> Fraction {
