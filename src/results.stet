@@ -17,8 +17,9 @@ import ./core/rounding { Rounding }
 import ./core/selection
 import ./state { Caveat, Sample, State, TestResult }
 
-// The largest sample takes about 0.2 s, which is too near a request's usual 250 ms.
-pub const allowance = http.Options { cpu: 2s }
+// The largest samples take about 0.2 s, which is too near a request's usual 250 ms. One whose long
+// fractions keep tying takes 2 s.
+pub const allowance = http.Options { cpu: 10s }
 
 // What a sample's standing readings say about one method.
 data Evidence {

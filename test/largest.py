@@ -84,6 +84,24 @@ with Server() as server:
     assert all(result["reported"] for result in reports[-1]["results"])
     assert reports[-1]["results"][3]["reported"] == "1." + "0" * 17
 
+    # Both again with the longest margins, so that each total is worked out twice. Readings that agree
+    # give the longest means, and those that conflict keep their ranges both times. The slowest are
+    # products of ranges whose ends tie, as these do since the methods have the same readings.
+    for code in methods[:250]:
+        body = {"name": code, "unit": "", "range": RANGE, "uncertainty": {"percent": LONGEST}, "rounding": ROUNDING}
+        server.call("PUT", f"/methods/{code}", body)
+    for number in range(4):
+        define_total(server, f"tied{number}", f"{half} * {half}")
+    for kind, count, conflicts in ("wide", 250, False), ("heavy", 166, False), ("tied", 250, True):
+        sample = register([f"{kind}{number}" for number in range(4)])
+        for code in methods[:count]:
+            for number in range(20):
+                whole = 5 if conflicts and number == 0 else 9
+                enter(server, sample, code, f"{whole}{LONGEST[1:-2]}{number:02}")
+        reports.append(issue(server, sample, f"{kind} totals with margins"))
+        assert all(result["measured"] and result["reported"] for result in reports[-1]["results"])
+        assert reports[-1]["results"][0]["caveats"] == (["conflicting_readings"] if conflicts else [])
+
     server.crash_and_restart()
     for report in reports:
         assert server.call("GET", f"/clients/{client}/reports/{report['sample']}")["items"] == [report]
