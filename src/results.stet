@@ -15,6 +15,7 @@ import ./core/rational { Rational }
 import ./core/reading { Reading }
 import ./core/rounding { Rounding }
 import ./core/selection
+import ./core/wording
 import ./state { Caveat, Sample, State, TestResult }
 
 // The largest samples take about 0.2 s, which is too near a request's usual 250 ms. One whose long
@@ -193,6 +194,21 @@ fn of_test(state: State, sample: Sample, code: Str, evidence: Map<Text, Evidence
   }
 }
 
+spec fn fits_means(
+  inputs: Map<Text, Bounds>,
+  evidence: Map<Text, Evidence>,
+  truth: Map<Text, Fraction>,
+) -> Bool {
+  every name, known in inputs {
+    truth.get(name) is some(real)
+      and if evidence.get(name)?.mean is some(mean) {
+        real.value().equals(mean.value())
+      } else {
+        known.could_be(real.value())
+      }
+  }
+}
+
 // Works a test out again, with a method's mean in place of its range wherever it has one.
 fn measured(
   expanded: Formula,
@@ -200,8 +216,20 @@ fn measured(
   evidence: Map<Text, Evidence>,
   rounding: Rounding,
 ) -> Text? {
+  claim every truth: Map<Text, Fraction> {
+    if fits_means(inputs, evidence, truth) and result is some(words) {
+      true_value(expanded, truth) is some(x)
+        and wording.is_true(words, x, rounding)
+        and (x.top <= 0 or not wording.says_none_is_there(words))
+    }
+  }
+
   var plain = Map<Text, Bounds>()
   for name, known in inputs {
+    invariant every truth: Map<Text, Fraction> {
+      if fits_means(inputs, evidence, truth) { formula.is_possible(truth, plain) }
+    }
+
     plain[name] = if evidence[name].mean is some(mean) { bounds.exactly(mean) } else { known }
   }
 

@@ -25,12 +25,29 @@ pub fn of(readings: [Reading]) -> Fraction {
   claim is_of(result.value(), readings)
 
   var units = Integer.from_int(0)
-  for reading in readings { units = units.add(units_of(reading)) }
+  for at, reading in readings {
+    invariant in_units(units).equals(total(readings[..at]))
+
+    units = units.add(units_of(reading))
+  }
+
   fraction.decimal(units, -places).times(fraction.whole(readings.size).inverse())
 }
 
+spec fn in_units(units: Integer) -> Rational {
+  Rational { top: units.value(), bottom: big.power(10, places) }
+}
+
 fn units_of(reading: Reading) -> Integer {
+  claim in_units(result).equals(reading.value())
+
   (shown, dilution) = (reading.observed.amount, reading.dilution)
+  proof big.exponents_add(10, shown.places, dilution.places)
+  proof big.exponents_add(
+    10,
+    places - shown.places - dilution.places,
+    shown.places + dilution.places,
+  )
   padding = Integer.from_int(10).pow(places - shown.places - dilution.places)
   padding.mul_int(shown.units).mul_int(dilution.units)
 }

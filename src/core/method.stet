@@ -51,12 +51,16 @@ spec fn Uncertainty.margin(self, reading: Reading) -> Rational {
   larger.times(reading.dilution.value())
 }
 
+spec fn is_within(x: Rational, margin: Rational, middle: Rational) -> Bool {
+  opaque
+
+  middle.plus(margin.negated()).is_at_most(x) and x.is_at_most(middle.plus(margin))
+}
+
 // Whether the undiluted sample could have the value `x`, going by this reading alone.
 pub spec fn Method.allows(self, reading: Reading, x: Rational) -> Bool {
   if @range.has(reading) and @uncertainty is some(uncertainty) {
-    margin = uncertainty.margin(reading)
-    reading.value().plus(margin.negated()).is_at_most(x)
-      and x.is_at_most(reading.value().plus(margin))
+    is_within(x, uncertainty.margin(reading), reading.value())
   } else {
     @range.allows(reading, x)
   }
@@ -80,20 +84,56 @@ pub fn Method.meaning(self, reading: Reading) -> Bounds {
 }
 
 fn Uncertainty.around(self, reading: Reading) -> Bounds {
+  proved require (@absolute else zero).value().is_below(reading.observed.amount.value())
+  claim every x: Rational {
+    result.could_be(x) == is_within(x, @margin(reading), reading.value())
+  }
+
+  claim result.reaches_above_zero() and result.could_be(reading.value())
+  claim every x: Rational {
+    if result.could_be(x) { x.top > 0 }
+  }
+
   (shown, dilution) = (reading.observed.amount.fraction(), reading.dilution.fraction())
   absolute = (@absolute else zero).fraction()
   share = (@percent else zero).fraction().times(fraction.whole(100).inverse())
+  (low, high) = widened(shown, absolute, share)
+  (first, last) = (low.times(dilution), high.times(dilution))
+
+  spec larger = absolute.value().max(shown.value().times(share.value()))
+  proof rational.scaling_distributes(low.value(), shown.value(), larger.negated(), dilution.value())
+  proof rational.scaling_distributes(high.value(), shown.value(), larger, dilution.value())
+  prove larger.negated().times(dilution.value()) == @margin(reading).negated()
+  prove first.value().top > 0 and last.value().top > 0
+  proof ends_of_margin(first.value(), last.value(), @margin(reading), reading.value())
+  Bounds { low: bounds.including(first), high: bounds.including(last) }
+}
+
+// Returns `shown` minus and plus the larger of `absolute` and that `share` of it.
+fn widened(shown: Fraction, absolute: Fraction, share: Fraction) -> (Fraction, Fraction) {
+  proved require absolute.value().top >= 0, absolute.value().is_below(shown.value())
+  proved require 0 <= share.value().top < share.value().bottom
+  spec larger = absolute.value().max(shown.value().times(share.value()))
+
+  claim result.0.value().equals(shown.value().plus(larger.negated()))
+  claim result.1.value().equals(shown.value().plus(larger))
+  claim result.0.value().top > 0 and result.1.value().top > 0
 
   // Scaling the number gives a shorter fraction than adding a share of it would.
-  (low, high) = if absolute.is_below(shown.times(share)) {
+  if absolute.is_below(shown.times(share)) {
     one = fraction.whole(1)
     (shown.times(one.plus(share.negated())), shown.times(one.plus(share)))
   } else {
     (shown.plus(absolute.negated()), shown.plus(absolute))
   }
+}
 
-  Bounds {
-    low: bounds.including(low.times(dilution)),
-    high: bounds.including(high.times(dilution)),
+proof fn ends_of_margin(first: Rational, last: Rational, margin: Rational, middle: Rational) {
+  require margin.top >= 0,
+    first.equals(middle.plus(margin.negated())),
+    last.equals(middle.plus(margin))
+  claim is_within(middle, margin, middle)
+  claim every x: Rational {
+    is_within(x, margin, middle) == (first.is_at_most(x) and x.is_at_most(last))
   }
 }

@@ -82,6 +82,11 @@ pub proof fn scaling_keeps_order(a: Rational, b: Rational, factor: Rational) {
   prove second.top * first.bottom - first.top * second.bottom == gap * stretch
 }
 
+pub proof fn scaling_distributes(sum: Rational, a: Rational, b: Rational, factor: Rational) {
+  require sum.equals(a.plus(b))
+  claim sum.times(factor).equals(a.times(factor).plus(b.times(factor)))
+}
+
 pub proof fn products_of_equals(a: Rational, b: Rational, c: Rational, d: Rational) {
   require a.equals(b), c.equals(d)
   claim a.times(c).equals(b.times(d))

@@ -17,6 +17,10 @@ spec fn is_usable(range: MeasuringRange, readings: [Reading], reading: Reading) 
   }
 }
 
+spec fn usable_numbers(range: MeasuringRange, readings: [Reading]) -> [Reading] {
+  readings.filter(each => is_usable(range, readings, each))
+}
+
 // Every reading counts, including each one that only gives a bound. The exception is a more diluted
 // number that has no margin, since it would hardly ever agree.
 spec fn counts(method: Method, readings: [Reading], reading: Reading) -> Bool {
@@ -105,10 +109,7 @@ pub fn pick(method: Method, readings: [Reading]) -> Finding {
   claim (result.mean is not none)
     == (method.uncertainty is not none and are_settled(method, readings))
   claim if result.mean is some(found) {
-    mean.is_of(
-      found.value(),
-      readings.filter(reading => is_usable(method.range, readings, reading)),
-    )
+    mean.is_of(found.value(), usable_numbers(method.range, readings))
   }
 
   claim result.known.reaches_above_zero() and result.known.has_a_value()
@@ -134,22 +135,65 @@ pub fn pick(method: Method, readings: [Reading]) -> Finding {
   }
 
   numbers = counted.filter(at => method.range.quantifies(readings[at]))
-  if numbers.is_empty() {
-    return Finding { known: agreed, is_conflict: false, used: counted }
+  proof a_number_is_usable(method.range, readings)
+  prove are_settled(method, readings) == not numbers.is_empty()
+  if method.uncertainty is not none and not numbers.is_empty() {
+    return from_usable_numbers(method, readings)
   }
 
-  if method.uncertainty is none {
-    return Finding { known: agreed, is_conflict: false, used: numbers }
+  prove every x: Rational {
+    all_allow(method, readings, x) == could_be(method, readings, x)
+  } by {
+    if method.uncertainty is none and are_settled(method, readings) {
+      exact_numbers_agree(method, readings, x)
+    }
   }
 
-  usable = numbers.filter(at => not gives_way(method.range, readings, readings[at]))
-  repeats = usable.map(at => readings[at])
   Finding {
-    known: cover_of(repeats.map(reading => method.meaning(reading))),
+    known: agreed,
     is_conflict: false,
-    used: usable,
-    mean: mean.of(repeats),
+    used: if numbers.is_empty() { counted } else { numbers },
   }
+}
+
+fn from_usable_numbers(method: Method, readings: [Reading]) -> Finding {
+  proved require are_settled(method, readings)
+  claim not result.is_conflict
+  claim every x: Rational { result.known.could_be(x) == could_be(method, readings, x) }
+  claim result.mean is some(found)
+    and mean.is_of(found.value(), usable_numbers(method.range, readings))
+  claim result.known.reaches_above_zero() and result.known.has_a_value()
+  claim every at in result.used {
+    0 <= at < readings.size and is_usable(method.range, readings, readings[at])
+  }
+
+  var used = List<Int>(), usable = List<Reading>()
+  for at, reading in readings {
+    invariant usable == readings[..at].filter(each => is_usable(method.range, readings, each))
+
+    if method.range.quantifies(reading) and not gives_way(method.range, readings, reading) {
+      used.push(at)
+      usable.push(reading)
+    }
+  }
+
+  meanings = usable.map(reading => method.meaning(reading))
+  known = cover_of(meanings)
+  prove every x: Rational {
+    could_be(method, readings, x) == any each in meanings { each.could_be(x) }
+  }
+
+  prove every x: Rational, common: Rational {
+    if all_allow(method, readings, common) and known.could_be(x) {
+      any each in meanings { each.could_be(x) }
+    }
+  } by {
+    prove every reading in usable { method.allows(reading, common) }
+    prove every at in 0..meanings.size { meanings[at].could_be(common) }
+    leaves_no_gap(meanings, known, common, x)
+  }
+
+  Finding { known, is_conflict: false, used, mean: mean.of(usable) }
 }
 
 fn counted_readings(method: Method, readings: [Reading]) -> List<Int> {
@@ -218,6 +262,72 @@ pub proof fn order_is_ignored(method: Method, a: [Reading], b: [Reading], x: Rat
   claim could_be(method, a, x) == could_be(method, b, x)
   claim are_settled(method, a) == are_settled(method, b)
 
+  prove every reading: Reading {
+    is_usable(method.range, a, reading) == is_usable(method.range, b, reading)
+  }
+
   prove every reading: Reading { counts(method, a, reading) == counts(method, b, reading) }
   prove every y: Rational { all_allow(method, a, y) == all_allow(method, b, y) }
+  prove conflict(method, a) == conflict(method, b)
+  prove are_settled(method, a) == are_settled(method, b)
+}
+
+// Of any numbers in the range, one is the least diluted.
+proof fn a_number_is_usable(range: MeasuringRange, readings: [Reading]) {
+  claim if any reading in readings { range.has(reading) } {
+    any reading in readings { is_usable(range, readings, reading) }
+  }
+
+  if least_diluted(range, readings) is some(least) { prove is_usable(range, readings, least) }
+}
+
+spec fn least_diluted(range: MeasuringRange, readings: [Reading]) -> Reading? {
+  claim if result is some(least) { readings.has(least) and range.has(least) }
+  claim every other in readings {
+    if range.has(other) {
+      result is some(least) and least.dilution.value().is_at_most(other.dilution.value())
+    }
+  }
+
+  last = try readings.last()
+  before = least_diluted(range, readings[..readings.size - 1])
+  if not range.has(last) { return before }
+  if before is some(least) and least.dilution.value().is_at_most(last.dilution.value()) {
+    least
+  } else {
+    last
+  }
+}
+
+// Without an uncertainty, a usable number is the one value that all of the readings allow.
+proof fn exact_numbers_agree(method: Method, readings: [Reading], x: Rational) {
+  require method.uncertainty is none, are_settled(method, readings)
+  claim all_allow(method, readings, x) == could_be(method, readings, x)
+
+  prove every common: Rational, number: Reading {
+    if all_allow(method, readings, common)
+        and readings.has(number)
+        and is_usable(method.range, readings, number)
+        and method.allows(number, x) {
+      all_allow(method, readings, x)
+    }
+  } by {
+    prove method.allows(number, common)
+    prove x.equals(common)
+    prove every other in readings {
+      if method.allows(other, common) { method.allows(other, x) }
+    }
+  }
+}
+
+// If some ranges have a value in common, then the range that covers them has only their values.
+proof fn leaves_no_gap(meanings: [Bounds], cover: Bounds, common: Rational, x: Rational) {
+  require cover.could_be(x), every each in meanings { each.could_be(common) }
+  require any each in meanings { each.low == cover.low }
+  require any each in meanings { each.high == cover.high }
+  claim any each in meanings { each.could_be(x) }
+
+  prove every each in meanings {
+    if x.is_at_most(common) { bounds.is_under(x, each.high) } else { bounds.is_over(x, each.low) }
+  }
 }
