@@ -88,6 +88,8 @@ pub fn smaller(a: Bounds, b: Bounds) -> Bounds {
     if a.could_be(x) and b.could_be(y) { result.could_be(x.min(y)) }
   } by {
     if a.high is some(p) { rational.order_is_transitive(y, x, p.at.value()) }
+
+    // Likewise, if `x` is the smaller value, it's under the other's high end.
     if b.high is some(q) { rational.order_is_transitive(x, y, q.at.value()) }
   }
 

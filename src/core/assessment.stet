@@ -3,6 +3,7 @@ import ./bounds { Bounds }
 import ./formula { Formula, are_exact, is_possible, true_value }
 import ./fraction { Fraction }
 import ./limit { Limit, Verdict }
+import ./rational { Rational }
 import ./reported { Reported }
 import ./rounding { Rounding }
 
@@ -61,6 +62,16 @@ pub fn assess(
     reported: :unknown,
     verdict: client_limit.map(_ => Verdict.undetermined),
     may_divide_by_zero: true,
+  }
+
+  // One value can't be on both sides of the limit. Without this step, the proof is slow.
+  prove every x: Rational {
+    if known.is_exact()
+        and known.could_be(x)
+        and client_limit is some(limit)
+        and known.low is some(only) {
+      limit.allows(x) == limit.allows(only.at.value())
+    }
   }
 
   Assessment {

@@ -266,7 +266,6 @@ pub proof fn order_is_ignored(method: Method, a: [Reading], b: [Reading], x: Rat
     is_usable(method.range, a, reading) == is_usable(method.range, b, reading)
   }
 
-  prove every reading: Reading { counts(method, a, reading) == counts(method, b, reading) }
   prove every y: Rational { all_allow(method, a, y) == all_allow(method, b, y) }
   prove conflict(method, a) == conflict(method, b)
   prove are_settled(method, a) == are_settled(method, b)
@@ -312,7 +311,6 @@ proof fn exact_numbers_agree(method: Method, readings: [Reading], x: Rational) {
       all_allow(method, readings, x)
     }
   } by {
-    prove method.allows(number, common)
     prove x.equals(common)
     prove every other in readings {
       if method.allows(other, common) { method.allows(other, x) }
@@ -326,8 +324,4 @@ proof fn leaves_no_gap(meanings: [Bounds], cover: Bounds, common: Rational, x: R
   require any each in meanings { each.low == cover.low }
   require any each in meanings { each.high == cover.high }
   claim any each in meanings { each.could_be(x) }
-
-  prove every each in meanings {
-    if x.is_at_most(common) { bounds.is_under(x, each.high) } else { bounds.is_over(x, each.low) }
-  }
 }

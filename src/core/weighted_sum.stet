@@ -281,5 +281,5 @@ proof fn left_overs_add(
 
   // One is the other with its top and its bottom multiplied by the same number.
   prove apart.top == together.top * both.bottom
-  prove apart.bottom == together.bottom * both.bottom
+  prove apart.bottom == together.bottom * both.bottom  // It's the same factor.
 }
