@@ -38,6 +38,18 @@ keeps its data in the folder `DATA` (data). In another shell:
 The report has chloroform as `80` and bromoform as `<0.50`. Their total is `79.8 to 80.3`, which is
 `undetermined` against the limit of 80.
 
+If a method has an `uncertainty`, each number in its range stands for every value within a margin:
+
+    api PUT /methods/lead '{"name": "Lead", "unit": "ug/L", "range": {"low": "0.5", "high": "50"},
+      "uncertainty": {"percent": "10", "absolute": "0.2"},
+      "rounding": {"to": "decimal_places", "digits": 2}}'
+
+A reading of `9.5` is then `reported` as `8.55 to 10.45`, which is `undetermined` against a limit
+of 10. A result that uses such a method also has the plain figure as `measured`, here `9.50`.
+
+Data that was saved before methods had uncertainties still opens. Going back to such a release takes
+a backup.
+
 ## Routes
 
 | Route | Who | Body |
@@ -48,7 +60,7 @@ The report has chloroform as `80` and bromoform as `<0.50`. Their total is `79.8
 | `POST /password` | signed in | `password`, `new_password` |
 | `POST /people` | manager | `name`, `role` (`manager`, `analyst` or `client`), and a client's id as `client`. Hand over the reply's `invitation` |
 | `GET /people`, `DELETE /people/:id` | manager | |
-| `PUT /methods/:code` | manager | `name`, `unit`, `range`, `rounding` |
+| `PUT /methods/:code` | manager | `name`, `unit`, `range`, `rounding`, and optionally `uncertainty` |
 | `PUT /totals/:code` | manager | `name`, `unit`, `formula`, `rounding` |
 | `GET /tests`, `GET /tests/:code/revisions` | staff | |
 | `POST /clients` | manager | `name` |
@@ -69,6 +81,8 @@ The report has chloroform as `80` and bromoform as `<0.50`. Their total is `79.8
 - Decimals go in quotes, so that nothing turns them into floats on the way.
 - A range's `low` is the detection limit. A reading's `value` is what the instrument showed, before
   it's multiplied by the dilution.
+- An `uncertainty` has a `percent` under 100, an `absolute` under the detection limit, or both. A
+  number's margin is the larger of the two, times the dilution.
 - A formula has numbers, the codes of other tests, `+ - * /`, brackets, `max(…)` and `min(…)`.
 - `ties` is `half_even`, unless you choose `half_up`.
 - A list is `{"items", "next"}`, and takes `?limit=` and `?from=NEXT`.
@@ -76,12 +90,27 @@ The report has chloroform as `80` and bromoform as `<0.50`. Their total is `79.8
 - A write with an `Idempotency-Key` header can safely be sent again within a day. If the first reply
   was too large to keep, the repeat gets 409 `already_done`.
 
+## Limits
+
+- A formula may have a method on both sides of a ratio, a product, `max` or `min`. Its result is
+  true, but may be wider than it has to be, and so undetermined for no need. With `a` ">100" and `b`
+  "1", the share `100 * a / (a + b)` is just `>0`. **Write it with each method once,** as
+  `100 / (1 + b / a)`, which gives `99.0 to 100`. That has no value if `a` wasn't detected, so where
+  that's likely, write `100 - 100 / (1 + a / b)`, which needs `b` to be detected instead.
+- Staff have no storage quota. Every edition of a report stays in memory, and the largest takes about
+  3 MB. A server that's full refuses such reports with 507.
+- Revising a total may take another past 500 terms, with no warning. A new sample that asks for the
+  other is then refused, without saying which total is too long.
+- Removing a manager leaves the people who accepted their invitations, even an account that the
+  manager accepted themselves.
+
 ## What's proved
 
 The first three run from a sample's saved rows to the words in each of its results. They go by that
 sample's readings that weren't withdrawn, the revisions that it was registered with, and its own
-client's limits. A number that's more diluted than the usable one counts for nothing, and readings
-that conflict allow whatever any of them does. src/accuracy.stet states them.
+client's limits. A method could have any value within the margin of any usable number, however many
+repeats agree. Readings that conflict allow whatever any of them does, though without an uncertainty
+a more diluted number counts for nothing. src/accuracy.stet states them.
 
 - **Verdicts.** A result is called within its limit only if every value that it could have is within
   it, and over only if every one is over. That holds through any formula, and through totals inside
@@ -89,16 +118,22 @@ that conflict allow whatever any of them does. src/accuracy.stet states them.
 - **Reported values.** A single number is what every possible value rounds to, with just the places
   or significant figures that its test asks for. A bound or a range has every possible value. A
   result that could be above zero never reads as zero.
-- **An answer is given.** If each of a sample's methods has a usable number that nothing contradicts,
-  every result has a value and none is undetermined, unless it divides by zero.
+- **An answer is given.** If none of a sample's methods has an uncertainty, and each has a usable
+  number that nothing contradicts, every result has a value and none is undetermined, unless it
+  divides by zero.
 
 These are each about one step on the way:
 
 - **Readings.** A reading or a limit that's accepted means what its text says. One below detection
   stands for everything from zero up to its diluted detection limit, and one above the range for
   everything over the top of it. Readings conflict exactly when no value fits all that count.
-  Otherwise a method's range is just what they all allow. In a conflict, it has all that any of them
-  allows, and ends where they do.
+  Otherwise a method's range is just what its usable numbers stand for, or if it has none, what all
+  of its readings allow. In a conflict, it has all that any of them allows, and ends where they do.
+- **Margins.** A number in the range stands for just the values within its unrounded margin, and all
+  of those are above zero. No other reading has a margin.
+- **Measured values.** A method has a mean exactly when it has an uncertainty, a usable number and no
+  conflict. It's the exact mean of the usable numbers. Given those means and the other methods'
+  ranges, any value that's worked out for `measured` is true, as a reported value is.
 - **No needless doubt.** Given the range that was worked out for a result, the verdict is
   undetermined only if that range has values on both sides of the limit. One number is reported
   exactly when all of its values round to that number, and zero only if that's its only value.
@@ -123,9 +158,11 @@ These are about the server. They trust the library's store and sign-in.
   staff are shown a reading below detection as "<", and not as the zero that they entered.
 - That a sample is registered with the latest revisions. A result's `caveats`, and its list of
   `readings`. Saving the results in a report, numbering its editions, and sending them as JSON.
+- Which results have a `measured`, that it's worked out from that result's own formula, readings and
+  rounding, and that it's no vaguer than it has to be. When a change makes a revision.
 - That a result has a value at all, and is no vaguer than it has to be, once any of the sample's
-  methods has a bound, a conflict or no reading. That may not hold if a method is on both sides of a
-  product, a quotient, `max` or `min`, or both inside and outside one.
+  methods has an uncertainty, a bound, a conflict or no reading. That may not hold if a method is on
+  both sides of a product, a quotient, `max` or `min`, or both inside and outside one.
 - That a list has each item once, whatever is saved between its pages.
 - That only a manager invites or removes people, and that staff's routes refuse clients. Each route
   is called as each kind of person.
@@ -133,6 +170,7 @@ These are about the server. They trust the library's store and sign-in.
   has a report. Timing isn't compared.
 - Crashes, a failing disk and callers who act at once, by simulation.
 
-test/model.py compares about 15,000 random results from the built server with a plain model. It has
-two clients, totals inside totals, sums that repeat a method, withdrawals, later revisions and
-formulas with and without brackets. test/largest.py runs the largest samples that are allowed.
+test/model.py compares about 30,000 random results from the built server with a plain model. It has
+two clients, uncertainties, totals inside totals, sums that repeat a method, withdrawals, later
+revisions and formulas with and without brackets. test/largest.py runs the largest samples that are
+allowed.

@@ -299,3 +299,17 @@ test "an uncertainty changes no earlier sample or report, even after a restart" 
     }
   })
 }
+
+test "a share has no needless doubt if it's written as README.md shows, with each method once" {
+  (formula, expected) = each(
+    ("100 * lead / (lead + tin)", ">0 undetermined"),
+    ("100 / (1 + tin / lead)", "99.0 to 100 over"),
+    ("100 - 100 / (1 + lead / tin)", "99.0 to 100 over"),
+  )
+  with_server(() => {
+    lab = lab_with_total(formula, limit: "50")
+    _ = lab.enter("lead", ">100")
+    _ = lab.enter("tin", "1")
+    expect told(lab) == expected
+  })
+}
