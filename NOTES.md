@@ -1,7 +1,7 @@
 # Notes
 
 ## Open questions
-None.
+1. Should a client be told when a sample that was reported to them is corrected to another client? For now they aren't. By rule 5 they keep that report as it was issued, and it isn't marked as superseded, so staff have to tell them.
 
 ## Rules that must always hold
 1. A result is called within my limit only if every value it could have is within it, and over only if every value is over.
@@ -14,6 +14,9 @@ None.
 8. A result is reported as one number exactly when every value that it could have rounds to that number, except that only an exact zero is shown as zero. Where a method is on both sides of a ratio, a product, `max` or `min`, this goes by the wider range that's worked out.
 9. A result is within, or over, only if it is so across the whole margin of every usable number, however many repeats agree.
 10. No margin and no mean is rounded before it's used.
+11. A correction changes no reading, and no result's `reported`, `measured` or `caveats`.
+12. Only staff make or see a correction, and nobody can alter or erase one.
+13. A sample changes only in its label and its client, and only by a correction that records both as they were and as they became.
 
 ## Other rules
 Readings
@@ -53,9 +56,14 @@ Verdicts
 Changes
 - Changing a test adds a revision. Its unit can't change, a method can't become a total, and no test is ever removed. A total can't depend on itself.
 - Adding, changing or dropping an uncertainty adds a revision. So does writing "10.0" for "10", as in a range, but writing "0" for a part that was left out doesn't.
-- A sample keeps the revisions that it was registered with. It's judged by its client's limits as they are when a report is issued.
+- A sample keeps the revisions that it was registered with. It's judged by the client and the limits that it has when a report is issued.
 - A client sees a report once staff issue it, and nobody has to approve it. It can be superseded but not taken back, even if the sample was registered to the wrong client.
-- Issuing again makes a new edition if the results differ, and the earlier ones stay readable, marked as superseded.
+- Issuing again makes a new edition if the results or the label differ, and the earlier ones stay readable, marked as superseded.
+
+Corrections
+- Any staff member may correct a sample's label, its client or both, with a reason, any number of times and even after a report. One that would change neither is refused. Labels are compared exactly, so a change of case or spacing counts.
+- A correction issues nothing. A report keeps the label and the client that it was issued with, and the corrected ones appear when staff issue again.
+- Each client's editions of a sample are numbered and superseded apart from any other's. So a new client starts at edition 1 and sees none of the earlier client's, and a sample that's corrected back goes on from that client's last edition.
 
 People
 - An invitation works once, within a week, for whoever has it. Inviting that name again replaces it, and removing the manager who made it ends it.
