@@ -14,6 +14,7 @@ import ./access
 import ./accounts
 import ./catalog
 import ./clients
+import ./corrections
 import ./people
 import ./readings
 import ./reports
@@ -34,6 +35,7 @@ fn add_routes(edit router: http.Router<Text>) {
   clients.add_routes(edit router)
   catalog.add_routes(edit router)
   samples.add_routes(edit router)
+  corrections.add_routes(edit router)
   readings.add_routes(edit router)
   reports.add_routes(edit router)
   router.health("/healthz", () => true)

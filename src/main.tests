@@ -23,6 +23,7 @@ fn set_up_customer(name: Str) -> Customer {
   _ = lab.withdraw(lab.enter("lead", "12"))
   _ = lab.enter("lead", "<0.5", dilution: "10")
   _ = lab.enter("tin", "8")
+  _ = lab.correct(label: "{name} well")
   _ = lab.issue()
 
   person = renew_password(joined(manager, name, "client", client), name)

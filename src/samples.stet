@@ -22,7 +22,7 @@ pub fn add_routes(edit router: http.Router<Text>) {
 }
 
 // `methods` are those that need readings, including the ones that only a total asks for.
-data SampleView is Json {
+pub data SampleView is Json {
   id: Text,
   client: Text,
   label: Text,
@@ -31,7 +31,7 @@ data SampleView is Json {
   registered: Signature,
 }
 
-fn view(state: State, id: Str, sample: Sample) -> SampleView {
+pub fn view(state: State, id: Str, sample: Sample) -> SampleView {
   Sample { client, label, tests, revisions, registered } = sample
   methods = revisions.keys().filter(code => state.method_for(sample, code) is not none)
   SampleView { id, client, label, tests, methods, registered }
@@ -45,7 +45,7 @@ data NewSample is Json { client: Text, label: Name, tests: TestList }
 fn register(staff: Staff, request: Request, new: NewSample) -> Response {
   database.write(request, staff.caller, (state, tx) => {
     roles.confirm(tx, :analyst)
-    _ = error.check_field("client", state.clients.get(new.client), "isn't a client's id")
+    check_client(state, new.client)
     sample = Sample {
       client: new.client,
       label: new.label,
@@ -58,6 +58,10 @@ fn register(staff: Staff, request: Request, new: NewSample) -> Response {
     state.samples.insert(id, sample)
     Created(view(state, id, sample)).respond()
   })
+}
+
+pub fn check_client(state: State, client: Str) {
+  _ = error.check_field("client", state.clients.get(client), "isn't a client's id")
 }
 
 // Returns the latest revision of each of these tests, and of each one that they use.

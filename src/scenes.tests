@@ -127,6 +127,13 @@ pub fn Lab.withdraw(self, entered: Reply) -> Reply {
   @analyst.post(path, `{"reason":"Wrong vial"}`)
 }
 
+pub fn Lab.correct(self, label: Str? = none, client: Str? = none, reason: Str = "Typo") -> Reply {
+  var body = json.object().put("reason", reason)
+  if label is some(text) { body = body.put("label", text) }
+  if client is some(id) { body = body.put("client", id) }
+  @analyst.post("/samples/{@sample}/corrections", body.finish())
+}
+
 pub fn Lab.results(self) -> Reply { @analyst.get("/samples/{@sample}/results") }
 
 pub fn Lab.issue(self) -> Reply { @analyst.post("/samples/{@sample}/reports", "") }

@@ -44,6 +44,11 @@ pub data Sample {
   registered: Signature,
 }
 
+// The only parts of a sample that can be corrected.
+pub data Identity is Json { label: Name, client: Text }
+
+pub fn Sample.identity(self) -> Identity { Identity { label: @label, client: @client } }
+
 // A reading just as it was entered.
 pub data Entry { method: Text, reading: Reading, entered: Signature }
 
@@ -55,6 +60,13 @@ pub EntryIndexes is store.Indexes<(Text, Text), Entry> {
 
 pub type Reason = Text where not it.is_blank() and it.size <= 1_000, "must have 1 to 1,000 bytes"
 pub data Withdrawal is Json { reason: Reason, withdrawn: Signature }
+
+pub data Correction is Json {
+  before: Identity,
+  after: Identity,
+  reason: Reason,
+  corrected: Signature,
+}
 
 // Why a result may say less than it could.
 pub type Caveat = missing_reading | conflicting_readings | may_divide_by_zero
@@ -93,6 +105,9 @@ pub type State {
   pub limits: store.Table<(Text, Text), ClientLimit> = store.Table(),
 
   pub samples: store.Table<Text, Sample> = store.Table(),
+
+  // By sample and number, which counts from 1.
+  pub corrections: store.Table<(Text, Int), Correction> = store.Table(),
 
   // Both are by sample and reading.
   pub readings: store.Table<(Text, Text), Entry, store.InMemory, EntryIndexes> = store.Table(),
@@ -168,7 +183,18 @@ pub State is saved_state.Stored {
 
   fn rules(before: State, after: State, edit tx: Tx) {
     // A new table won't compile until it's listed here.
-    State { clients, invitees, tests, limits, samples, readings, withdrawals, reports } = after
+    State {
+      clients,
+      invitees,
+      tests,
+      limits,
+      samples,
+      corrections,
+      readings,
+      withdrawals,
+      reports,
+    } = after
+
     is_manager = tx.role >= roles.manager
 
     managed = clients.all_changes(before.clients, (_, _, _) => is_manager)
@@ -180,6 +206,7 @@ pub State is saved_state.Stored {
 
     is_staff = tx.role >= roles.analyst
     staffed = samples.all_changes(before.samples, (_, _, _) => is_staff)
+      and corrections.all_changes(before.corrections, (_, _, _) => is_staff)
       and readings.all_changes(before.readings, (_, _, _) => is_staff)
       and withdrawals.all_changes(before.withdrawals, (_, _, _) => is_staff)
       and reports.all_changes(before.reports, (_, _, _) => is_staff)
@@ -187,13 +214,38 @@ pub State is saved_state.Stored {
     proved require kept_staffed
 
     records_are_fixed = tests.all_old_rows(before.tests, _ => false)
-      and samples.all_old_rows(before.samples, _ => false)
+      and corrections.all_old_rows(before.corrections, _ => false)
       and readings.all_old_rows(before.readings, _ => false)
       and withdrawals.all_old_rows(before.withdrawals, _ => false)
       and reports.all_old_rows(before.reports, _ => false)
     kept_records_are_fixed =
       tx.keeps_rule("a record is never changed or removed", records_are_fixed)
     proved require kept_records_are_fixed
+
+    rest_is_fixed = samples.all_changes(before.samples, (_, old_sample, new_sample) => {
+      was = old_sample else return true
+      new_sample is some(now) and now == Sample { ..was, label: now.label, client: now.client }
+    })
+
+    kept_rest_is_fixed = tx.keeps_rule("only a sample's label and client change", rest_is_fixed)
+    proved require kept_rest_is_fixed
+
+    is_recorded = samples.all_changes(before.samples, (id, old_sample, _) => {
+      old_sample is none or corrections.count_under(id) == before.corrections.count_under(id) + 1
+    })
+
+    kept_is_recorded = tx.keeps_rule("each change to a sample has a correction", is_recorded)
+    proved require kept_is_recorded
+
+    is_faithful = corrections.all_changes(before.corrections, ((id, number), _, correction) => {
+      number == before.corrections.count_under(id) + 1
+        and correction?.before == before.samples.get(id).map(sample => sample.identity())
+        and correction?.after == samples.get(id).map(sample => sample.identity())
+        and correction?.before != correction?.after
+    })
+
+    kept_is_faithful = tx.keeps_rule("a correction says what changed, in order", is_faithful)
+    proved require kept_is_faithful
 
     right_owner = reports.all_changes(before.reports, ((client, sample, _), _, report) => {
       report?.owner == client and samples.get(sample)?.client == client

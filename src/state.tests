@@ -19,6 +19,15 @@ fn sample(client: Str) -> Sample {
   Sample { client, label: "Tap", tests: [], revisions: Map(), registered: signed() }
 }
 
+fn correction(before: Sample, after: Sample) -> Correction {
+  Correction {
+    before: before.identity(),
+    after: after.identity(),
+    reason: "Slip",
+    corrected: signed(),
+  }
+}
+
 fn entry(text: Str) -> Entry {
   Entry { method: "lead", reading: examples.reading_of(text), entered: signed() }
 }
@@ -41,6 +50,7 @@ fn example() -> State {
   state.tests.insert(("total", 1), revision("1"))
   state.limits.insert(("farm", "total"), limit("10"))
   state.samples.insert("s1", sample("farm"))
+  state.corrections.insert(("s1", 1), correction(sample("mill"), sample("farm")))
   state.readings.insert(("s1", "r1"), entry("12"))
   state.withdrawals.insert(("s1", "r1"), withdrawal())
   state.reports.insert(("farm", "s1", 1), report("farm"))
@@ -82,11 +92,51 @@ test "only a manager sets, changes or removes a limit" {
   expect is_allowed(rank, state => state.limits.remove(("farm", "total"))) == (rank == 2)
 }
 
-test "only staff register a sample, and nobody alters one" {
+test "only staff register a sample, and nobody alters one without a correction" {
   rank = each(0..=2)
   expect is_allowed(rank, state => state.samples.insert("s2", sample("farm"))) == (rank >= 1)
   expect not is_allowed(rank, state => state.samples.put("s1", sample("town")))
   expect not is_allowed(rank, state => state.samples.remove("s1"))
+}
+
+// Replaces the example's sample, and records that truly.
+fn correct_to(edit state: State, changed: Sample) {
+  state.samples.put("s1", changed)
+  state.corrections.insert(("s1", 2), correction(sample("farm"), changed))
+}
+
+test "only staff correct a sample, and nobody alters or erases a correction" {
+  rank = each(0..=2)
+  changed = each(sample("town"), Sample { ..sample("farm"), label: "Well" })
+  expect is_allowed(rank, state => correct_to(edit state, changed)) == (rank >= 1)
+
+  altered = Correction { ..correction(sample("mill"), sample("farm")), reason: "Other" }
+  expect not is_allowed(rank, state => state.corrections.put(("s1", 1), altered))
+  expect not is_allowed(rank, state => state.corrections.remove(("s1", 1)))
+}
+
+test "a correction changes nothing of a sample but its label and its client" {
+  changed = each(
+    Sample { ..sample("town"), tests: ["total"] },
+    Sample { ..sample("town"), revisions: Map.of_pairs([(Text("total"), 1)]) },
+    Sample { ..sample("town"), registered: Signature { ..signed(), name: "Bo" } },
+  )
+  expect not is_allowed(2, state => correct_to(edit state, changed))
+}
+
+test "a correction says just what happened, and comes after the last one" {
+  (number, before, after, really) = each(
+    (2, "mill", "town", "town"),
+    (2, "farm", "mill", "town"),
+    (2, "farm", "town", "farm"),
+    (2, "farm", "farm", "farm"),
+    (0, "farm", "town", "town"),
+    (3, "farm", "town", "town"),
+  )
+  expect not is_allowed(2, state => {
+    state.samples.put("s1", sample(really))
+    state.corrections.insert(("s1", number), correction(sample(before), sample(after)))
+  })
 }
 
 test "only staff enter or withdraw a reading, and nobody undoes either" {

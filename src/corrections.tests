@@ -1,0 +1,180 @@
+import server/scenarios { anonymous, kill, start, wait }
+import ./core/examples { places }
+import ./scenes {
+  Lab, add_client, joined, post_sample, put_limit, put_method, put_uncertain, set_up_lab,
+  with_server,
+}
+
+with scenarios
+
+// Hill Farm's limit for lead is 10, Mill House's is 5, and Town has none. The lab's sample is for
+// Hill Farm, is labelled "Kitchen tpa", and has one reading, of 8.
+data Case { lab: Lab, mill: Text, town: Text, reading: Text }
+
+fn set_up_case() -> Case {
+  var lab = set_up_lab()
+  (mill, town) = (add_client(lab.manager, "Mill House"), add_client(lab.manager, "Town"))
+  _ = put_method(lab.manager, "lead", high: "50", rule: places(2))
+  _ = put_limit(lab.manager, mill, "lead", "5")
+  lab.sample = post_sample(lab.analyst, lab.farm, ["lead"], label: "Kitchen tpa").text_at("id")
+  reading = lab.enter("lead", "8").text_at("id")
+  Case { lab, mill, town, reading }
+}
+
+fn get_sample(lab: Lab) -> scenarios.Reply { lab.analyst.get("/samples/{lab.sample}") }
+
+fn get_corrections(lab: Lab, query: Str = "") -> scenarios.Reply {
+  lab.analyst.get("/samples/{lab.sample}/corrections{query}")
+}
+
+// Returns the first result's reported value, limit and verdict.
+fn told(reply: scenarios.Reply) -> Text {
+  fields = ["reported", "limit", "verdict"].map(field => reply.json_at("results.0.{field}"))
+  fields.join(" ").replace(`"`, "")
+}
+
+fn identity(label: Str, client: Str) -> Text {
+  json.object().put("label", label).put("client", client).finish()
+}
+
+test "a corrected label is shown everywhere, and the rest of the sample stays" {
+  with_server(() => {
+    lab = set_up_case().lab
+    _ = post_sample(lab.analyst, lab.farm, ["lead"], label: "Barn")
+    (sample, listed) = (get_sample(lab), lab.analyst.get("/samples"))
+    expect get_corrections(lab).body == `{"items":[],"next":null}`
+
+    wait(1m)
+    reply = lab.correct(label: "Kitchen tap")
+    expect reply.status() == 201 and reply.body == get_sample(lab).body
+    expect reply.text_at("label") == "Kitchen tap" and reply.text_at("client") == lab.farm
+    expect reply.body == sample.body.replace("Kitchen tpa", "Kitchen tap")
+    expect lab.analyst.get("/samples").body == listed.body.replace("Kitchen tpa", "Kitchen tap")
+
+    report = lab.issue()
+    expect report.int_at("edition") == 1 and report.text_at("label") == "Kitchen tap"
+    expect told(report) == "8.00 10 within"
+  })
+}
+
+test "a sample with a corrected client is judged for them, and reported to them" {
+  with_server(() => {
+    Case { lab, mill, reading, .. } = set_up_case()
+    _ = lab.withdraw(lab.enter("lead", "80"))
+    readings = lab.analyst.get("/samples/{lab.sample}/readings")
+    reply = lab.correct(client: mill)
+    expect reply.text_at("label") == "Kitchen tpa" and reply.text_at("client") == mill
+    expect lab.analyst.get("/samples").text_at("items.0.client") == mill
+    expect lab.analyst.get("/samples/{lab.sample}/readings").body == readings.body
+    expect told(lab.results()) == "8.00 5 over"
+    expect lab.results().json_at("results.0.readings") == json.encode([reading])
+
+    expect lab.issue().status() == 201
+    (fay, max) =
+      (joined(lab.manager, "fay", "client", lab.farm), joined(lab.manager, "max", "client", mill))
+    expect max.get("/clients/{mill}/reports/{lab.sample}").int_at("items.0.edition") == 1
+    expect fay.get("/clients/{lab.farm}/reports").int_at("items.size") == 0
+  })
+}
+
+test "an auditor can follow each correction, even after a restart" {
+  with_server(() => {
+    Case { lab, town, .. } = set_up_case()
+    _ = lab.correct(label: "Well", client: town, reason: "Wrong bottle")
+    expect told(lab.results()) == "8.00 null null"
+    wait(1h)
+    _ = Lab { ..lab, analyst: lab.manager }.correct(client: lab.farm, reason: "Right client")
+    if each(false, true) {
+      kill()
+      start([])
+    }
+
+    expect told(lab.results()) == "8.00 10 within" and get_sample(lab).text_at("label") == "Well"
+    all = get_corrections(lab)
+    expect all.int_at("items.size") == 2
+    expect all.json_at("items.0.before") == identity("Kitchen tpa", lab.farm)
+    expect all.json_at("items.0.after") == identity("Well", town)
+    expect all.text_at("items.0.reason") == "Wrong bottle"
+    expect all.text_at("items.0.corrected.name") == "ann"
+    expect all.text_at("items.0.corrected.person") == lab.analyst.get("/me").text_at("id")
+    expect all.text_at("items.0.corrected.at").starts_with("2027-03-01T09:")
+    expect all.json_at("items.1.before") == identity("Well", town)
+    expect all.json_at("items.1.after") == identity("Well", lab.farm)
+    expect all.text_at("items.1.reason") == "Right client"
+    expect all.text_at("items.1.corrected.name") == "quinn"
+    expect all.text_at("items.1.corrected.at").starts_with("2027-03-01T10:")
+
+    first = get_corrections(lab, "?limit=1")
+    second = get_corrections(lab, "?limit=1&from={first.text_at("next")}")
+    expect first.json_at("items") == "[{all.json_at("items.0")}]"
+    expect second.json_at("items") == "[{all.json_at("items.1")}]"
+    expect second.json_at("next") == "null"
+  })
+}
+
+test "a corrected sample keeps its revisions" {
+  with_server(() => {
+    Case { lab, mill, .. } = set_up_case()
+    revision = lab.results().int_at("results.0.revision")
+    expect put_uncertain(lab.manager, "lead", `{"percent":"10"}`).int_at("revision") == revision + 1
+    _ = lab.correct(client: mill)
+    results = lab.results()
+    expect results.int_at("results.0.revision") == revision and not results.contains("measured")
+    expect told(results) == "8.00 5 over"
+
+    _ = lab.enter("lead", "9")
+    expect told(lab.results()) == "8.00 to 9.00 5 over"
+    expect lab.results().json_at("results.0.caveats") == `["conflicting_readings"]`
+  })
+}
+
+test "a correction that's invalid or would change nothing is refused" {
+  with_server(() => {
+    lab = set_up_case().lab
+    sample = get_sample(lab)
+    for body in [
+      `{"reason": "Typo"}`,
+      `{"label": "Well"}`,
+      `{"label": "Well", "reason": " "}`,
+      `{"label": " ", "reason": "Typo"}`,
+      `{"label": "Kitchen tpa", "reason": "Typo"}`,
+      `{"label": "Well", "client": null, "reason": "Typo"}`,
+      `{"label": "Well", "client": "nobody", "reason": "Typo"}`,
+      `{"label": "Well", "client": "", "reason": "Typo"}`,
+      `{"label": "Well", "reason": null}`,
+      `{"label": "Well", "tests": ["lead"], "reason": "Typo"}`,
+    ] {
+      expect lab.analyst.post("/samples/{lab.sample}/corrections", body).status() == 400
+    }
+
+    expect lab.correct(label: "Kitchen tpa", client: lab.farm).text_at("error")
+      == "nothing_to_correct"
+    expect lab.correct(label: "a".repeat(201)).text_at("field") == "label"
+    expect lab.correct(client: "a".repeat(50_000)).text_at("field") == "client"
+    expect lab.correct(label: "Well", reason: "a".repeat(1_001)).text_at("field") == "reason"
+    null_label = `{"label": null, "client": "ID", "reason": "Typo"}`.replace(
+      "ID",
+      add_client(lab.manager, "Dairy"),
+    )
+    expect lab.analyst.post("/samples/{lab.sample}/corrections", null_label).status() == 400
+    expect get_sample(lab).body == sample.body and get_corrections(lab).int_at("items.size") == 0
+
+    expect lab.correct(label: "Well", client: lab.farm).status() == 201
+  })
+}
+
+test "only staff make or see a correction, and only of a sample that exists" {
+  with_server(() => {
+    lab = set_up_case().lab
+    fay = joined(lab.manager, "fay", "client", lab.farm)
+    for (attempt, status) in [
+      (Lab { ..lab, analyst: fay }, 403),
+      (Lab { ..lab, analyst: anonymous() }, 401),
+      (Lab { ..lab, sample: "nothing" }, 404),
+      (Lab { ..lab, sample: lab.farm }, 404),
+    ] {
+      expect attempt.correct(label: "Well").status() == status
+      expect get_corrections(attempt).status() == status
+    }
+  })
+}
