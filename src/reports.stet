@@ -39,7 +39,7 @@ fn view(state: State, key: ReportKey, report: Report) -> ReportView {
   }
 }
 
-// Saves the sample's results as a new edition, unless the latest one says the same.
+// Saves the sample's label and results as a new edition, unless its client's latest says the same.
 fn issue(staff: Staff, request: Request, id: Str) -> Response {
   database.write(request, staff.caller, (state, tx) => {
     roles.confirm(tx, :analyst)
@@ -55,6 +55,7 @@ fn issue(staff: Staff, request: Request, id: Str) -> Response {
     latest: ReportKey = (sample.client, id, edition)
     if state.reports.get(latest) is some(stored)
         and viewer.read(stored) is some(previous)
+        and previous.label == report.label
         and previous.results == report.results {
       return http.json_of(200, view(state, latest, previous))
     }

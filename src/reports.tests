@@ -46,7 +46,7 @@ test "another client can't tell that a report was issued, even from its own late
   })
 }
 
-test "a correction is a new edition, and the first still says what it said" {
+test "a changed result is a new edition, and the first still says what it said" {
   with_server(() => {
     lab = set_up_lab()
     mistake = lab.enter("lead", "7.1")
@@ -64,6 +64,75 @@ test "a correction is a new edition, and the first still says what it said" {
     editions = lab.analyst.get("/clients/{lab.farm}/reports/{lab.sample}")
     expect editions.json_at("items.1.results") == first.json_at("results")
     expect editions.json_at("items.1.is_superseded") == "true"
+  })
+}
+
+test "a corrected label is a new edition once it's issued, and the first keeps its own" {
+  with_server(() => {
+    lab = set_up_lab()
+    path = "/clients/{lab.farm}/reports/{lab.sample}"
+    first = lab.issue()
+    expect lab.correct(label: "Well").status() == 201
+    expect lab.analyst.get(path).json_at("items") == "[{first.body}]"
+
+    second = lab.issue()
+    expect second.status() == 201 and second.int_at("edition") == 2
+    expect second.text_at("label") == "Well"
+    expect lab.analyst.get(path).json_at("items.1")
+      == first.body.replace(`"is_superseded":false`, `"is_superseded":true`)
+
+    // A slip that was put right before anyone was told makes no edition.
+    for label in ["Wall", "Well"] { expect lab.correct(label: label).status() == 201 }
+    again = lab.issue()
+    expect again.status() == 200 and again.body == second.body
+  })
+}
+
+test "when a reported sample goes to another client, each has just its own editions" {
+  with_server(() => {
+    lab = set_up_lab()
+    town = add_client(lab.manager, "Town Works")
+    _ = put_limit(lab.manager, town, "lead", "10")
+    fay = joined(lab.manager, "fay", "client", lab.farm)
+    tom = joined(lab.manager, "tom", "client", town)
+    (farms, towns) = ("/clients/{lab.farm}/reports", "/clients/{town}/reports")
+    for_farm = lab.issue()
+
+    expect lab.correct(client: town).status() == 201
+    expect tom.get(towns).int_at("items.size") == 0
+    expect tom.get("{towns}/{lab.sample}").status() == 404
+    for_town = lab.issue()
+    expect for_town.status() == 201 and for_town.int_at("edition") == 1
+    expect for_town.json_at("results") == for_farm.json_at("results")
+    for rest in ["", "/{lab.sample}"] {
+      expect fay.get("{farms}{rest}").json_at("items") == "[{for_farm.body}]"
+      expect tom.get("{towns}{rest}").json_at("items") == "[{for_town.body}]"
+      expect fay.get("{towns}{rest}").status() == 404 and tom.get("{farms}{rest}").status() == 404
+    }
+
+    expect lab.correct(client: lab.farm).status() == 201
+    again = lab.issue()
+    expect again.status() == 200 and again.body == for_farm.body
+    _ = lab.enter("lead", "3")
+    expect lab.issue().int_at("edition") == 2
+    expect tom.get("{towns}/{lab.sample}").json_at("items") == "[{for_town.body}]"
+  })
+}
+
+test "a client can't tell that its sample was corrected, or was reported to someone else" {
+  set_time_limit(120s)
+  two_worlds.run(with_server, worlds => {
+    lab = set_up_lab()
+    town = add_client(lab.manager, "Town Works")
+    fay = renew_password(joined(lab.manager, "fay", "client", lab.farm), "fay")
+    tom = joined(lab.manager, "tom", "client", town)
+    _ = lab.issue()
+    _ = worlds.secretly(owner: tom, outsiders: [fay], () => {
+      expect lab.correct(label: "Well", client: town).status() == 201
+      lab.issue()
+    })
+
+    worlds.also_get(["/clients/{lab.farm}/reports/{lab.sample}"])
   })
 }
 
