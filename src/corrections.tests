@@ -1,3 +1,4 @@
+import tasks
 import server/scenarios { anonymous, kill, start, wait }
 import ./core/examples { places }
 import ./scenes {
@@ -176,5 +177,59 @@ test "only staff make or see a correction, and only of a sample that exists" {
       expect attempt.correct(label: "Well").status() == status
       expect get_corrections(attempt).status() == status
     }
+  })
+}
+
+// Checks that the corrections lead, with no gap, from the sample as it was registered to how it is
+// now. Returns the label that each one left.
+fn follow_corrections(lab: Lab) -> List<Text> {
+  (all, sample) = (get_corrections(lab), get_sample(lab))
+  var current = identity("Kitchen tpa", lab.farm), labels = List<Text>()
+  for at in 0..all.int_at("items.size") {
+    expect all.json_at("items.{at}.before") == current
+    current = all.json_at("items.{at}.after")
+    labels.push(all.text_at("items.{at}.after.label"))
+  }
+
+  expect current == identity(sample.text_at("label"), sample.text_at("client"))
+  labels
+}
+
+test "corrections that are made at once don't undo each other, or get recorded twice" {
+  with_server(() => {
+    Case { lab, mill, .. } = set_up_case()
+    replies = simulate(only: [], () => tasks.map_index(4, i => match i {
+      0 | 1 => lab.correct(label: "Well")
+      2 => lab.correct(client: mill)
+      else => lab.issue()
+    }))
+
+    expect replies[..2].map(reply => reply.status()).sorted() == [201, 400]
+    expect follow_corrections(lab).size == 2
+    expect get_sample(lab).text_at("label") == "Well" and get_sample(lab).text_at("client") == mill
+
+    // Whichever client the report went to, it's judged by their limit.
+    expect (replies[3].text_at("client"), replies[3].text_at("results.0.limit"))
+      == if replies[3].text_at("client") == mill { (mill, "5") } else { (lab.farm, "10") }
+  })
+}
+
+fn correct_once(lab: Lab, i: Int) -> scenarios.Reply {
+  analyst = lab.analyst.with_header("idempotency-key", "key-{i}")
+  Lab { ..lab, analyst }.correct(label: "Tap {i}")
+}
+
+test "whatever fails, a sample matches its corrections, and a retry doesn't make one twice" {
+  set_time_limit(120s)
+  with_server(() => {
+    lab = set_up_case().lab
+    replies = simulate(() => tasks.map_index(3, i => correct_once(lab, i)))
+    saved = follow_corrections(lab)
+    for i, reply in replies {
+      if reply.end is :status(201) { expect saved.has("Tap {i}") }
+    }
+
+    expect tasks.map_index(3, i => correct_once(lab, i)).all(reply => reply.status() == 201)
+    expect follow_corrections(lab).sorted() == ["Tap 0", "Tap 1", "Tap 2"]
   })
 }

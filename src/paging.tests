@@ -5,7 +5,7 @@ import ./scenes {
 
 with scenarios
 
-// Adds an item to every list, and revises each earlier test, limit and report.
+// Adds an item to every list, and revises each earlier test, limit, sample and report.
 fn work_for_a_day(lab: Lab, edit samples: List<Text>) {
   day = samples.size
   _ = add_client(lab.manager, "Client {day}")
@@ -20,6 +20,7 @@ fn work_for_a_day(lab: Lab, edit samples: List<Text>) {
   samples.push(post_sample(lab.analyst, lab.farm, ["lead"]).text_at("id"))
   for sample in samples {
     expect Lab { ..lab, sample }.enter("lead", "{day}").status() == 201
+    expect Lab { ..lab, sample }.correct(label: "Tap {day}").status() == 201
     expect Lab { ..lab, sample }.issue().status() == 201
   }
 }
@@ -44,6 +45,7 @@ test "no list repeats or loses an item, whatever is saved between its pages" {
     ("/tests", "code"),
     ("/tests/lead/revisions", "revision"),
     ("/samples", "id"),
+    ("/samples/:sample/corrections", "after"),
     ("/samples/:sample/readings", "id"),
   )
   first_size = each(1, 2)
