@@ -102,6 +102,21 @@ with Server() as server:
         assert all(result["measured"] and result["reported"] for result in reports[-1]["results"])
         assert reports[-1]["results"][0]["caveats"] == (["conflicting_readings"] if conflicts else [])
 
+    # The longest label and reason, on the sample with the most tests, for more than a page of them.
+    path, slowest = f"/samples/{reports[0]['sample']}", 0
+    other = server.call("POST", "/clients", {"name": "Mill House"})["id"]
+    labels = [f"{number:0200}" for number in range(201)]
+    for label in labels:
+        began = time.monotonic()
+        corrected = server.call("POST", f"{path}/corrections", {"label": label, "client": other, "reason": "r" * 1000})
+        slowest = max(slowest, time.monotonic() - began)
+    print(f"the slowest correction: {slowest:.2f} s")
+    assert issue(server, corrected["id"], "2,000 totals, corrected")["results"] == reports[0]["results"]
+
     server.crash_and_restart()
+    first = server.call("GET", f"{path}/corrections?limit=200")
+    second = server.call("GET", f"{path}/corrections?from={first['next']}")
+    assert [item["after"]["label"] for item in first["items"] + second["items"]] == labels
+    assert server.call("GET", path) == corrected
     for report in reports:
         assert server.call("GET", f"/clients/{client}/reports/{report['sample']}")["items"] == [report]

@@ -7,7 +7,8 @@ inside one weighted sum, so its extremes are among those combinations. That chec
 leave out: that a result is no vaguer than it has to be, and that the right words are sent.
 
 Two clients have different limits. Each sample is looked at again after the tests have been revised,
-the limits changed and a reading withdrawn, and each client reads its own reports at the end.
+the limits changed and a reading withdrawn. Some then have their label or client corrected. Each
+client reads its own reports at the end.
 """
 import ast
 import decimal
@@ -289,7 +290,8 @@ class Sample:
         self.lab, self.tests, self.asked, self.client = lab, tests, asked, rng.choice(lab.clients)
         self.id = lab.server.call("POST", "/samples", {"client": self.client, "label": "Tap", "tests": asked})["id"]
         self.standing = {code: {} for code in METHODS}
-        self.editions = []
+        self.label, self.corrections = "Tap", []
+        self.editions = {client: [] for client in lab.clients}  # Each is a label and its results.
 
     def post(self, path, body=None):
         return self.lab.server.call("POST", f"/samples/{self.id}/{path}", body)
@@ -304,11 +306,25 @@ class Sample:
         self.post(f"readings/{key}/withdrawal", {"reason": "Wrong vial"})
         del self.standing[code][key]
 
+    def correct_and_check(self):
+        server, path = self.lab.server, f"/samples/{self.id}"
+        choices = {"label": ["Tap", "Well"], "client": self.lab.clients}
+        sent = {field: rng.choice(values) for field, values in choices.items() if rng.random() < 0.7}
+        before, reason = {"label": self.label, "client": self.client}, f"Slip {len(self.corrections)}"
+        after, shown = {**before, **sent}, server.call("GET", path)
+        server.call("POST", f"{path}/corrections", {**sent, "reason": reason}, (400 if after == before else 201,))
+        if after != before:
+            self.corrections.append((before, after, reason))
+        self.label, self.client = after["label"], after["client"]
+        assert server.call("GET", path) == {**shown, **after}
+        listed = server.call("GET", f"{path}/corrections")["items"]
+        assert [(it["before"], it["after"], it["reason"]) for it in listed] == self.corrections
+
     def issue_and_check(self):
-        report = self.post("reports")
-        if not self.editions or self.editions[-1] != report["results"]:
-            self.editions.append(report["results"])
-        assert (report["client"], report["edition"]) == (self.client, len(self.editions))
+        report, editions = self.post("reports"), self.editions[self.client]
+        if not editions or editions[-1] != (self.label, report["results"]):
+            editions.append((self.label, report["results"]))
+        assert (report["client"], report["label"], report["edition"]) == (self.client, self.label, len(editions))
         assert [result["test"] for result in report["results"]] == self.asked
 
         findings = {code: finding(*self.tests[code].range, self.tests[code].uncertainty, self.standing[code])
@@ -336,6 +352,9 @@ def add_sample(lab, earlier, draw_rule, draw_reading, draw_uncertainty):
         earlier[-1].enter(code, draw_reading)
         earlier[-1].withdraw_one(code)
         earlier[-1].issue_and_check()
+        for _ in range(rng.randint(1, 3) if rng.random() < 0.1 else 0):
+            earlier[-1].correct_and_check()
+            earlier[-1].issue_and_check()
     return sample
 
 
@@ -350,13 +369,14 @@ def check_what_a_client_reads(server, client, samples):
     while cursor is not None:
         page = server.call("GET", f"/clients/{client}/reports?from={cursor}")
         listed, cursor = listed + page["items"], page["next"]
-    own = [sample for sample in reversed(samples) if sample.client == client]
-    assert [(report["sample"], report["results"]) for report in listed] == [(it.id, it.editions[-1]) for it in own]
+    own = [sample for sample in reversed(samples) if sample.editions[client]]
+    assert ([(report["sample"], report["label"], report["results"]) for report in listed]
+            == [(it.id, *it.editions[client][-1]) for it in own])
     for sample in own:
         editions = server.call("GET", f"/clients/{client}/reports/{sample.id}")["items"]
-        assert [report["results"] for report in reversed(editions)] == sample.editions
+        assert [(report["label"], report["results"]) for report in reversed(editions)] == sample.editions[client]
 
-    other = next(sample for sample in samples if sample.client != client)
+    other = next(sample for sample in samples if not sample.editions[client])
     for owner in client, other.client:
         server.call("GET", f"/clients/{owner}/reports/{other.id}", expect=(404,))
     server.token = manager_token
@@ -371,4 +391,5 @@ with Server() as server:
     for client in lab.clients:
         check_what_a_client_reads(server, client, samples)
     assert len(lab.seen) == 8, lab.seen  # three verdicts, none at all, three caveats, and `measured`
+    assert any(all(sample.editions.values()) for sample in samples), "no sample went to both clients"
     print(dict(lab.seen))
