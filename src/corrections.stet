@@ -27,6 +27,36 @@ fn correct(staff: Staff, request: Request, id: Str, new: NewCorrection) -> Respo
 
 // Changes the sample and records the change. Returns the sample as it is now.
 fn apply(edit state: State, id: Str, new: NewCorrection, corrected: Signature) -> Sample {
+  // It's accepted exactly when there's such a sample, its client is real and something is new.
+  claim succeeds
+    == ((old state).samples.row(id) is some(was)
+      and (old state).clients.has(new.client else was.client)
+      and (new.label is some(label) and label != was.label
+        or new.client is some(client) and client != was.client))
+
+  // What was sent is saved, and what was left out stays.
+  claim if succeeds {
+    (old state).samples.row(id) is some(was)
+      and result.label == (new.label else was.label)
+      and result.client == (new.client else was.client)
+      and identical(state.samples.row(id), some(result))
+      and state.corrections.row((id, (old state).corrections.count_under(id) + 1)) is some(record)
+      and record.before == Identity { label: was.label, client: was.client }
+      and record.after == Identity { label: result.label, client: result.client }
+      and record.reason == new.reason
+      and record.corrected == corrected
+  }
+
+  // No reading, withdrawal, revision, limit or report is touched, and no other sample.
+  claim identical(state, State {
+    ..old state,
+    samples: state.samples,
+    corrections: state.corrections,
+  })
+
+  claim state.samples.differs_only_at((old state).samples, id)
+  claim if fails { identical(state, old state) }
+
   sample = error.found(state.samples.get(id))
   before = sample.identity()
   after = Identity { label: new.label else before.label, client: new.client else before.client }

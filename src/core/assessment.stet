@@ -80,3 +80,18 @@ pub fn assess(
     may_divide_by_zero: false,
   }
 }
+
+// So a result reads the same whichever client it's for.
+pub proof fn limit_is_only_for_the_verdict(
+  formula: Formula,
+  inputs: Map<Text, Bounds>,
+  rounding: Rounding,
+  one: Limit?,
+  other: Limit?,
+) {
+  claim if assess(formula, inputs, rounding, one) returns first {
+    if assess(formula, inputs, rounding, other) returns second {
+      first.reported == second.reported and first.may_divide_by_zero == second.may_divide_by_zero
+    }
+  }
+}
