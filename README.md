@@ -47,8 +47,15 @@ If a method has an `uncertainty`, each number in its range stands for every valu
 A reading of `9.5` is then `reported` as `8.55 to 10.45`, which is `undetermined` against a limit
 of 10. A result that uses such a method also has the plain figure as `measured`, here `9.50`.
 
-Data that was saved before methods had uncertainties still opens. Going back to such a release takes
-a backup.
+Staff can correct a sample's label, its client or both, and each correction stays on record:
+
+    api POST /samples/$SAMPLE/corrections '{"label": "Bathroom tap", "reason": "Wrong room"}'
+    api POST /samples/$SAMPLE/reports '{}'
+
+That report is edition 2, with the new label. Edition 1 keeps the old one.
+
+Data that an earlier release saved still opens. Going back takes a backup if that release is from
+before uncertainties, or if it's from before corrections and one has been made.
 
 ## Routes
 
@@ -68,6 +75,8 @@ a backup.
 | `GET /clients`, `GET /clients/:client/limits` | staff | |
 | `POST /samples` | staff | `client`, `label`, `tests` |
 | `GET /samples`, `GET /samples/:id` | staff | |
+| `POST /samples/:id/corrections` | staff | `reason`, and `label`, `client` or both. Replies with the sample |
+| `GET /samples/:id/corrections` | staff | Lists each one's `before`, `after`, `reason` and `corrected`, oldest first |
 | `POST /samples/:id/readings` | staff | `method`, `value` (`"2.5"`, `"<0.5"` or `">100"`), and optionally `dilution` |
 | `GET /samples/:id/readings` | staff | |
 | `POST /samples/:id/readings/:reading/withdrawal` | staff | `reason` |
@@ -97,6 +106,8 @@ a backup.
   "1", the share `100 * a / (a + b)` is just `>0`. **Write it with each method once,** as
   `100 / (1 + b / a)`, which gives `99.0 to 100`. That has no value if `a` wasn't detected, so where
   that's likely, write `100 - 100 / (1 + a / b)`, which needs `b` to be detected instead.
+- Correcting a sample's client doesn't take back a report. The earlier client can still read what was
+  issued to them, and nothing tells them that it was a mistake.
 - Staff have no storage quota. Every edition of a report stays in memory, and the largest takes about
   3 MB. A server that's full refuses such reports with 507.
 - Revising a total may take another past 500 terms, with no warning. A new sample that asks for the
@@ -134,6 +145,8 @@ These are each about one step on the way:
 - **Measured values.** A method has a mean exactly when it has an uncertainty, a usable number and no
   conflict. It's the exact mean of the usable numbers. Given those means and the other methods'
   ranges, any value that's worked out for `measured` is true, as a reported value is.
+- **Limits.** Given the same ranges for its methods, a test has the same reported value whatever the
+  client's limit is.
 - **No needless doubt.** Given the range that was worked out for a result, the verdict is
   undetermined only if that range has values on both sides of the limit. One number is reported
   exactly when all of its values round to that number, and zero only if that's its only value.
@@ -142,13 +155,17 @@ These are each about one step on the way:
 
 These are about the server. They trust the library's store and sign-in.
 
-- **Records.** No route changes or removes a test's revision, a sample, a reading, a withdrawal or a
-  report.
+- **Records.** No route changes or removes a test's revision, a reading, a withdrawal, a correction
+  or a report, and none removes a sample.
+- **Corrections.** Whatever the route, only a sample's label and client can change. Each such change
+  is saved with a correction that has both as they were and as they became, and no correction is saved
+  without one. Making one saves the label, client and reason that it's given, keeps what's left out,
+  and touches no reading, withdrawal, report or other sample.
 - **Who changes what.** Whatever the route, only a manager changes clients, tests, limits or whom a
-  person works for, and only staff add samples, readings, withdrawals or reports.
-- **Privacy.** A report belongs to its sample's client, and a saved one can only be read for staff or
-  that client's people. Anyone else who is signed in and asks for that client's reports gets the same
-  refusal, whatever is saved.
+  person works for, and only staff add samples, corrections, readings, withdrawals or reports.
+- **Privacy.** A report belongs to the client that its sample had when it was issued, and a saved one
+  can only be read for staff or that client's people. Anyone else who is signed in and asks for that
+  client's reports gets the same refusal, whatever is saved.
 
 ## What's only tested
 
@@ -163,14 +180,16 @@ These are about the server. They trust the library's store and sign-in.
 - That a result has a value at all, and is no vaguer than it has to be, once any of the sample's
   methods has an uncertainty, a bound, a conflict or no reading. That may not hold if a method is on
   both sides of a product, a quotient, `max` or `min`, or both inside and outside one.
+- That a result's `reported`, `measured` and `caveats` are the same after a correction as before. That
+  a correction names the right person and time, and is listed as it was saved.
 - That a list has each item once, whatever is saved between its pages.
 - That only a manager invites or removes people, and that staff's routes refuse clients. Each route
   is called as each kind of person.
 - That nothing else a client is sent, even a page of its own reports, shows whether another client
-  has a report. Timing isn't compared.
+  has a report, or whether a sample was corrected since its last edition. Timing isn't compared.
 - Crashes, a failing disk and callers who act at once, by simulation.
 
-test/model.py compares about 30,000 random results from the built server with a plain model. It has
-two clients, uncertainties, totals inside totals, sums that repeat a method, withdrawals, later
-revisions and formulas with and without brackets. test/largest.py runs the largest samples that are
-allowed.
+test/model.py compares about 16,000 random results from the built server with a plain model. It has
+two clients, uncertainties, totals inside totals, sums that repeat a method, withdrawals, corrections,
+later revisions and formulas with and without brackets. slow/model.sh, which the gate doesn't run, does
+twice as many. test/largest.py runs the largest samples that are allowed.
