@@ -117,11 +117,21 @@ before uncertainties, or if it's from before corrections and one has been made.
 
 ## What's proved
 
-The first three run from a sample's saved rows to the words in each of its results. They go by that
-sample's readings that weren't withdrawn, the revisions that it was registered with, and its own
-client's limits. A method could have any value within the margin of any usable number, however many
-repeats agree. Readings that conflict allow whatever any of them does, though without an uncertainty
-a more diluted number counts for nothing. src/accuracy.stet states them.
+The proofs don't rule out a request that fails with an error instead of answering. Reading a
+formula's text, saving results in a report and sending them are only tested.
+
+The rules below use these terms:
+
+- Of a method's numbers inside its measuring range, the least diluted are its *usable numbers*.
+- Every reading *counts* unless it was withdrawn, with one exception. If a method has no uncertainty,
+  a number in the range that's more diluted than a usable one is ignored, however far off it is.
+- A method *could have* any value within the margin of any usable number, however many repeats agree.
+  With no usable number, it could have any value from zero up that all of its readings allow. If the
+  readings that count conflict, it could have any value that one of them allows.
+
+The first three rules run from a sample's saved readings to the words in each of its results. They go
+by the revisions that it was registered with, and its own client's limits. src/accuracy.stet states
+them.
 
 - **Verdicts.** A result is called within its limit only if every value that it could have is within
   it, and over only if every one is over. That holds through any formula, and through totals inside
@@ -129,31 +139,32 @@ a more diluted number counts for nothing. src/accuracy.stet states them.
 - **Reported values.** A single number is what every possible value rounds to, with just the places
   or significant figures that its test asks for. A bound or a range has every possible value. A
   result that could be above zero never reads as zero.
-- **An answer is given.** If none of a sample's methods has an uncertainty, and each has a usable
-  number that nothing contradicts, every result has a value and none is undetermined, unless it
-  divides by zero.
+- **Firm answers.** If none of a sample's methods has an uncertainty, and each has a usable number
+  that nothing contradicts, no result is null or undetermined, unless it divides by zero.
 
-These are each about one step on the way:
+The next five are each about one step on the way. Apart from the three rules above, how the steps are
+joined is only tested.
 
 - **Readings.** A reading or a limit that's accepted means what its text says. One below detection
   stands for everything from zero up to its diluted detection limit, and one above the range for
-  everything over the top of it. Readings conflict exactly when no value fits all that count.
-  Otherwise a method's range is just what its usable numbers stand for, or if it has none, what all
-  of its readings allow. In a conflict, it has all that any of them allows, and ends where they do.
+  everything over the top of it. Readings conflict exactly when no value fits all that count. The
+  range that's worked out for a method runs from the lowest value that it could have to the highest.
 - **Margins.** A number in the range stands for just the values within its unrounded margin, and all
   of those are above zero. No other reading has a margin.
 - **Measured values.** A method has a mean exactly when it has an uncertainty, a usable number and no
-  conflict. It's the exact mean of the usable numbers. Given those means and the other methods'
-  ranges, any value that's worked out for `measured` is true, as a reported value is.
-- **Limits.** Given the same ranges for its methods, a test has the same reported value whatever the
-  client's limit is.
+  conflict. It's the exact mean of the usable numbers. `measured` is true if each such method is
+  exactly its mean. So unlike `reported`, it may leave out the value that's really in the water.
+- **Clients' limits.** Given the same ranges for its methods, a test has the same reported value
+  whatever the client's limit is.
 - **No needless doubt.** Given the range that was worked out for a result, the verdict is
   undetermined only if that range has values on both sides of the limit. One number is reported
-  exactly when all of its values round to that number, and zero only if that's its only value.
-  Otherwise each end is rounded outward by no more than the rule needs, and only a low end that
-  rounds to zero is left out. There's no value only if the range has everything from zero up.
+  exactly when all of its values round to that number, except that only an exact zero is shown as
+  zero. Otherwise each end is rounded outward by no more than the rule needs, and only a low end that
+  rounds down to zero is left out. The result is null only if the range has everything from zero up.
+  A total that might divide by zero has no range, and is null too.
 
-These are about the server. They trust the library's store and sign-in.
+The last four are about the server. They trust the library's store and sign-in, and go by the role
+and the client that are saved for each person.
 
 - **Records.** No route changes or removes a test's revision, a reading, a withdrawal, a correction
   or a report, and none removes a sample.
@@ -163,9 +174,10 @@ These are about the server. They trust the library's store and sign-in.
   and touches no reading, withdrawal, report or other sample.
 - **Who changes what.** Whatever the route, only a manager changes clients, tests, limits or whom a
   person works for, and only staff add samples, corrections, readings, withdrawals or reports.
-- **Privacy.** A report belongs to the client that its sample had when it was issued, and a saved one
-  can only be read for staff or that client's people. Anyone else who is signed in and asks for that
-  client's reports gets the same refusal, whatever is saved.
+- **Private reports.** A report belongs to the client that its sample had when it was issued, and only
+  staff and that client's people can read it. Anyone else who is signed in and asks for that client's
+  reports gets the same refusal, whatever is saved. This covers only issued reports. That clients
+  can't read samples, readings, corrections or the results as they stand is only tested.
 
 ## What's only tested
 
@@ -177,14 +189,16 @@ These are about the server. They trust the library's store and sign-in.
   `readings`. Saving the results in a report, numbering its editions, and sending them as JSON.
 - Which results have a `measured`, that it's worked out from that result's own formula, readings and
   rounding, and that it's no vaguer than it has to be. When a change makes a revision.
-- That a result has a value at all, and is no vaguer than it has to be, once any of the sample's
-  methods has an uncertainty, a bound, a conflict or no reading. That may not hold if a method is on
-  both sides of a product, a quotient, `max` or `min`, or both inside and outside one.
+- That a result has a value at all, once any of the sample's methods has an uncertainty, a bound, a
+  conflict or no reading.
+- That a result is no vaguer than it has to be. That may not hold if a method is on both sides of a
+  product, a quotient, `max` or `min`, or both inside and outside one, as in `a - min(a, b)`.
 - That a result's `reported`, `measured` and `caveats` are the same after a correction as before. That
   a correction names the right person and time, and is listed as it was saved.
 - That a list has each item once, whatever is saved between its pages.
-- That only a manager invites or removes people, and that staff's routes refuse clients. Each route
-  is called as each kind of person.
+- That only a manager invites or removes people, that a person gets the role and the client that they
+  were invited with, and that staff's routes refuse clients. Each route is called as each kind of
+  person.
 - That nothing else a client is sent, even a page of its own reports, shows whether another client
   has a report, or whether a sample was corrected since its last edition. Timing isn't compared.
 - Crashes, a failing disk and callers who act at once, by simulation.
