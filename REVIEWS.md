@@ -46,3 +46,46 @@ README.md or NOTES.md names each of these, so none is counted as a bug. Each cou
 7. **Revising one total can block another.** With `outer` as 200 times `inner` added up, revising
    `inner` from `lead` to `lead + lead` is accepted. A new sample that asks for `outer` then gets 400,
    which doesn't name it.
+
+## 2027-01-08, a second review of the same code
+
+**No bug found.** This looked where the review above didn't, again on the built server.
+
+- 6,000 random totals that use each method once, with readings chosen to tie at the ends of ranges and
+  margins, against a separate model that tries every combination of ends. `reported` matched word for
+  word in 5,361, and `measured` in 4,063. The other 639 said `may_divide_by_zero`, which the model didn't
+  check. The other caveats and the lists of readings all matched. After a kill, issuing each again
+  gave the same edition.
+- Misspelled, null, repeated and mistyped fields in methods, readings and limits. 2,000 requests with
+  damaged or swapped cursors, and odd ids in 12 routes. README.md's commands, and its advice on shares.
+- Two managers replacing each other's invitations before one is removed, an invitation used as a
+  session and the reverse, a new password and a logout across a kill, and a restart whose
+  `MANAGER_NAME` is a client's person or a removed manager.
+- Thirty callers at once for one method's 20 readings, one withdrawal and one invitation.
+- One client with 50,000 reports, which restarts in 1.3 s and lists each once. Pages that end early
+  because of their size, with new editions between them. A chain of 500 totals, each nested 31 deep.
+- The slowest shape in test/largest.py, issued while others work. No request failed, and reads went
+  on, but every other write waited for it: up to 1.8 s for one, and 6.5 s with six at once.
+- The journal and its folder replaced or deleted while in use, which gives 503, and a linked folder.
+  A changed byte or a missing journal, with which it won't start. Going back to the release before
+  corrections, which works until one is made and is then refused, with nothing lost.
+
+### For the owner to decide
+
+README.md or NOTES.md allows each of these too. The numbers go on from the list above.
+
+8. **A report stays current after its only reading is withdrawn.** With a limit of 10, enter "4" and
+   issue it. Withdraw that as a typo, and enter "40". Staff see "40.00", over, while the client still
+   reads "4.00", within and not superseded. Neither the sample nor its results say that it has to be
+   issued again. Should they?
+9. **Mending a formula doesn't reach samples that are waiting.** Define a total as `a - b` by mistake,
+   register a sample, enter "8" and "7", and mend it to `a + b`. The report that's then issued says
+   "1.00", within 10, where the mended formula gives 15. Only its `revision` shows that, and the only
+   remedy is to register the sample again and retype its readings. Should staff be warned?
+10. **A total may add different units.** With `a` in ug/L and `cu` in mg/L, `a + cu` is accepted as a
+    total in ug/L. Readings of "5" and "2" give "7.00", within 100, though the water has 2,005 ug/L.
+    Should adding tests whose units differ, with no factor, be refused?
+11. **A method in two separate quotients gives needless doubt,** as in 3. Take `a / r - b / r`, with
+    `a` exactly "40", `b` exactly "35", and `r` "1" with 10%. It reads "-2.53 to 12.63", undetermined
+    against 10, while `(a - b) / r` gives "4.54 to 5.56", within. Rule 8's exception and the advice in
+    "Limits" don't cover this shape either.
