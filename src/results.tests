@@ -2,7 +2,8 @@ import server/scenarios { kill, start }
 import ./core/examples { figures, places }
 import ./core/rounding { Rounding }
 import ./scenes {
-  Lab, post_sample, put_limit, put_method, put_total, put_uncertain, set_up_lab, with_server,
+  Lab, post_sample, put_limit, put_method, put_total, put_uncertain, set_up_lab,
+  set_up_two_place_lab, with_server,
 }
 
 with scenarios
@@ -51,6 +52,53 @@ test "a repeat that passes doesn't hide a reading that failed" {
     expect lab.results().json_at("results.0.caveats") == `["conflicting_readings"]`
     _ = lab.withdraw(failed)
     expect told(lab) == "9.0 within"
+  })
+}
+
+test "a diluted repeat conflicts if it's more than 20% from the usable number" {
+  (value, expected, counts) = each(
+    ("50", "9.00 to 500.00 undetermined", true),
+    ("1.09", "9.00 to 10.90 undetermined", true),
+    ("1.08", "9.00 within", false),
+    ("0.72", "9.00 within", false),
+    ("0.71", "7.10 to 9.00 within", true),
+  )
+  with_server(() => {
+    lab = set_up_two_place_lab()
+    first = lab.enter("lead", "9").json_at("id")
+    second = lab.enter("lead", value, dilution: "10").json_at("id")
+    expect told(lab) == expected
+    expect lab.results().json_at("results.0.caveats")
+      == if counts { `["conflicting_readings"]` } else { "[]" }
+    expect lab.results().json_at("results.0.readings")
+      == if counts { "[{first},{second}]" } else { "[{first}]" }
+  })
+}
+
+test "a far repeat reaches a total, until it's withdrawn" {
+  with_server(() => {
+    var lab = set_up_two_place_lab()
+    _ = put_total(lab.manager, "total", "lead + b", places(2))
+    lab = lab.with_new_sample(["total"])
+    _ = lab.enter("lead", "9")
+    repeat = lab.enter("lead", "50", dilution: "10")
+    _ = lab.enter("b", "1")
+    expect told(lab) == "10.00 to 501.00 null"
+    expect lab.results().json_at("results.0.caveats") == `["conflicting_readings"]`
+    _ = lab.withdraw(repeat)
+    expect told(lab) == "10.00 null" and lab.results().json_at("results.0.caveats") == "[]"
+  })
+}
+
+test "each diluted repeat is judged by itself" {
+  with_server(() => {
+    lab = set_up_two_place_lab()
+    usable = lab.enter("lead", "9").json_at("id")
+    _ = lab.enter("lead", "1.08", dilution: "10")
+    far = lab.enter("lead", "0.6", dilution: "10").json_at("id")
+    expect told(lab) == "6.00 to 9.00 within"
+    expect lab.results().json_at("results.0.caveats") == `["conflicting_readings"]`
+    expect lab.results().json_at("results.0.readings") == "[{usable},{far}]"
   })
 }
 

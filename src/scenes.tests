@@ -117,6 +117,20 @@ pub fn set_up_lab() -> Lab {
   Lab { manager, analyst, farm, sample: post_sample(analyst, farm, ["lead"]).text_at("id") }
 }
 
+// The same, with the methods a and b too. All three measure from 0.5 to 50, to two places.
+pub fn set_up_two_place_lab() -> Lab {
+  lab = set_up_lab()
+  for code in ["lead", "a", "b"] {
+    _ = put_method(lab.manager, code, high: "50", rule: places(2))
+  }
+
+  lab.with_new_sample(["lead"])
+}
+
+pub fn Lab.with_new_sample(self, tests: [Text]) -> Lab {
+  Lab { ..self, sample: post_sample(@analyst, @farm, tests).text_at("id") }
+}
+
 pub fn Lab.enter(self, method: Str, value: Str, dilution: Str = "1") -> Reply {
   body = json.object().put("method", method).put("value", value).put("dilution", dilution)
   @analyst.post("/samples/{@sample}/readings", body.finish())
