@@ -21,6 +21,12 @@ spec fn usable_numbers(range: MeasuringRange, readings: [Reading]) -> [Reading] 
   readings.filter(each => is_usable(range, readings, each))
 }
 
+// Whether a number differs from a usable one by more than 20% of the usable one.
+spec fn is_far(number: Reading, usable: Reading) -> Bool {
+  gap = number.value().plus(usable.value().negated())
+  usable.value().times(Rational { top: 20, bottom: 100 }).is_below(gap.max(gap.negated()))
+}
+
 // Every reading counts, including each one that only gives a bound. The exception is a more diluted
 // number that has no margin, since it would hardly ever agree.
 spec fn counts(method: Method, readings: [Reading], reading: Reading) -> Bool {
@@ -78,6 +84,19 @@ pub fn pick(method: Method, readings: [Reading]) -> Finding {
     every reading in readings {
       if is_usable(method.range, readings, reading) and method.allows(reading, x) {
         result.known.could_be(x)
+      }
+    }
+  }
+
+  // Without an uncertainty, no number that's far from a usable one is hidden. It's a value that the
+  // sample could have, so every result's claims have to allow for it.
+  claim every number in readings {
+    every usable in readings {
+      if method.uncertainty is none
+          and method.range.has(number)
+          and is_usable(method.range, readings, usable)
+          and is_far(number, usable) {
+        result.is_conflict and could_be(method, readings, number.value())
       }
     }
   }
