@@ -17,6 +17,7 @@
 11. A correction changes no reading, and no result's `reported`, `measured` or `caveats`.
 12. Only staff make or see a correction, and nobody can alter or erase one.
 13. A sample changes only in its label and its client, and only by a correction that records both as they were and as they became.
+14. Without an uncertainty, a result always covers a standing number that's more than 20% from a usable one.
 
 ## Other rules
 Readings
@@ -24,7 +25,8 @@ Readings
 - A ">" under the detection limit, or a "<" over the range, is refused, since the instrument can't know it.
 - A dilution is at least 1, and multiplies the range too.
 - The usable numbers are the least diluted ones inside the measuring range.
-- If a method has no uncertainty, a usable number is exact, and a more diluted number is ignored, however far off it is. If two usable numbers differ, or a "less than" or "greater than" reading contradicts one, the result covers both until one is withdrawn.
+- If a method has no uncertainty, a usable number is exact, and a more diluted number is ignored only if, after dilution, it differs from every usable number by at most 20% of that usable number. Each is judged by itself.
+- If two such usable numbers differ, or a bound or a number that isn't ignored contradicts one, the readings conflict. The result then covers and lists every reading that isn't ignored, until the conflict is withdrawn.
 - With no number in the range, the bounds narrow each other: ">100" undiluted and "<0.5" at 1,000 times give 100 to 500.
 - A method without readings could be anything from zero up, so a total may be over before all of its readings are in.
 - Any staff member may withdraw a reading, with a reason. It then counts for nothing, and stays on record.

@@ -108,6 +108,8 @@ before uncertainties, or if it's from before corrections and one has been made.
   that's likely, write `100 - 100 / (1 + a / b)`, which needs `b` to be detected instead.
 - Correcting a sample's client doesn't take back a report. The earlier client can still read what was
   issued to them, and nothing tells them that it was a mistake.
+- Without an uncertainty, a more diluted repeat within 20% of every usable number is still ignored. So
+  "9", and then "1.08" at a dilution of 10, is `9.00` and within a limit of 10, though the repeat says 10.8.
 - Staff have no storage quota. Every edition of a report stays in memory, and the largest takes about
   3 MB. A server that's full refuses such reports with 507.
 - Revising a total may take another past 500 terms, with no warning. A new sample that asks for the
@@ -124,7 +126,8 @@ The rules below use these terms:
 
 - Of a method's numbers inside its measuring range, the least diluted are its *usable numbers*.
 - Every reading *counts* unless it was withdrawn, with one exception. If a method has no uncertainty,
-  a number in the range that's more diluted than a usable one is ignored, however far off it is.
+  a number in the range that's more diluted than a usable one is ignored if, after dilution, it
+  differs from every usable number by at most 20% of that usable number.
 - A method *could have* any value within the margin of any usable number, however many repeats agree.
   With no usable number, it could have any value from zero up that all of its readings allow. If the
   readings that count conflict, it could have any value that one of them allows.
@@ -149,6 +152,8 @@ joined is only tested.
   stands for everything from zero up to its diluted detection limit, and one above the range for
   everything over the top of it. Readings conflict exactly when no value fits all that count. The
   range that's worked out for a method runs from the lowest value that it could have to the highest.
+  Without an uncertainty, a number in the range that's more than 20% from a usable one is always a
+  conflict, and is one of the values that the method could have.
 - **Margins.** A number in the range stands for just the values within its unrounded margin, and all
   of those are above zero. No other reading has a margin.
 - **Measured values.** A method has a mean exactly when it has an uncertainty, a usable number and no

@@ -52,6 +52,9 @@ def finding(low, high, uncertainty, readings):
               if dilution == min(numbers.values())[0]}
     if uncertainty and usable:
         return finding_with_margins(uncertainty, numbers, spans, list(usable))
+    for key, (_, value) in numbers.items():
+        if key not in usable and any(abs(value - number) > number / 5 for number, _ in usable.values()):
+            spans[key] = value, value
     lows, highs = zip(*spans.values(), *usable.values())
     if max(lows) <= min(highs):
         return Finding((max(lows), min(highs)), [], list(usable or spans))
@@ -187,6 +190,12 @@ def close_repeat(low, high):
     """These often agree within a margin, and some only at its very end."""
     return rng.choice([(text, "1") for text in ("8", "9", "9.01", "9.9", "10", "11", ">9.9", "<8.1", "<9")]
                       + [("0.9", "10"), ("1.1", "10.0"), ("1.05", "10"), ("3.7", "2.5"), ("0", "20")])
+
+
+def diluted_repeat(low, high):
+    """These are often exactly 20% from a usable number, or just past that."""
+    return rng.choice([(text, "1") for text in ("9", "9", "9", "10")] + [("4", "2.5"), ("4.32", "2.5")]
+                      + [(text, "10") for text in ("0.71", "0.72", "0.8", "1.08", "1.09", "1.2")])
 
 
 def any_formula(terms):
@@ -385,7 +394,8 @@ def check_what_a_client_reads(server, client, samples):
 with Server() as server:
     lab, samples = Lab(server), []
     for draws in [(any_rule, any_reading, no_uncertainty), (whole_number_rule, reading_beside_a_tie, no_uncertainty),
-                  (any_rule, any_reading, any_uncertainty), (any_rule, close_repeat, any_uncertainty)]:
+                  (any_rule, any_reading, any_uncertainty), (any_rule, close_repeat, any_uncertainty),
+                  (any_rule, diluted_repeat, no_uncertainty)]:
         for _ in range(int(sys.argv[1]) if len(sys.argv) > 1 else 100):
             samples.append(add_sample(lab, samples, *draws))
     for client in lab.clients:

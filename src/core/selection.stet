@@ -22,17 +22,22 @@ spec fn usable_numbers(range: MeasuringRange, readings: [Reading]) -> [Reading] 
 }
 
 // Whether a number differs from a usable one by more than 20% of the usable one.
-spec fn is_far(number: Reading, usable: Reading) -> Bool {
-  gap = number.value().plus(usable.value().negated())
-  usable.value().times(Rational { top: 20, bottom: 100 }).is_below(gap.max(gap.negated()))
+spec fn is_far(number: Rational, usable: Rational) -> Bool {
+  opaque
+
+  gap = number.plus(usable.negated())
+  usable.times(Rational { top: 20, bottom: 100 }).is_below(gap.max(gap.negated()))
 }
 
 // Every reading counts, including each one that only gives a bound. The exception is a more diluted
-// number that has no margin, since it would hardly ever agree.
+// number that has no margin and is near every usable one, since it would hardly ever agree exactly.
 spec fn counts(method: Method, readings: [Reading], reading: Reading) -> Bool {
   method.uncertainty is not none
     or not method.range.has(reading)
     or is_usable(method.range, readings, reading)
+    or any usable in readings {
+      is_usable(method.range, readings, usable) and is_far(reading.value(), usable.value())
+    }
 }
 
 pub spec fn all_allow(method: Method, readings: [Reading], x: Rational) -> Bool {
@@ -90,15 +95,17 @@ pub fn pick(method: Method, readings: [Reading]) -> Finding {
 
   // Without an uncertainty, no number that's far from a usable one is hidden. It's a value that the
   // sample could have, so every result's claims have to allow for it.
-  claim every number in readings {
-    every usable in readings {
-      if method.uncertainty is none
-          and method.range.has(number)
-          and is_usable(method.range, readings, usable)
-          and is_far(number, usable) {
-        result.is_conflict and could_be(method, readings, number.value())
-      }
+  claim every number: Reading, usable: Reading {
+    if method.uncertainty is none
+        and readings.has(number)
+        and method.range.has(number)
+        and readings.has(usable)
+        and is_usable(method.range, readings, usable)
+        and is_far(number.value(), usable.value()) {
+      result.is_conflict and could_be(method, readings, number.value())
     }
+  } by {
+    far_numbers_conflict(method, readings, number, usable)
   }
 
   claim every x: Rational {
@@ -190,7 +197,7 @@ fn from_usable_numbers(method: Method, readings: [Reading]) -> Finding {
   for at, reading in readings {
     invariant usable == readings[..at].filter(each => is_usable(method.range, readings, each))
 
-    if method.range.quantifies(reading) and not gives_way(method.range, readings, reading) {
+    if can_use(method.range, readings, reading) {
       used.push(at)
       usable.push(reading)
     }
@@ -224,9 +231,14 @@ fn counted_readings(method: Method, readings: [Reading]) -> List<Int> {
     if counts(method, readings, readings[at]) { result.has(at) }
   }
 
+  if method.uncertainty is not none { return List.filled_by(readings.size, at => at) }
+
+  usable = readings.filter(reading => can_use(method.range, readings, reading))
   var counted = List<Int>()
   for at, reading in readings {
-    if method.uncertainty is not none or not gives_way(method.range, readings, reading) {
+    if usable.has(reading)
+        or not method.range.quantifies(reading)
+        or usable.any(number => strays_from(value_of(reading), value_of(number))) {
       counted.push(at)
     }
   }
@@ -234,15 +246,29 @@ fn counted_readings(method: Method, readings: [Reading]) -> List<Int> {
   counted
 }
 
-fn gives_way(range: MeasuringRange, readings: [Reading], reading: Reading) -> Bool {
-  claim result == (range.has(reading) and not is_usable(range, readings, reading))
+fn can_use(range: MeasuringRange, readings: [Reading], reading: Reading) -> Bool {
+  claim result == is_usable(range, readings, reading)
 
   if not range.quantifies(reading) { return false }
   for other in readings {
-    if other.dilution.is_below(reading.dilution) and range.quantifies(other) { return true }
+    if other.dilution.is_below(reading.dilution) and range.quantifies(other) { return false }
   }
 
-  false
+  true
+}
+
+fn strays_from(number: Fraction, usable: Fraction) -> Bool {
+  claim result == is_far(number.value(), usable.value())
+
+  gap = number.plus(usable.negated())
+  fifth = usable.times(fraction.whole(5).inverse())
+  fifth.is_below(if gap.is_negative() { gap.negated() } else { gap })
+}
+
+fn value_of(number: Reading) -> Fraction {
+  claim result.value() == number.value()
+
+  number.observed.amount.fraction().times(number.dilution.fraction())
 }
 
 fn overlap_of(meanings: [Bounds]) -> Bounds {
@@ -335,6 +361,33 @@ proof fn exact_numbers_agree(method: Method, readings: [Reading], x: Rational) {
       if method.allows(other, common) { method.allows(other, x) }
     }
   }
+}
+
+proof fn far_numbers_conflict(
+  method: Method,
+  readings: [Reading],
+  number: Reading,
+  usable: Reading,
+) {
+  require method.uncertainty is none, is_far(number.value(), usable.value())
+  require readings.has(number), method.range.has(number)
+  require readings.has(usable), is_usable(method.range, readings, usable)
+  claim conflict(method, readings) and could_be(method, readings, number.value())
+
+  prove counts(method, readings, number) and counts(method, readings, usable)
+  prove usable.value().top > 0
+  prove every x: Rational { not all_allow(method, readings, x) } by {
+    far_numbers_differ(number.value(), usable.value(), x)
+  }
+
+  prove method.allows(number, number.value())
+}
+
+proof fn far_numbers_differ(number: Rational, usable: Rational, x: Rational) {
+  require is_far(number, usable), usable.top > 0
+  claim not (x.equals(number) and x.equals(usable))
+
+  prove not number.equals(usable)
 }
 
 // If some ranges have a value in common, then the range that covers them has only their values.

@@ -38,6 +38,22 @@ test "readings that contradict each other are all covered" {
   expect is_range(found.known, expected) and found.used == [0, 1] and found.is_conflict
 }
 
+test "a more diluted number is ignored only within 20% of every usable one" {
+  (readings, expected, used) = each(
+    ("10 1.2x10 0.8x10", "10", "[0]"),
+    ("10 1.20000000000000001x10", "[10,12.0000000000000001]", "[0, 1]"),
+    ("0.79999999999999999x10 10", "[7.9999999999999999,10]", "[0, 1]"),
+    ("9 11 1x10", "[9,11]", "[0, 1]"),
+    ("9 11 1.09x10", "[9,11]", "[0, 1, 2]"),
+    ("9 11 0.87x10", "[8.7,11]", "[0, 1, 2]"),
+    ("5x2 1.2x10 1.3x10", "[10,13]", "[0, 2]"),
+    ("9 <20 5x10", "[0,50]", "[0, 1, 2]"),
+  )
+  found = picked(readings)
+  expect is_range(found.known, expected) and "{found.used}" == used
+  expect found.is_conflict == (used != "[0]")
+}
+
 test "a repeat that gives the same number isn't a conflict" {
   expect not picked("5.0x2 5x2.0").is_conflict
 }
