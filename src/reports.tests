@@ -2,7 +2,8 @@ import tasks
 import server/scenarios { anonymous, kill, start }
 import server/two_worlds
 import ./scenes {
-  Lab, add_client, joined, post_sample, put_limit, renew_password, set_up_lab, with_server,
+  Lab, add_client, joined, post_sample, put_limit, renew_password, set_up_lab, set_up_two_place_lab,
+  with_server,
 }
 
 with scenarios
@@ -143,5 +144,68 @@ test "issuing the same results twice at once makes one edition" {
     replies = simulate(only: [], () => tasks.map_index(2, _ => lab.issue()))
     expect replies.map(reply => reply.status()).sorted() == [200, 201]
     expect replies.all(reply => reply.int_at("edition") == 1)
+  })
+}
+
+fn is_issued(lab: Lab) -> Bool { json.decode<Bool>(lab.results().json_at("is_issued")) }
+
+// Returns the number, first result and marks of one edition in a list.
+fn summary(list: scenarios.Reply, at: Int = 0) -> Text {
+  fields = ["edition", "results.0.reported", "results.0.verdict"]
+  var words = fields.map(field => list.json_at("items.{at}.{field}").replace(`"`, ""))
+  for mark in ["is_superseded", "is_in_doubt"] {
+    if json.decode<Bool>(list.json_at("items.{at}.{mark}")) { words.push(mark) }
+  }
+
+  words.join(" ")
+}
+
+test "a report is in doubt once its reading is withdrawn, and staff see that it needs issuing" {
+  with_server(() => {
+    lab = set_up_two_place_lab()
+    fay = joined(lab.manager, "fay", "client", lab.farm)
+    (latest, editions) = ("/clients/{lab.farm}/reports", "/clients/{lab.farm}/reports/{lab.sample}")
+    typo = lab.enter("lead", "4")
+    expect not is_issued(lab)
+    expect lab.issue().json_at("is_in_doubt") == "false" and is_issued(lab)
+
+    _ = lab.withdraw(typo)
+    for _ in 0..2 {
+      for path in [latest, editions] {
+        expect summary(fay.get(path)) == "1 4.00 within is_in_doubt"
+      }
+
+      expect not is_issued(lab)
+      kill()
+      start([])
+    }
+
+    _ = lab.enter("lead", "40")
+    expect lab.issue().json_at("is_in_doubt") == "false"
+    for _ in 0..2 {
+      for path in [latest, editions] { expect summary(fay.get(path)) == "2 40.00 over" }
+      expect summary(fay.get(editions), 1) == "1 4.00 within is_superseded is_in_doubt"
+      expect is_issued(lab)
+      kill()
+      start([])
+    }
+  })
+}
+
+test "an unlisted reading, a limit and a label put no report in doubt" {
+  with_server(() => {
+    lab = set_up_two_place_lab()
+    path = "/clients/{lab.farm}/reports"
+    _ = lab.enter("lead", "8")
+    unlisted = lab.enter("lead", "0.8", dilution: "10")
+    _ = lab.issue()
+    _ = lab.withdraw(unlisted)
+    expect summary(lab.analyst.get(path)) == "1 8.00 within" and is_issued(lab)
+    _ = put_limit(lab.manager, lab.farm, "lead", "5")
+    expect summary(lab.analyst.get(path)) == "1 8.00 within" and not is_issued(lab)
+    _ = put_limit(lab.manager, lab.farm, "lead", "10")
+    expect is_issued(lab)
+    _ = lab.correct(label: "Well")
+    expect summary(lab.analyst.get(path)) == "1 8.00 within" and not is_issued(lab)
   })
 }
