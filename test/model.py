@@ -7,7 +7,8 @@ inside one weighted sum, so its extremes are among those combinations. That chec
 leave out: that a result is no vaguer than it has to be, and that the right words are sent.
 
 Two clients have different limits. Each sample is looked at again after the tests have been revised,
-the limits changed and a reading withdrawn. Some then have their label or client corrected. Each
+the limits changed and a reading withdrawn. Some then have their label or client corrected. Before
+each issue, every edition so far has to be just as it was issued, apart from the right marks. Each
 client reads its own reports at the end.
 """
 import ast
@@ -244,7 +245,7 @@ def in_any_style(text):
 
 class Lab:
     def __init__(self, server):
-        self.server, self.revisions, self.seen = server, Counter(), Counter()
+        self.server, self.revisions, self.seen, self.marks = server, Counter(), Counter(), set()
         self.clients = [server.call("POST", "/clients", {"name": name})["id"] for name in ("Farm", "Town")]
         self.limits = {}  # by client and test
 
@@ -299,7 +300,7 @@ class Sample:
         self.lab, self.tests, self.asked, self.client = lab, tests, asked, rng.choice(lab.clients)
         self.id = lab.server.call("POST", "/samples", {"client": self.client, "label": "Tap", "tests": asked})["id"]
         self.standing = {code: {} for code in METHODS}
-        self.label, self.corrections = "Tap", []
+        self.label, self.corrections, self.withdrawn = "Tap", [], set()
         self.editions = {client: [] for client in lab.clients}  # Each is a label and its results.
 
     def post(self, path, body=None):
@@ -314,6 +315,7 @@ class Sample:
         key = rng.choice(list(self.standing[code]))
         self.post(f"readings/{key}/withdrawal", {"reason": "Wrong vial"})
         del self.standing[code][key]
+        self.withdrawn.add(key)
 
     def correct_and_check(self):
         server, path = self.lab.server, f"/samples/{self.id}"
@@ -329,10 +331,26 @@ class Sample:
         listed = server.call("GET", f"{path}/corrections")["items"]
         assert [(it["before"], it["after"], it["reason"]) for it in listed] == self.corrections
 
+    def check_editions(self, client):
+        editions = self.editions[client]
+        shown = self.lab.server.call("GET", f"/clients/{client}/reports/{self.id}")["items"] if editions else []
+        assert [(report["label"], report["results"]) for report in reversed(shown)] == editions
+        for report in shown:
+            listed = {key for result in report["results"] for key in result["readings"]}
+            assert report["is_in_doubt"] == bool(listed & self.withdrawn), report
+            assert report["is_superseded"] == (report["edition"] < len(editions)), report
+            self.lab.marks.add((report["is_in_doubt"], report["is_superseded"]))
+
     def issue_and_check(self):
+        for client in self.lab.clients:
+            self.check_editions(client)
+        waiting = self.lab.server.call("GET", f"/samples/{self.id}/results")
         report, editions = self.post("reports"), self.editions[self.client]
-        if not editions or editions[-1] != (self.label, report["results"]):
+        is_new = not editions or editions[-1] != (self.label, report["results"])
+        if is_new:
             editions.append((self.label, report["results"]))
+        assert waiting == {"results": report["results"], "is_issued": not is_new}
+        assert not report["is_in_doubt"] and not report["is_superseded"]
         assert (report["client"], report["label"], report["edition"]) == (self.client, self.label, len(editions))
         assert [result["test"] for result in report["results"]] == self.asked
 
@@ -382,8 +400,7 @@ def check_what_a_client_reads(server, client, samples):
     assert ([(report["sample"], report["label"], report["results"]) for report in listed]
             == [(it.id, *it.editions[client][-1]) for it in own])
     for sample in own:
-        editions = server.call("GET", f"/clients/{client}/reports/{sample.id}")["items"]
-        assert [(report["label"], report["results"]) for report in reversed(editions)] == sample.editions[client]
+        sample.check_editions(client)
 
     other = next(sample for sample in samples if not sample.editions[client])
     for owner in client, other.client:
@@ -401,5 +418,6 @@ with Server() as server:
     for client in lab.clients:
         check_what_a_client_reads(server, client, samples)
     assert len(lab.seen) == 8, lab.seen  # three verdicts, none at all, three caveats, and `measured`
+    assert len(lab.marks) == 4, lab.marks  # each mark with and without the other
     assert any(all(sample.editions.values()) for sample in samples), "no sample went to both clients"
     print(dict(lab.seen))
