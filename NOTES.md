@@ -8,7 +8,7 @@
 2. A reading below detection is never shown as zero, nor counted as zero in a total.
 3. Rounding happens once, in exact decimal arithmetic, and never feeds into a total or a verdict.
 4. The usable reading never hides an equally good one, or a bound, that contradicts it.
-5. A report that I was given never changes, and nobody can alter or erase a reading.
+5. A report that I was given never changes, apart from its marks `is_superseded` and `is_in_doubt`, and nobody can alter or erase a reading.
 6. No other client sees my reports.
 7. Only the quality manager changes a method, a total or a limit, and only staff enter readings.
 8. A result is reported as one number exactly when every value that it could have rounds to that number, except that only an exact zero is shown as zero. Where a method is on both sides of a ratio, a product, `max` or `min`, this goes by the wider range that's worked out.
@@ -18,6 +18,7 @@
 12. Only staff make or see a correction, and nobody can alter or erase one.
 13. A sample changes only in its label and its client, and only by a correction that records both as they were and as they became.
 14. Without an uncertainty, a result always covers a standing number that's more than 20% from a usable one.
+15. A report whose listed reading was withdrawn is always marked as in doubt.
 
 ## Other rules
 Readings
@@ -60,7 +61,7 @@ Changes
 - Adding, changing or dropping an uncertainty adds a revision. So does writing "10.0" for "10", as in a range, but writing "0" for a part that was left out doesn't.
 - A sample keeps the revisions that it was registered with. It's judged by the client and the limits that it has when a report is issued.
 - A client sees a report once staff issue it, and nobody has to approve it. It can be superseded but not taken back, even if the sample was registered to the wrong client.
-- Issuing again makes a new edition if the results or the label differ, and the earlier ones stay readable, marked as superseded.
+- Issuing again makes a new edition if the results or the label differ, and the earlier ones stay readable, marked as superseded. A sample's `is_issued` is true exactly when issuing now would make none.
 
 Corrections
 - Any staff member may correct a sample's label, its client or both, with a reason, any number of times and even after a report. One that would change neither is refused. Labels are compared exactly, so a change of case or spacing counts.

@@ -2,13 +2,13 @@
 import error
 import json { Json }
 import server/http { Request, Response, SignedIn }
-import server/private_rows { Private }
+import server/private_rows { Private, Reader }
 import server/verbs { Verbs }
 import ./access
 import ./paging { Listing, Wanted }
 import ./results
 import ./roles { Staff }
-import ./state { database, Report, ReportKey, Signature, State, TestResult }
+import ./state { database, Report, ReportKey, Sample, Signature, State, TestResult }
 
 pub fn add_routes(edit router: http.Router<Text>) {
   router.with(results.allowance, group => group.write("POST /samples/:id/reports", issue))
@@ -21,22 +21,33 @@ data ReportView is Json {
   sample: Text,
   edition: Int,
   is_superseded: Bool,
+  is_in_doubt: Bool,
   label: Text,
   issued: Signature,
   results: List<TestResult>,
 }
 
 fn view(state: State, key: ReportKey, report: Report) -> ReportView {
+  claim result.is_in_doubt == is_doubtful(state, result)
+
   (client, sample, edition) = key
+  lists_withdrawn =
+    report.results.any(told => told.readings.any(id => state.withdrawals.has((sample, id))))
   ReportView {
     client,
     sample,
     edition,
-    is_superseded: edition < state.latest_edition(client, sample),
+    is_superseded: is_superseded(state, key),
+    is_in_doubt: lists_withdrawn,
     label: report.label,
     issued: report.issued,
     results: report.results,
   }
+}
+
+fn is_superseded(state: State, key: ReportKey) -> Bool {
+  (client, sample, edition) = key
+  edition < state.latest_edition(client, sample)
 }
 
 // Saves the sample's label and results as a new edition, unless its client's latest says the same.
@@ -44,7 +55,6 @@ fn issue(staff: Staff, request: Request, id: Str) -> Response {
   database.write(request, staff.caller, (state, tx) => {
     roles.confirm(tx, :analyst)
     sample = error.found(state.samples.get(id))
-    viewer = access.viewer_for(state, staff.caller, sample.client)
     report = Report {
       label: sample.label,
       results: results.of_sample(state, id, sample),
@@ -52,18 +62,29 @@ fn issue(staff: Staff, request: Request, id: Str) -> Response {
     }
 
     edition = state.latest_edition(sample.client, id)
-    latest: ReportKey = (sample.client, id, edition)
-    if state.reports.get(latest) is some(stored)
-        and viewer.read(stored) is some(previous)
-        and previous.label == report.label
-        and previous.results == report.results {
-      return http.json_of(200, view(state, latest, previous))
+    if already_issued(state, staff, id, sample, report.results) is some(previous) {
+      return http.json_of(200, view(state, (sample.client, id, edition), previous))
     }
 
     key: ReportKey = (sample.client, id, edition + 1)
     state.reports.insert(key, Private(sample.client, report))
     http.json_of(201, view(state, key, report))
   })
+}
+
+// Returns the latest edition for the sample's client, if it has the sample's label and these
+// results.
+pub fn already_issued(
+  state: State,
+  staff: Staff,
+  id: Str,
+  sample: Sample,
+  current: [TestResult],
+) -> Report? {
+  viewer = access.viewer_for(state, staff.caller, sample.client)
+  stored = try state.reports.get((sample.client, id, state.latest_edition(sample.client, id)))
+  latest = try viewer.read(stored)
+  if latest.label == sample.label and latest.results == current { latest } else { none }
 }
 
 fn list(
@@ -101,20 +122,32 @@ fn latest_reports(
     every shown in result.items { is_saved_for(state, client, shown) }
   }
 
+  claim if succeeds {
+    every shown in result.items { is_faithful(state, shown) }
+  }
+
   viewer = access.viewer_for(state, caller, client)
   reports = state.reports.all().under(client).reversed()
   paging.listing(
-    reports.page(
-      wanted.from,
-      wanted.limit,
-      (key, stored) => view_if_latest(state, key, try viewer.read(stored)),
-    )
+    reports.page(wanted.from, wanted.limit, (key, stored) => if is_superseded(state, key) {
+      none
+    } else {
+      view_for(state, viewer, key, stored)
+    })
   )
 }
 
-fn view_if_latest(state: State, key: ReportKey, report: Report) -> ReportView? {
-  shown = view(state, key, report)
-  if shown.is_superseded { none } else { shown }
+fn view_for(
+  state: State,
+  viewer: access.Viewer,
+  key: ReportKey,
+  stored: Private<Report>,
+) -> ReportView? {
+  claim if identical(state.reports.row(key), some(stored)) and result is some(shown) {
+    is_faithful(state, shown)
+  }
+
+  view(state, key, try viewer.read(stored))
 }
 
 // Lists all of one sample's editions, with the latest first.
@@ -133,15 +166,15 @@ fn editions_of(
     every shown in result.items { is_saved_for(state, client, shown) }
   }
 
+  claim if succeeds {
+    every shown in result.items { is_faithful(state, shown) }
+  }
+
   viewer = access.viewer_for(state, caller, client)
   if state.latest_edition(client, sample) == 0 { fail error.not_found() }
   editions = state.reports.all().under((client, sample)).reversed()
   paging.listing(
-    editions.page(
-      wanted.from,
-      wanted.limit,
-      (key, stored) => view(state, key, try viewer.read(stored)),
-    )
+    editions.page(wanted.from, wanted.limit, (key, stored) => view_for(state, viewer, key, stored))
   )
 }
 
@@ -154,4 +187,26 @@ spec fn is_outsider(state: State, caller: SignedIn<Text>, client: Str) -> Bool {
 
 spec fn is_saved_for(state: State, client: Str, shown: ReportView) -> Bool {
   state.reports.row((shown.client, shown.sample, shown.edition))?.owner == client
+}
+
+// Whether a report is shown just as it was saved, and is marked as in doubt just if it should be.
+spec fn is_faithful(state: State, shown: ReportView) -> Bool {
+  opaque
+
+  stored = state.reports.row((shown.client, shown.sample, shown.edition)) else return false
+  shown.is_in_doubt == is_doubtful(state, shown) and every reader: Reader {
+    if stored.read(reader) is some(saved) {
+      saved.label == shown.label
+        and identical(saved.results, shown.results)
+        and saved.issued == shown.issued
+    }
+  }
+}
+
+spec fn is_doubtful(state: State, shown: ReportView) -> Bool {
+  opaque
+
+  any told in shown.results {
+    any id in told.readings { state.withdrawals.row((shown.sample, id)) is not none }
+  }
 }

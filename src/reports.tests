@@ -209,3 +209,20 @@ test "an unlisted reading, a limit and a label put no report in doubt" {
     expect summary(lab.analyst.get(path)) == "1 8.00 within" and not is_issued(lab)
   })
 }
+
+test "a report that races a withdrawal either leaves that reading out, or is in doubt" {
+  with_server(() => {
+    lab = set_up_two_place_lab()
+    typo = lab.enter("lead", "4")
+    replies = simulate(only: [], () => tasks.map_index(2, i => if i == 0 {
+      lab.issue()
+    } else {
+      lab.withdraw(typo)
+    }))
+
+    is_listed = replies[0].contains(typo.text_at("id"))
+    expect summary(lab.analyst.get("/clients/{lab.farm}/reports"))
+      == if is_listed { "1 4.00 within is_in_doubt" } else { "1 null undetermined" }
+    expect is_issued(lab) == not is_listed
+  })
+}

@@ -7,6 +7,7 @@ import ./catalog
 import ./core/definition { Name }
 import ./core/syntax { Code }
 import ./paging { Listing, Wanted }
+import ./reports
 import ./results
 import ./roles { Staff }
 import ./state { database, Sample, Signature, State, TestResult }
@@ -105,10 +106,14 @@ fn show(_: Staff, request: Request, id: Str) -> SampleView {
   database.read(request, state => view(state, id, error.found(state.samples.get(id))))
 }
 
-data ResultsView is Json { results: List<TestResult> }
+// `is_issued` says that issuing now would make no new edition.
+data ResultsView is Json { results: List<TestResult>, is_issued: Bool }
 
-fn show_results(_: Staff, request: Request, id: Str) -> ResultsView {
+fn show_results(staff: Staff, request: Request, id: Str) -> ResultsView {
   database.read(request, state => {
-    ResultsView { results: results.of_sample(state, id, error.found(state.samples.get(id))) }
+    sample = error.found(state.samples.get(id))
+    current = results.of_sample(state, id, sample)
+    is_issued = reports.already_issued(state, staff, id, sample, current) is not none
+    ResultsView { results: current, is_issued }
   })
 }
