@@ -149,6 +149,11 @@ test "issuing the same results twice at once makes one edition" {
 
 fn is_issued(lab: Lab) -> Bool { json.decode<Bool>(lab.results().json_at("is_issued")) }
 
+// Returns a reply's body as it would be if its reports were in doubt.
+fn in_doubt(reply: scenarios.Reply) -> Text {
+  reply.body.replace(`"is_in_doubt":false`, `"is_in_doubt":true`)
+}
+
 // Returns the number, first result and marks of one edition in a list.
 fn summary(list: scenarios.Reply, at: Int = 0) -> Text {
   fields = ["edition", "results.0.reported", "results.0.verdict"]
@@ -224,5 +229,30 @@ test "a report that races a withdrawal either leaves that reading out, or is in 
     expect summary(lab.analyst.get("/clients/{lab.farm}/reports"))
       == if is_listed { "1 4.00 within is_in_doubt" } else { "1 null undetermined" }
     expect is_issued(lab) == not is_listed
+  })
+}
+
+test "a report is in doubt for as long as its sample is another client's" {
+  with_server(() => {
+    lab = set_up_two_place_lab()
+    mill = add_client(lab.manager, "Mill House")
+    fay = joined(lab.manager, "fay", "client", lab.farm)
+    max = joined(lab.manager, "max", "client", mill)
+    rest = if each(false, true) { "/{lab.sample}" } else { "" }
+    (farms, mills) = ("/clients/{lab.farm}/reports{rest}", "/clients/{mill}/reports{rest}")
+    _ = lab.enter("lead", "8")
+    _ = lab.issue()
+    at_first = fay.get(farms)
+
+    _ = lab.correct(client: mill)
+    marked = fay.get(farms)
+    expect summary(marked) == "1 8.00 within is_in_doubt" and not is_issued(lab)
+    expect marked.body == in_doubt(at_first)
+    _ = lab.issue()
+    expect summary(max.get(mills)) == "1 8.00 null" and fay.get(farms).body == marked.body
+
+    _ = lab.correct(client: lab.farm)
+    expect fay.get(farms).body == at_first.body and is_issued(lab)
+    expect summary(max.get(mills)) == "1 8.00 null is_in_doubt"
   })
 }
