@@ -206,7 +206,7 @@ spec fn is_faithful(state: State, shown: ReportView) -> Bool {
 spec fn is_doubtful(state: State, shown: ReportView) -> Bool {
   opaque
 
-  any told in shown.results {
+  state.samples.row(shown.sample)?.client != shown.client or any told in shown.results {
     any id in told.readings { state.withdrawals.row((shown.sample, id)) is not none }
   }
 }

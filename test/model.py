@@ -337,7 +337,7 @@ class Sample:
         assert [(report["label"], report["results"]) for report in reversed(shown)] == editions
         for report in shown:
             listed = {key for result in report["results"] for key in result["readings"]}
-            assert report["is_in_doubt"] == bool(listed & self.withdrawn), report
+            assert report["is_in_doubt"] == (client != self.client or bool(listed & self.withdrawn)), report
             assert report["is_superseded"] == (report["edition"] < len(editions)), report
             self.lab.marks.add((report["is_in_doubt"], report["is_superseded"]))
 
