@@ -1,7 +1,7 @@
 # Notes
 
 ## Open questions
-1. Should a client be told when a sample that was reported to them is corrected to another client? For now they aren't. By rule 5 they keep that report as it was issued, and it isn't marked as superseded, so staff have to tell them.
+None.
 
 ## Rules that must always hold
 1. A result is called within my limit only if every value it could have is within it, and over only if every value is over.
@@ -15,10 +15,10 @@
 9. A result is within, or over, only if it is so across the whole margin of every usable number, however many repeats agree.
 10. No margin and no mean is rounded before it's used.
 11. A correction changes no reading, and no result's `reported`, `measured` or `caveats`.
-12. Only staff make or see a correction, and nobody can alter or erase one.
+12. Only staff make or see a correction, and nobody can alter or erase one. Until a new edition, all that a client learns of one is `is_in_doubt`, which gives no reason and nothing about another client.
 13. A sample changes only in its label and its client, and only by a correction that records both as they were and as they became.
 14. Without an uncertainty, a result always covers a standing number that's more than 20% from a usable one.
-15. A report whose listed reading was withdrawn is always marked as in doubt.
+15. A report whose listed reading was withdrawn, or whose sample is someone else's, is always marked as in doubt.
 
 ## Other rules
 Readings
@@ -62,6 +62,7 @@ Changes
 - A sample keeps the revisions that it was registered with. It's judged by the client and the limits that it has when a report is issued.
 - A client sees a report once staff issue it, and nobody has to approve it. It can be superseded but not taken back, even if the sample was registered to the wrong client.
 - Issuing again makes a new edition if the results or the label differ, and the earlier ones stay readable, marked as superseded. A sample's `is_issued` is true exactly when issuing now would make none.
+- An edition `is_in_doubt` only for rule 15's two reasons, whether or not it's superseded. So a new reading, limit, label or revision doesn't mark it, and correcting the sample back clears the mark unless a listed reading was withdrawn.
 
 Corrections
 - Any staff member may correct a sample's label, its client or both, with a reason, any number of times and even after a report. One that would change neither is refused. Labels are compared exactly, so a change of case or spacing counts.

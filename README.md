@@ -107,7 +107,7 @@ before uncertainties, or if it's from before corrections and one has been made.
   `100 / (1 + b / a)`, which gives `99.0 to 100`. That has no value if `a` wasn't detected, so where
   that's likely, write `100 - 100 / (1 + a / b)`, which needs `b` to be detected instead.
 - Correcting a sample's client doesn't take back a report. The earlier client can still read what was
-  issued to them, and nothing tells them that it was a mistake.
+  issued to them. It's marked `is_in_doubt`, with no reason.
 - Without an uncertainty, a more diluted repeat within 20% of every usable number is still ignored. So
   "9", and then "1.08" at a dilution of 10, is `9.00` and within a limit of 10, though the repeat says 10.8.
 - Staff have no storage quota. Every edition of a report stays in memory, and the largest takes about

@@ -31,6 +31,7 @@ fn view(state: State, key: ReportKey, report: Report) -> ReportView {
   claim result.is_in_doubt == is_doubtful(state, result)
 
   (client, sample, edition) = key
+  is_theirs = state.samples.read(sample, it => it.client) == client
   lists_withdrawn =
     report.results.any(told => told.readings.any(id => state.withdrawals.has((sample, id))))
   ReportView {
@@ -38,7 +39,7 @@ fn view(state: State, key: ReportKey, report: Report) -> ReportView {
     sample,
     edition,
     is_superseded: is_superseded(state, key),
-    is_in_doubt: lists_withdrawn,
+    is_in_doubt: lists_withdrawn or not is_theirs,
     label: report.label,
     issued: report.issued,
     results: report.results,
@@ -128,13 +129,9 @@ fn latest_reports(
 
   viewer = access.viewer_for(state, caller, client)
   reports = state.reports.all().under(client).reversed()
-  paging.listing(
-    reports.page(wanted.from, wanted.limit, (key, stored) => if is_superseded(state, key) {
-      none
-    } else {
-      view_for(state, viewer, key, stored)
-    })
-  )
+  paging.listing(reports.page(wanted.from, wanted.limit, (key, stored) => {
+    if is_superseded(state, key) { none } else { view_for(state, viewer, key, stored) }
+  }))
 }
 
 fn view_for(
@@ -144,7 +141,9 @@ fn view_for(
   stored: Private<Report>,
 ) -> ReportView? {
   claim if identical(state.reports.row(key), some(stored)) and result is some(shown) {
-    is_faithful(state, shown)
+    viewer.read(stored) is not none
+      and is_saved_for(state, stored.owner, shown)
+      and is_faithful(state, shown)
   }
 
   view(state, key, try viewer.read(stored))

@@ -106,7 +106,7 @@ test "when a reported sample goes to another client, each has just its own editi
     expect for_town.status() == 201 and for_town.int_at("edition") == 1
     expect for_town.json_at("results") == for_farm.json_at("results")
     for rest in ["", "/{lab.sample}"] {
-      expect fay.get("{farms}{rest}").json_at("items") == "[{for_farm.body}]"
+      expect fay.get("{farms}{rest}").json_at("items") == "[{in_doubt(for_farm)}]"
       expect tom.get("{towns}{rest}").json_at("items") == "[{for_town.body}]"
       expect fay.get("{towns}{rest}").status() == 404 and tom.get("{farms}{rest}").status() == 404
     }
@@ -116,11 +116,34 @@ test "when a reported sample goes to another client, each has just its own editi
     expect again.status() == 200 and again.body == for_farm.body
     _ = lab.enter("lead", "3")
     expect lab.issue().int_at("edition") == 2
-    expect tom.get("{towns}/{lab.sample}").json_at("items") == "[{for_town.body}]"
+    expect tom.get("{towns}/{lab.sample}").json_at("items") == "[{in_doubt(for_town)}]"
   })
 }
 
-test "a client can't tell that its sample was corrected, or was reported to someone else" {
+test "a client can't tell a withdrawal from its sample being corrected and reported to someone else" {
+  set_time_limit(120s)
+  two_worlds.run(with_server, worlds => {
+    lab = set_up_lab()
+    town = add_client(lab.manager, "Town Works")
+    fay = renew_password(joined(lab.manager, "fay", "client", lab.farm), "fay")
+    tom = joined(lab.manager, "tom", "client", town)
+    listed = lab.enter("lead", "8")
+    _ = lab.issue()
+    _ = worlds.secretly_either(
+      owner: tom,
+      outsiders: [fay],
+      () => {
+        expect lab.correct(label: "Well", client: town).status() == 201
+        lab.issue()
+      },
+      () => lab.withdraw(listed),
+    )
+
+    worlds.also_get(["/clients/{lab.farm}/reports/{lab.sample}"])
+  })
+}
+
+test "a client can't tell that its sample was corrected, so long as it's theirs again" {
   set_time_limit(120s)
   two_worlds.run(with_server, worlds => {
     lab = set_up_lab()
@@ -130,7 +153,8 @@ test "a client can't tell that its sample was corrected, or was reported to some
     _ = lab.issue()
     _ = worlds.secretly(owner: tom, outsiders: [fay], () => {
       expect lab.correct(label: "Well", client: town).status() == 201
-      lab.issue()
+      expect lab.issue().status() == 201
+      lab.correct(client: lab.farm)
     })
 
     worlds.also_get(["/clients/{lab.farm}/reports/{lab.sample}"])
