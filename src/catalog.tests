@@ -1,7 +1,9 @@
 import tasks
 import server/scenarios
 import ./core/examples { places }
-import ./scenes { joined, log_in, put_method, put_total, put_uncertain, with_server }
+import ./scenes {
+  joined, log_in, put_method, put_total, put_uncertain, set_up_two_place_lab, with_server,
+}
 
 with scenarios
 
@@ -122,6 +124,37 @@ test "a total is refused, with the reason, unless it can be worked out" {
     expect put_total(manager, "lead", "1").text_at("error") == "different_test"
     expect manager.get("/tests").int_at("items.size") == 3
     expect manager.get("/tests/twice/revisions").int_at("items.size") == 1
+  })
+}
+
+test "a total that mixes units is refused, unless a factor converts them" {
+  with_server(() => {
+    var lab = set_up_two_place_lab()
+    manager = lab.manager
+    _ = put_method(manager, "cu", "0.01", "5", unit: "mg/L")
+    for at, formula in ["lead + 1000 * cu", "lead + 1", "lead / cu", "1 * cu"] {
+      expect put_total(manager, "total{at}", formula, places(2)).status() == 201
+    }
+
+    tests = manager.get("/tests")
+    var refusals: List<scenarios.Reply> = [
+      put_total(manager, "new", "lead + 1000 * cu", unit: "mg/L"),
+    ]
+    for formula in ["lead + cu", "max(lead, cu)", "(lead - cu) / 2", "cu", "cu + 1"] {
+      for code in ["new", "total0"] { refusals.push(put_total(manager, code, formula)) }
+    }
+
+    for reply in refusals {
+      expect reply.status() == 400 and reply.text_at("field") == "formula"
+      expect reply.text_at("message").contains("ug/L") and reply.text_at("message").contains("mg/L")
+    }
+
+    expect manager.get("/tests").body == tests.body
+
+    lab = lab.with_new_sample(["total0"])
+    _ = lab.enter("lead", "5")
+    _ = lab.enter("cu", "2")
+    expect lab.results().text_at("results.0.reported") == "2005.00"
   })
 }
 

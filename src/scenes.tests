@@ -45,17 +45,18 @@ pub fn add_client(manager: TestClient, name: Str) -> Text {
   manager.post("/clients", json.object().put("name", name).finish()).text_at("id")
 }
 
-// Defines a method in ug/L that measures from `low` to `high`.
+// Defines a method that measures from `low` to `high`.
 pub fn put_method(
   manager: TestClient,
   code: Str,
   low: Str = "0.5",
   high: Str = "100",
   rule: Rounding = figures(2),
+  unit: Str = "ug/L",
 ) -> Reply {
   body = json.object()
     .put("name", code)
-    .put("unit", "ug/L")
+    .put("unit", unit)
     .object("range", json.object().put("low", low).put("high", high))
     .put("rounding", rule)
   manager.put("/methods/{code}", body.finish())
@@ -81,12 +82,10 @@ pub fn put_total(
   code: Str,
   formula: Str,
   rule: Rounding = figures(3),
+  unit: Str = "ug/L",
 ) -> Reply {
-  body = json.object()
-    .put("name", code)
-    .put("unit", "ug/L")
-    .put("formula", formula)
-    .put("rounding", rule)
+  body =
+    json.object().put("name", code).put("unit", unit).put("formula", formula).put("rounding", rule)
   manager.put("/totals/{code}", body.finish())
 }
 
