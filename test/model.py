@@ -6,6 +6,8 @@ every combination, and rounds with Python's decimal module. A formula here only 
 inside one weighted sum, so its extremes are among those combinations. That checks what the proofs
 leave out: that a result is no vaguer than it has to be, and that the right words are sent.
 
+A total that mixes units has to be refused, and is then sent again with factors of 1.
+
 Two clients have different limits. Each sample is looked at again after the tests have been revised,
 the limits changed and a reading withdrawn. Some then have their label or client corrected. Before
 each issue, every edition so far has to be just as it was issued, apart from the right marks. Each
@@ -13,9 +15,11 @@ client reads its own reports at the end.
 """
 import ast
 import decimal
+import functools
 import itertools
 import operator
 import random
+import re
 import statistics
 import sys
 from collections import Counter, namedtuple
@@ -32,7 +36,7 @@ decimal.getcontext().prec = 1000  # This has room for a product of three TINYs.
 rng = random.Random(1)
 
 # A method has a range, and its formula is its own code. A total's formula has only methods in it.
-Test = namedtuple("Test", "revision formula rule range uncertainty")
+Test = namedtuple("Test", "revision unit formula rule range uncertainty")
 Finding = namedtuple("Finding", "extremes caveats readings mean", defaults=[None])
 
 
@@ -145,10 +149,34 @@ def expected(code, tests, findings, limit):
     except ZeroDivisionError:
         words, judged = None, limit and "undetermined"
         caveats.add("may_divide_by_zero")
-    return {"test": code, "revision": test.revision, "name": f"{code} {test.revision}", "unit": f"{code}/L",
+    return {"test": code, "revision": test.revision, "name": f"{code} {test.revision}", "unit": test.unit,
             "reported": words, "limit": limit, "verdict": judged, "caveats": sorted(caveats),
             "readings": sorted(key for found in used for key in found.readings),
             **({"measured": measured(test, findings)} if is_uncertain else {})}
+
+
+class MixedUnits(Exception):
+    pass
+
+
+def meet(first, second):
+    if None not in (first, second) and first != second:
+        raise MixedUnits(first, second)
+    return second if first is None else first
+
+
+def unit_of(node, units):
+    """Goes by Python's reading of a formula. Returns None for one that fits any unit."""
+    match node:
+        case ast.Name(code):
+            return units[code]
+        case ast.UnaryOp(_, operand):
+            return unit_of(operand, units)
+        case ast.Call(_, arguments):
+            return functools.reduce(meet, (unit_of(argument, units) for argument in arguments))
+        case ast.BinOp(left, sign, right):
+            sides = unit_of(left, units), unit_of(right, units)
+            return meet(*sides) if isinstance(sign, (ast.Add, ast.Sub)) else None
 
 
 def any_number():
@@ -248,6 +276,7 @@ class Lab:
         self.server, self.revisions, self.seen, self.marks = server, Counter(), Counter(), set()
         self.clients = [server.call("POST", "/clients", {"name": name})["id"] for name in ("Farm", "Town")]
         self.limits = {}  # by client and test
+        self.units = {"a": "ug/L", "b": "ug/L", "c": "mg/L"}
 
     def revise_tests(self, draw_rule, draw_uncertainty):
         """Returns the tests that it defined, and those of them that a sample should ask for."""
@@ -255,8 +284,9 @@ class Lab:
 
         def define(kind, code, formula, fields, measures=None):
             self.revisions[code] += 1
-            test = tests[code] = Test(self.revisions[code], formula, draw_rule(), measures, fields.get("uncertainty"))
-            body = {"name": f"{code} {test.revision}", "unit": f"{code}/L", "rounding": test.rule, **fields}
+            test = tests[code] = Test(self.revisions[code], self.units[code], formula, draw_rule(), measures,
+                                      fields.get("uncertainty"))
+            body = {"name": f"{code} {test.revision}", "unit": test.unit, "rounding": test.rule, **fields}
             self.server.call("PUT", f"/{kind}/{code}", body)
             for client in self.clients:
                 self.change_limit(client, code)
@@ -268,7 +298,9 @@ class Lab:
                 if isinstance(part, tuple) and rng.random() < 0.3:
                     return define_total(f"{code}_{next(numbers)}", part)
 
-            define("totals", code, formula, {"formula": in_any_style(written(formula, name_of))})
+            self.units.setdefault(code, rng.choice(["ug/L"] * 6 + ["mg/L", "mg/L", "ug/l", "µg/L", ""]))
+            text = self.with_units_mended(code, in_any_style(written(formula, name_of)))
+            define("totals", code, formula, {"formula": text})
             if "_" not in code or rng.random() < 0.5:
                 asked.append(code)
             return code
@@ -285,6 +317,19 @@ class Lab:
         for number in range(3):
             define_total(f"repeats{number}", formula_with_repeats())
         return tests, METHODS + asked
+
+    def with_units_mended(self, code, text):
+        """If a formula mixes units, checks that it's refused, and returns one with the same value that doesn't."""
+        unit = self.units[code]
+        try:
+            meet(unit_of(ast.parse(text, mode="eval").body, self.units), unit)
+            return text
+        except MixedUnits as mixed:
+            body = {"name": code, "unit": unit, "formula": text, "rounding": any_rule()}
+            message = self.server.call("PUT", f"/totals/{code}", body, (400,))["message"]
+            assert all((named or '""') in message for named in mixed.args), (message, mixed)
+            self.seen["mixed_units"] += 1
+            return re.sub(r"[a-z]\w*", lambda it: it[0] if self.units.get(it[0], unit) == unit else f"(1*{it[0]})", text)
 
     def change_limit(self, client, code):
         path = f"/clients/{client}/limits/{code}"
@@ -417,7 +462,7 @@ with Server() as server:
             samples.append(add_sample(lab, samples, *draws))
     for client in lab.clients:
         check_what_a_client_reads(server, client, samples)
-    assert len(lab.seen) == 8, lab.seen  # three verdicts, none at all, three caveats, and `measured`
+    assert len(lab.seen) == 9, lab.seen  # three verdicts, none at all, three caveats, `measured` and mixed units
     assert len(lab.marks) == 4, lab.marks  # each mark with and without the other
     assert any(all(sample.editions.values()) for sample in samples), "no sample went to both clients"
     print(dict(lab.seen))
