@@ -49,6 +49,8 @@ Results
 - A method is one value wherever a formula adds it, subtracts it or scales it by an exact number, even through another total. So `a + b - b` is just `a`, though it keeps `b`'s caveats and readings. Any other step goes by the range of each side.
 - In a total, margins add in full, with no statistical combining.
 - Units are labels. A formula has to do its own converting, and a limit is in its test's unit.
+- A test in a formula has its own unit, and `+`, `-`, `max`, `min` and brackets pass a unit on. A number, a product and a quotient have none, which fits any unit. A total is refused when it's sent if two different units meet anywhere in it, or if the whole has a unit that isn't the total's. Units are compared exactly, as text, and an empty one counts as a unit.
+- A total that was saved before units were checked keeps working, also in new samples and inside other totals. Sending it again is refused, even unchanged.
 
 Verdicts
 - A verdict is on the exact value, so 10.04 may be reported as "10" and be over a limit of 10.

@@ -93,6 +93,7 @@ before uncertainties, or if it's from before corrections and one has been made.
 - An `uncertainty` has a `percent` under 100, an `absolute` under the detection limit, or both. A
   number's margin is the larger of the two, times the dilution.
 - A formula has numbers, the codes of other tests, `+ - * /`, brackets, `max(…)` and `min(…)`.
+  One that mixes units gets 400 `mixed_units`, so convert with a factor, as in `lead + 1000 * cu`.
 - `ties` is `half_even`, unless you choose `half_up`.
 - A list is `{"items", "next"}`, and takes `?limit=` and `?from=NEXT`.
 - A request's body has up to 64 KiB.
@@ -110,6 +111,9 @@ before uncertainties, or if it's from before corrections and one has been made.
   issued to them. It's marked `is_in_doubt`, with no reason.
 - Without an uncertainty, a more diluted repeat within 20% of every usable number is still ignored. So
   "9", and then "1.08" at a dilution of 10, is `9.00` and within a limit of 10, though the repeat says 10.8.
+- The factors in a formula aren't checked, since a product or a quotient fits any unit. With `cu` in
+  mg/L, `lead + 1 * cu` is accepted in ug/L just as `lead + 1000 * cu` is. A total that was saved before
+  units were checked keeps working, with no warning if it mixes them.
 - Staff have no storage quota. Every edition of a report stays in memory, and the largest takes about
   3 MB. A server that's full refuses such reports with 507.
 - Revising a total may take another past 500 terms, with no warning. A new sample that asks for the

@@ -9,6 +9,7 @@ import ./core/method { Method, Uncertainty }
 import ./core/reading { MeasuringRange }
 import ./core/rounding { Rounding }
 import ./core/syntax { BadFormula, Code }
+import ./core/units
 import ./paging { Listing, Wanted }
 import ./roles { Manager, Staff }
 import ./state { database, Revision, Signature, State }
@@ -115,6 +116,7 @@ fn define(manager: Manager, request: Request, code: Str, definition: Definition)
     latest = state.latest_revision(code)
     if state.tests.get((code, latest)) is some(previous) {
       if definition.says_the_same_as(previous.definition) {
+        check_units(state, definition)  // It may have been saved before units were checked.
         return http.json_of(200, view(code, latest, previous))
       }
 
@@ -128,9 +130,28 @@ fn define(manager: Manager, request: Request, code: Str, definition: Definition)
 
     revision = Revision { definition, defined: Signature(tx) }
     state.tests.insert((code, latest + 1), revision)
-    _ = expand(state, code, "formula")  // If this fails, the revision isn't saved.
+    _ = expand(state, code, "formula")  // If either of these fails, the revision isn't saved.
+    check_units(state, definition)
     http.json_of(if latest == 0 { 201 } else { 200 }, view(code, latest + 1, revision))
   })
+}
+
+// Fails with a 400 if this is a total that mixes units. It's no part of `expand`, so that one
+// that's already saved keeps working.
+fn check_units(state: State, definition: Definition) {
+  :total(text) = definition.source else return
+  written = syntax.parse(text) catch _ { panic("this formula has been expanded") }
+  units.check(written, definition.unit, code => {
+    state.definition(code)?.unit else panic("this formula has been expanded")
+  }) catch mixed {
+    // A unit can be any text, which a LogLine quotes and escapes.
+    reason: LogLine = match mixed {
+      :inside(first, second) => "mixes the units {first} and {second}"
+      :with_total(found, wanted) => "has the unit {found}, but the total has {wanted}"
+    }
+
+    fail error.with_field(error.bad_request(error.any_text(reason), code: "mixed_units"), "formula")
+  }
 }
 
 // Writes out the latest revision of a test, or fails with a 400 about `field` that says why not.

@@ -158,6 +158,23 @@ test "a total that mixes units is refused, unless a factor converts them" {
   })
 }
 
+test "a total that's used in another has its own unit, and a refusal names any unit" {
+  (unit, named) = each(("mg/L", "mg/L"), ("µg/L as N", `"µg/L as N"`), ("", `""`))
+  with_server(() => {
+    manager = log_in("quinn")
+    _ = put_method(manager, "lead")
+    _ = put_total(manager, "scaled", "lead / 1000", unit: unit)
+    expect put_total(manager, "outer", "lead + scaled")
+      .text_at("message")
+      .ends_with("mixes the units ug/L and {named}")
+    expect put_total(manager, "outer", "scaled")
+      .text_at("message")
+      .ends_with("has the unit {named}, but the total has ug/L")
+    expect put_total(manager, "outer", "scaled + 1", unit: unit).status() == 201
+    expect put_total(manager, "outer", "scaled + 1").text_at("error") == "different_test"
+  })
+}
+
 test "two changes at once can't make a circle between them" {
   with_server(() => {
     manager = log_in("quinn")
