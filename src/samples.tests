@@ -1,5 +1,8 @@
 import server/scenarios
-import ./scenes { add_client, joined, log_in, post_sample, put_method, put_total, with_server }
+import ./core/examples { places }
+import ./scenes {
+  add_client, joined, log_in, post_sample, put_method, put_total, set_up_two_place_lab, with_server,
+}
 
 with scenarios
 
@@ -16,6 +19,37 @@ test "a sample needs the methods that its totals had when it was registered" {
     expect second.json_at("methods") == `["lead","zinc"]`
     expect analyst.get("/samples/{first}").json_at("methods") == `["lead","tin"]`
     expect analyst.get("/samples").text_at("items.1.id") == first
+  })
+}
+
+test "staff are told which of a sample's tests have been revised, and its report isn't touched" {
+  with_server(() => {
+    lab = set_up_two_place_lab()
+    _ = put_total(lab.manager, "ab", "a - b", places(2))
+    _ = put_total(lab.manager, "twice", "2 * ab", places(2))
+    earlier = lab.with_new_sample(["twice"])
+    for (code, value) in [("a", "8"), ("b", "7")] { _ = earlier.enter(code, value) }
+    expect earlier.results().json_at("revised_since") == "[]"
+    report = earlier.issue()
+    expect report.text_at("results.0.reported") == "2.00"
+
+    _ = put_total(lab.manager, "ab", "a + b", places(2))
+    for code in ["b", "lead"] {
+      _ = put_method(lab.manager, code, high: "60", rule: places(2))
+    }
+
+    waiting = earlier.results()
+    expect waiting.json_at("revised_since") == `["ab","b"]`
+    expect waiting.text_at("results.0.reported") == "2.00"
+      and waiting.json_at("is_issued") == "true"
+    listed = lab.analyst.get("/clients/{lab.farm}/reports")
+    expect listed.json_at("items.0.is_in_doubt") == "false" and not listed.contains("revised_since")
+    expect earlier.issue().body == report.body
+
+    later = lab.with_new_sample(["twice"])
+    for (code, value) in [("a", "8"), ("b", "7")] { _ = later.enter(code, value) }
+    expect later.results().text_at("results.0.reported") == "30.00"
+    expect later.results().json_at("revised_since") == "[]"
   })
 }
 
