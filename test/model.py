@@ -30,13 +30,15 @@ from server import Server
 
 TINY, HUGE = Fraction(1, 10**90), Fraction(10**90)  # These stand for an open end, and for no end.
 METHODS = ["a", "b", "c"]
+NAME = r"[a-z]\w*"
 OPERATORS = {"+": operator.add, "-": operator.sub, "*": operator.mul, "/": operator.truediv,
              "max": max, "min": min}
 decimal.getcontext().prec = 1000  # This has room for a product of three TINYs.
 rng = random.Random(1)
 
 # A method has a range, and its formula is its own code. A total's formula has only methods in it.
-Test = namedtuple("Test", "revision unit formula rule range uncertainty")
+# `uses` has the test itself, and each one that it uses, directly or not.
+Test = namedtuple("Test", "revision unit formula rule range uncertainty uses")
 Finding = namedtuple("Finding", "extremes caveats readings mean", defaults=[None])
 
 
@@ -284,8 +286,9 @@ class Lab:
 
         def define(kind, code, formula, fields, measures=None):
             self.revisions[code] += 1
+            named = tests.keys() & re.findall(NAME, fields.get("formula", ""))
             test = tests[code] = Test(self.revisions[code], self.units[code], formula, draw_rule(), measures,
-                                      fields.get("uncertainty"))
+                                      fields.get("uncertainty"), {code}.union(*(tests[name].uses for name in named)))
             body = {"name": f"{code} {test.revision}", "unit": test.unit, "rounding": test.rule, **fields}
             self.server.call("PUT", f"/{kind}/{code}", body)
             for client in self.clients:
@@ -329,7 +332,7 @@ class Lab:
             message = self.server.call("PUT", f"/totals/{code}", body, (400,))["message"]
             assert all((named or '""') in message for named in mixed.args), (message, mixed)
             self.seen["mixed_units"] += 1
-            return re.sub(r"[a-z]\w*", lambda it: it[0] if self.units.get(it[0], unit) == unit else f"(1*{it[0]})", text)
+            return re.sub(NAME, lambda it: it[0] if self.units.get(it[0], unit) == unit else f"(1*{it[0]})", text)
 
     def change_limit(self, client, code):
         path = f"/clients/{client}/limits/{code}"
@@ -394,7 +397,9 @@ class Sample:
         is_new = not editions or editions[-1] != (self.label, report["results"])
         if is_new:
             editions.append((self.label, report["results"]))
-        assert waiting == {"results": report["results"], "is_issued": not is_new}
+        used = {code for asked in self.asked for code in self.tests[asked].uses}
+        revised = sorted(code for code in used if self.lab.revisions[code] > self.tests[code].revision)
+        assert waiting == {"results": report["results"], "is_issued": not is_new, "revised_since": revised}
         assert not report["is_in_doubt"] and not report["is_superseded"]
         assert (report["client"], report["label"], report["edition"]) == (self.client, self.label, len(editions))
         assert [result["test"] for result in report["results"]] == self.asked
