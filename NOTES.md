@@ -62,6 +62,7 @@ Changes
 - Changing a test adds a revision. Its unit can't change, a method can't become a total, and no test is ever removed. A total can't depend on itself.
 - Adding, changing or dropping an uncertainty adds a revision. So does writing "10.0" for "10", as in a range, but writing "0" for a part that was left out doesn't.
 - A sample keeps the revisions that it was registered with. It's judged by the client and the limits that it has when a report is issued.
+- A sample's `revised_since` has the codes of its tests that now have a later revision, including those that it uses only through totals, each once, in byte order. A test that was changed and changed back is still named. It's no part of a report, and doesn't stop one.
 - A client sees a report once staff issue it, and nobody has to approve it. It can be superseded but not taken back, even if the sample was registered to the wrong client.
 - Issuing again makes a new edition if the results or the label differ, and the earlier ones stay readable, marked as superseded. A sample's `is_issued` is true exactly when issuing now would make none.
 - An edition `is_in_doubt` only for rule 15's two reasons, whether or not it's superseded. So a new reading, limit, label or revision doesn't mark it, and correcting the sample back clears the mark unless a listed reading was withdrawn.

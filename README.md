@@ -114,6 +114,8 @@ before uncertainties, or if it's from before corrections and one has been made.
 - The factors in a formula aren't checked, since a product or a quotient fits any unit. With `cu` in
   mg/L, `lead + 1 * cu` is accepted in ug/L just as `lead + 1000 * cu` is. A total that was saved before
   units were checked keeps working, with no warning if it mixes them.
+- A mended test takes a new sample. One that's already registered keeps its revisions, and can still
+  be issued. Staff see the test in `revised_since`, and the client isn't told.
 - Staff have no storage quota. Every edition of a report stays in memory, and the largest takes about
   3 MB. A server that's full refuses such reports with 507.
 - Revising a total may take another past 500 terms, with no warning. A new sample that asks for the

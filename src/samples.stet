@@ -107,13 +107,21 @@ fn show(_: Staff, request: Request, id: Str) -> SampleView {
 }
 
 // `is_issued` says that issuing now would make no new edition.
-data ResultsView is Json { results: List<TestResult>, is_issued: Bool }
+data ResultsView is Json { results: List<TestResult>, is_issued: Bool, revised_since: List<Text> }
 
 fn show_results(staff: Staff, request: Request, id: Str) -> ResultsView {
   database.read(request, state => {
     sample = error.found(state.samples.get(id))
     current = results.of_sample(state, id, sample)
     is_issued = reports.already_issued(state, staff, id, sample, current) is not none
-    ResultsView { results: current, is_issued }
+    ResultsView { results: current, is_issued, revised_since: revised_since(state, sample) }
   })
+}
+
+// Returns the codes of the tests that the sample uses and that now have a later revision, in byte
+// order.
+fn revised_since(state: State, sample: Sample) -> List<Text> {
+  sample.revisions.keys()
+    .filter(code => sample.revisions[code] < state.latest_revision(code))
+    .sorted()
 }

@@ -53,6 +53,21 @@ test "staff are told which of a sample's tests have been revised, and its report
   })
 }
 
+test "each revised test is named once, in byte order, and doesn't stop a report" {
+  with_server(() => {
+    var lab = set_up_two_place_lab()
+    _ = put_method(lab.manager, "Zn")
+    _ = put_total(lab.manager, "sum", "b + Zn + a + b")
+    lab = lab.with_new_sample(["sum", "b"])
+    for low in ["0.1", "0.2"] {
+      for code in ["b", "Zn", "a"] { _ = put_method(lab.manager, code, low) }
+    }
+
+    expect lab.results().json_at("revised_since") == `["Zn","a","b"]`
+    expect lab.issue().status() == 201
+  })
+}
+
 test "a sample needs a client, and tests that exist" {
   with_server(() => {
     manager = log_in("quinn")
