@@ -16,8 +16,8 @@ def define_total(server, code, formula):
     server.call("PUT", f"/totals/{code}", body)
 
 
-def enter(server, sample, method, value, expect=(201,)):
-    body = {"method": method, "value": value, "dilution": LONGEST}
+def enter(server, sample, method, value, dilution=LONGEST, expect=(201,)):
+    body = {"method": method, "value": value, "dilution": dilution}
     server.call("POST", f"/samples/{sample}/readings", body, expect)
 
 
@@ -25,7 +25,8 @@ def issue(server, sample, what):
     began = time.monotonic()
     report = server.call("POST", f"/samples/{sample}/reports")
     print(f"{what}: {time.monotonic() - began:.2f} s")
-    assert server.call("GET", f"/samples/{sample}/results")["results"] == report["results"]
+    now = server.call("GET", f"/samples/{sample}/results")
+    assert now["results"] == report["results"] and now["is_issued"]
     return report
 
 
@@ -68,6 +69,15 @@ with Server() as server:
     first = server.call("GET", f"/samples/{sample}/readings")["items"][0]
     server.call("POST", f"/samples/{sample}/readings/{first['id']}/withdrawal", {"reason": "Wrong vial"})
     enter(server, sample, first["method"], "1", expect=(409,))
+    reports[-1]["is_in_doubt"] = True
+
+    # The most pairs of a usable number and a more diluted one, all of which have to be compared.
+    sample = register([f"wide{number}" for number in range(4)])
+    for code in methods[:250]:
+        for number in range(20):
+            enter(server, sample, code, f"{LONGEST[:-2]}{number:02}", f"{LONGEST[:-1]}{number // 10}")
+    reports.append(issue(server, sample, "2,500 diluted repeats"))
+    assert len(reports[-1]["results"][0]["readings"]) == 2500
 
     # The longest weights, for the most methods that are bounds and are mentioned twice.
     plain = "+".join(methods[:166])
@@ -112,6 +122,8 @@ with Server() as server:
         slowest = max(slowest, time.monotonic() - began)
     print(f"the slowest correction: {slowest:.2f} s")
     assert issue(server, corrected["id"], "2,000 totals, corrected")["results"] == reports[0]["results"]
+    assert server.call("GET", f"{path}/results")["revised_since"] == sorted(methods[:250])
+    reports[0]["is_in_doubt"] = True
 
     server.crash_and_restart()
     first = server.call("GET", f"{path}/corrections?limit=200")
@@ -120,3 +132,10 @@ with Server() as server:
     assert server.call("GET", path) == corrected
     for report in reports:
         assert server.call("GET", f"/clients/{client}/reports/{report['sample']}")["items"] == [report]
+
+    listed, cursor, began = [], "", time.monotonic()
+    while cursor is not None:
+        page = server.call("GET", f"/clients/{client}/reports?limit=200&from={cursor}")
+        listed, cursor = listed + page["items"], page["next"]
+    print(f"listing the reports: {time.monotonic() - began:.2f} s")
+    assert listed == reports[::-1]
