@@ -214,7 +214,8 @@ and the client that are saved for each person.
   has a report, or whether a sample was corrected since its last edition. Timing isn't compared.
 - Crashes, a failing disk and callers who act at once, by simulation.
 
-test/model.py compares about 16,000 random results from the built server with a plain model. It has
+test/model.py compares about 10,000 random results from the built server with a plain model. It has
 two clients, uncertainties, totals inside totals, sums that repeat a method, withdrawals, corrections,
-later revisions and formulas with and without brackets. slow/model.sh, which the gate doesn't run, does
-twice as many. test/largest.py runs the largest samples that are allowed.
+later revisions, diluted repeats, mixed units and formulas with and without brackets. slow/model.sh,
+which the gate doesn't run, does four times as many. test/largest.py runs the largest samples that are
+allowed, and test/earlier_data.py opens data that an earlier build saved.

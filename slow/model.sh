@@ -1,5 +1,5 @@
 #!/bin/sh
-# Runs test/model.py with twice as many samples as the gate does, which takes over a minute.
+# Runs test/model.py with four times as many samples as the gate does, which takes over a minute.
 set -e
 cd "$(dirname "$0")/.."
 project=$PWD

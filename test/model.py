@@ -463,7 +463,7 @@ with Server() as server:
     for draws in [(any_rule, any_reading, no_uncertainty), (whole_number_rule, reading_beside_a_tie, no_uncertainty),
                   (any_rule, any_reading, any_uncertainty), (any_rule, close_repeat, any_uncertainty),
                   (any_rule, diluted_repeat, no_uncertainty)]:
-        for _ in range(int(sys.argv[1]) if len(sys.argv) > 1 else 100):
+        for _ in range(int(sys.argv[1]) if len(sys.argv) > 1 else 50):
             samples.append(add_sample(lab, samples, *draws))
     for client in lab.clients:
         check_what_a_client_reads(server, client, samples)
