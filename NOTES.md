@@ -1,7 +1,7 @@
 # Notes
 
 ## Open questions
-None.
+1. Should a total that was saved with mixed units be refused if it's sent again unchanged? For now it is, with 400, so that the manager learns of it. The saved one keeps working.
 
 ## Rules that must always hold
 1. A result is called within my limit only if every value it could have is within it, and over only if every value is over.
@@ -27,7 +27,7 @@ Readings
 - A dilution is at least 1, and multiplies the range too.
 - The usable numbers are the least diluted ones inside the measuring range.
 - If a method has no uncertainty, a usable number is exact, and a more diluted number is ignored only if, after dilution, it differs from every usable number by at most 20% of that usable number. Each is judged by itself.
-- If two such usable numbers differ, or a bound or a number that isn't ignored contradicts one, the readings conflict. The result then covers and lists every reading that isn't ignored, until the conflict is withdrawn.
+- If two such usable numbers differ, or a bound or a number that isn't ignored contradicts one, the readings conflict. The result then covers and lists every reading that isn't ignored, until a withdrawal settles it.
 - With no number in the range, the bounds narrow each other: ">100" undiluted and "<0.5" at 1,000 times give 100 to 500.
 - A method without readings could be anything from zero up, so a total may be over before all of its readings are in.
 - Any staff member may withdraw a reading, with a reason. It then counts for nothing, and stays on record.
@@ -50,7 +50,7 @@ Results
 - In a total, margins add in full, with no statistical combining.
 - Units are labels. A formula has to do its own converting, and a limit is in its test's unit.
 - A test in a formula has its own unit, and `+`, `-`, `max`, `min` and brackets pass a unit on. A number, a product and a quotient have none, which fits any unit. A total is refused when it's sent if two different units meet anywhere in it, or if the whole has a unit that isn't the total's. Units are compared exactly, as text, and an empty one counts as a unit.
-- A total that was saved before units were checked keeps working, also in new samples and inside other totals. Sending it again is refused, even unchanged.
+- A total that was saved before units were checked keeps working, also in new samples and inside other totals.
 
 Verdicts
 - A verdict is on the exact value, so 10.04 may be reported as "10" and be over a limit of 10.

@@ -54,6 +54,9 @@ Staff can correct a sample's label, its client or both, and each correction stay
 
 That report is edition 2, with the new label. Edition 1 keeps the old one.
 
+A report never changes, apart from two marks. It `is_superseded` once its client has a later edition.
+It `is_in_doubt` once a reading that it lists is withdrawn, and while its sample is another client's.
+
 Data that an earlier release saved still opens. Going back takes a backup if that release is from
 before uncertainties, or if it's from before corrections and one has been made.
 
@@ -80,7 +83,7 @@ before uncertainties, or if it's from before corrections and one has been made.
 | `POST /samples/:id/readings` | staff | `method`, `value` (`"2.5"`, `"<0.5"` or `">100"`), and optionally `dilution` |
 | `GET /samples/:id/readings` | staff | |
 | `POST /samples/:id/readings/:reading/withdrawal` | staff | `reason` |
-| `GET /samples/:id/results` | staff | Shows the results as they stand |
+| `GET /samples/:id/results` | staff | Shows the `results` as they stand, with `is_issued` and `revised_since` |
 | `POST /samples/:id/reports` | staff | Issues them to the client |
 | `GET /clients/:client/reports` | staff, or that client | Lists each sample's latest report |
 | `GET /clients/:client/reports/:sample` | staff, or that client | Lists one sample's editions |
@@ -94,11 +97,13 @@ before uncertainties, or if it's from before corrections and one has been made.
   number's margin is the larger of the two, times the dilution.
 - A formula has numbers, the codes of other tests, `+ - * /`, brackets, `max(…)` and `min(…)`.
   One that mixes units gets 400 `mixed_units`, so convert with a factor, as in `lead + 1000 * cu`.
+- `is_issued` is true if issuing now would make no new edition. `revised_since` lists the tests that
+  the sample uses and that now have a later revision.
 - `ties` is `half_even`, unless you choose `half_up`.
 - A list is `{"items", "next"}`, and takes `?limit=` and `?from=NEXT`.
 - A request's body has up to 64 KiB.
-- A write with an `Idempotency-Key` header can safely be sent again within a day. If the first reply
-  was too large to keep, the repeat gets 409 `already_done`.
+- A write with an `Idempotency-Key` header can safely be sent again within a day. The repeat gets the
+  first reply, with a report's marks as they were then, or 409 `already_done` if that was too large to keep.
 
 ## Limits
 
@@ -174,7 +179,7 @@ joined is only tested.
   rounds down to zero is left out. The result is null only if the range has everything from zero up.
   A total that might divide by zero has no range, and is null too.
 
-The last four are about the server. They trust the library's store and sign-in, and go by the role
+The last five are about the server. They trust the library's store and sign-in, and go by the role
 and the client that are saved for each person.
 
 - **Records.** No route changes or removes a test's revision, a reading, a withdrawal, a correction
@@ -189,6 +194,9 @@ and the client that are saved for each person.
   staff and that client's people can read it. Anyone else who is signed in and asks for that client's
   reports gets the same refusal, whatever is saved. This covers only issued reports. That clients
   can't read samples, readings, corrections or the results as they stand is only tested.
+- **Reports in doubt.** In both of a client's lists, each edition has just the label, results and
+  signature that were saved. It's in doubt exactly when a reading that it lists has been withdrawn, or
+  its sample is another client's. That it lists the right readings is only tested.
 
 ## What's only tested
 
@@ -198,6 +206,8 @@ and the client that are saved for each person.
   staff are shown a reading below detection as "<", and not as the zero that they entered.
 - That a sample is registered with the latest revisions. A result's `caveats`, and its list of
   `readings`. Saving the results in a report, numbering its editions, and sending them as JSON.
+- Refusing a total that mixes units, and keeping one that's already saved. `is_superseded`, `is_issued`
+  and `revised_since`.
 - Which results have a `measured`, that it's worked out from that result's own formula, readings and
   rounding, and that it's no vaguer than it has to be. When a change makes a revision.
 - That a result has a value at all, once any of the sample's methods has an uncertainty, a bound, a
@@ -211,7 +221,8 @@ and the client that are saved for each person.
   were invited with, and that staff's routes refuse clients. Each route is called as each kind of
   person.
 - That nothing else a client is sent, even a page of its own reports, shows whether another client
-  has a report, or whether a sample was corrected since its last edition. Timing isn't compared.
+  has a report. That `is_in_doubt` is all that shows of a correction since the last edition, and looks
+  the same as it does for a withdrawal. Timing isn't compared.
 - Crashes, a failing disk and callers who act at once, by simulation.
 
 test/model.py compares about 10,000 random results from the built server with a plain model. It has

@@ -1,5 +1,7 @@
 # Reviews
 
+The owner has since had gaps 1, 2, 8, 9 and 10 mended, and the others stay as built.
+
 ## 2027-01-08, after corrections were added
 
 **No bug found.** All of this was tried on the built server.
