@@ -8,11 +8,15 @@ import ./state { Report, State }
 // Someone who may read one client's reports.
 pub check Viewer { reader: Reader }
 
+pub spec fn Viewer.client(self) -> Text { @reader.owner }
+
 // Another client gets 404, as if this one didn't exist.
 pub fn viewer_for(state: State, caller: http.SignedIn<Text>, client: Str) -> Viewer {
   claim if succeeds {
     caller.role >= roles.analyst or state.client_of(caller.id) == result.reader.owner
   }
+
+  claim if succeeds { result.client() == client }
 
   may_read = caller.role >= roles.analyst or state.client_of(caller.id) == client
   if not may_read or not state.clients.has(client) { fail error.not_found() }

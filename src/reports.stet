@@ -129,9 +129,20 @@ fn latest_reports(
 
   viewer = access.viewer_for(state, caller, client)
   reports = state.reports.all().under(client).reversed()
-  paging.listing(reports.page(wanted.from, wanted.limit, (key, stored) => {
+  page = reports.page(wanted.from, wanted.limit, (key, stored) => {
     if is_superseded(state, key) { none } else { view_for(state, viewer, key, stored) }
-  }))
+  })
+
+  prove every shown in page.items {
+    any key: ReportKey {
+      state.reports.row(key) is some(stored)
+        and identical(view_for(state, viewer, key, stored), some(shown))
+    }
+  }
+
+  prove every shown in page.items { is_faithful(state, shown) }
+  prove every shown in page.items { is_saved_for(state, client, shown) }
+  paging.listing(page)
 }
 
 fn view_for(
@@ -141,9 +152,7 @@ fn view_for(
   stored: Private<Report>,
 ) -> ReportView? {
   claim if identical(state.reports.row(key), some(stored)) and result is some(shown) {
-    viewer.read(stored) is not none
-      and is_saved_for(state, stored.owner, shown)
-      and is_faithful(state, shown)
+    is_saved_for(state, viewer.client(), shown) and is_faithful(state, shown)
   }
 
   view(state, key, try viewer.read(stored))
@@ -172,9 +181,18 @@ fn editions_of(
   viewer = access.viewer_for(state, caller, client)
   if state.latest_edition(client, sample) == 0 { fail error.not_found() }
   editions = state.reports.all().under((client, sample)).reversed()
-  paging.listing(
+  page =
     editions.page(wanted.from, wanted.limit, (key, stored) => view_for(state, viewer, key, stored))
-  )
+  prove every shown in page.items {
+    any key: ReportKey {
+      state.reports.row(key) is some(stored)
+        and identical(view_for(state, viewer, key, stored), some(shown))
+    }
+  }
+
+  prove every shown in page.items { is_faithful(state, shown) }
+  prove every shown in page.items { is_saved_for(state, client, shown) }
+  paging.listing(page)
 }
 
 // An outsider always gets the same refusal, so it tells them nothing about what's saved. This reads
@@ -185,6 +203,8 @@ spec fn is_outsider(state: State, caller: SignedIn<Text>, client: Str) -> Bool {
 }
 
 spec fn is_saved_for(state: State, client: Str, shown: ReportView) -> Bool {
+  opaque
+
   state.reports.row((shown.client, shown.sample, shown.edition))?.owner == client
 }
 
