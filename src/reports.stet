@@ -140,8 +140,6 @@ fn latest_reports(
     }
   }
 
-  prove every shown in page.items { is_faithful(state, shown) }
-  prove every shown in page.items { is_saved_for(state, client, shown) }
   paging.listing(page)
 }
 

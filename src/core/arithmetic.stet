@@ -87,6 +87,7 @@ pub fn smaller(a: Bounds, b: Bounds) -> Bounds {
   claim every x: Rational, y: Rational {
     if a.could_be(x) and b.could_be(y) { result.could_be(x.min(y)) }
   } by {
+    // If `y` is the smaller value, it's under the other's high end.
     if a.high is some(p) { rational.order_is_transitive(y, x, p.at.value()) }
 
     // Likewise, if `x` is the smaller value, it's under the other's high end.

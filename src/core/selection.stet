@@ -148,7 +148,6 @@ pub fn pick(method: Method, readings: [Reading]) -> Finding {
   agreed = overlap_of(meanings)
   prove every x: Rational { agreed.could_be(x) == all_allow(method, readings, x) }
   if agreed.is_empty() {
-    prove conflict(method, readings)
     prove every reading in readings {
       if counts(method, readings, reading) {
         any each in meanings {
@@ -375,7 +374,6 @@ proof fn far_numbers_conflict(
   claim conflict(method, readings) and could_be(method, readings, number.value())
 
   prove counts(method, readings, number) and counts(method, readings, usable)
-  prove usable.value().top > 0
   prove every x: Rational { not all_allow(method, readings, x) } by {
     far_numbers_differ(number.value(), usable.value(), x)
   }
@@ -386,8 +384,6 @@ proof fn far_numbers_conflict(
 proof fn far_numbers_differ(number: Rational, usable: Rational, x: Rational) {
   require is_far(number, usable), usable.top > 0
   claim not (x.equals(number) and x.equals(usable))
-
-  prove not number.equals(usable)
 }
 
 // If some ranges have a value in common, then the range that covers them has only their values.
