@@ -2,7 +2,8 @@ import tasks
 import server/scenarios
 import ./core/examples { places }
 import ./scenes {
-  joined, log_in, put_method, put_total, put_uncertain, set_up_two_place_lab, with_server,
+  joined, log_in, post_sample, put_method, put_total, put_uncertain, set_up_two_place_lab,
+  with_server,
 }
 
 with scenarios
@@ -185,5 +186,57 @@ test "two changes at once can't make a circle between them" {
       () => tasks.map_index(2, i => put_total(manager, codes[i], codes[1 - i]).status()),
     )
     expect statuses.sorted() == [200, 400]
+  })
+}
+
+test "a total that another's revision makes too long is only refused for new samples" {
+  with_server(() => {
+    var lab = set_up_two_place_lab()
+    outer = "inner" + " + inner".repeat(199)
+    _ = put_total(lab.manager, "inner", "lead", places(2))
+    _ = put_total(lab.manager, "outer", outer, places(2))
+    lab = lab.with_new_sample(["outer"])
+    _ = lab.enter("lead", "1")
+    expect lab.results().text_at("results.0.reported") == "200.00"
+
+    expect put_total(lab.manager, "inner", "lead + lead", places(2)).status() == 200
+    expect lab.results().text_at("results.0.reported") == "200.00"
+    refused = post_sample(lab.analyst, lab.farm, ["outer"])
+    expect refused.status() == 400 and refused.text_at("error") == "bad_formula"
+    unchanged = put_total(lab.manager, "outer", outer, places(2))
+    expect unchanged.status() == 200 and unchanged.int_at("revision") == 1
+    expect put_total(lab.manager, "outer", outer, places(1)).text_at("error") == "bad_formula"
+
+    _ = put_total(lab.manager, "inner", "lead", places(2))
+    expect post_sample(lab.analyst, lab.farm, ["outer"]).status() == 201
+  })
+}
+
+test "a formula may have 31 pairs of brackets inside each other, but not 32" {
+  with_server(() => {
+    manager = log_in("quinn")
+    _ = put_method(manager, "a")
+    expect put_total(manager, "deep", "(".repeat(31) + "a" + ")".repeat(31)).status() == 201
+    refused = put_total(manager, "deeper", "(".repeat(32) + "a" + ")".repeat(32))
+    expect refused.status() == 400 and refused.text_at("error") == "bad_formula"
+  })
+}
+
+test "a total with several faults is refused for its kind, its text, its tests and then its units" {
+  with_server(() => {
+    manager = log_in("quinn")
+    _ = put_method(manager, "lead")
+    _ = put_method(manager, "cu", unit: "mg/L")
+    for (code, formula, refusal) in [
+      ("lead", "lead + cu + tin + (", "different_test"),
+      ("new", "lead + cu + tin + (", "bad_formula"),
+      ("new", "lead + cu + tin + new", "unknown_test"),
+      ("new", "lead + cu + new + tin", "circular_total"),
+      ("new", "lead + cu", "mixed_units"),
+    ] {
+      expect put_total(manager, code, formula).text_at("error") == refusal
+    }
+
+    expect put_total(manager, "2new", "(").text_at("field") == "code"
   })
 }

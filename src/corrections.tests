@@ -233,3 +233,13 @@ test "whatever fails, a sample matches its corrections, and a retry doesn't make
     expect follow_corrections(lab).sorted() == ["Tap 0", "Tap 1", "Tap 2"]
   })
 }
+
+test "a change of case or spacing in a label is a correction" {
+  with_server(() => {
+    var lab = set_up_lab()
+    lab.sample = post_sample(lab.analyst, lab.farm, ["lead"], label: "Tap").text_at("id")
+    for (label, status) in [("tap", 201), ("tap ", 201), ("tap ", 400)] {
+      expect lab.correct(label: label).status() == status
+    }
+  })
+}

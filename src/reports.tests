@@ -280,3 +280,37 @@ test "a report is in doubt for as long as its sample is another client's" {
     expect summary(max.get(mills)) == "1 8.00 null is_in_doubt"
   })
 }
+
+test "a report stays in doubt for a withdrawn reading, even if the same value is entered again" {
+  with_server(() => {
+    lab = set_up_two_place_lab()
+    path = "/clients/{lab.farm}/reports/{lab.sample}"
+    first = lab.enter("lead", "8")
+    _ = lab.issue()
+    _ = lab.correct(client: add_client(lab.manager, "Mill House"))
+    _ = lab.withdraw(first)
+    _ = lab.correct(client: lab.farm)
+    _ = lab.enter("lead", "8")
+    expect summary(lab.analyst.get(path)) == "1 8.00 within is_in_doubt" and not is_issued(lab)
+
+    _ = lab.issue()
+    expect summary(lab.analyst.get(path)) == "2 8.00 within"
+    expect summary(lab.analyst.get(path), 1) == "1 8.00 within is_superseded is_in_doubt"
+  })
+}
+
+test "issuing again under the same idempotency key gets the first reply, with its old marks" {
+  with_server(() => {
+    lab = set_up_two_place_lab()
+    keyed = Lab { ..lab, analyst: lab.analyst.with_header("idempotency-key", "once") }
+    typo = lab.enter("lead", "4")
+    first = keyed.issue()
+    _ = lab.withdraw(typo)
+    again = keyed.issue()
+    expect again.status() == 201 and again.body == first.body
+    expect again.json_at("is_in_doubt") == "false"
+
+    editions = lab.analyst.get("/clients/{lab.farm}/reports/{lab.sample}")
+    expect editions.int_at("items.size") == 1 and summary(editions) == "1 4.00 within is_in_doubt"
+  })
+}

@@ -361,3 +361,23 @@ test "a share has no needless doubt if it's written as README.md shows, with eac
     expect told(lab) == expected
   })
 }
+
+test "a method in two quotients, or inside and outside min, is in doubt unless it's written once" {
+  (formula, r, limit, expected) = each(
+    ("a / r - b / r", "1", "10", "-2.53 to 12.63 undetermined"),
+    ("(a - b) / r", "1", "10", "4.54 to 5.56 within"),
+    ("r - min(r, a)", "20", "1", "-4.00 to 4.00 undetermined"),
+    ("max(0, r - a)", "20", "1", "0.00 within"),
+  )
+  with_server(() => {
+    var lab = set_up_two_place_lab()
+    _ = put_uncertain(lab.manager, "r", `{"percent":"10"}`)
+    _ = put_total(lab.manager, "total", formula, places(2))
+    _ = put_limit(lab.manager, lab.farm, "total", limit)
+    lab = lab.with_new_sample(["total"])
+    _ = lab.enter("a", "40")
+    _ = lab.enter("r", r)
+    if formula.contains("b") { _ = lab.enter("b", "35") }
+    expect told(lab) == expected
+  })
+}

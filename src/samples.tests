@@ -94,3 +94,16 @@ test "the size of a sample's tests is limited" {
       == "too_many_tests"
   })
 }
+
+test "a test that's written another way and then back again has still been revised" {
+  with_server(() => {
+    lab = set_up_two_place_lab().with_new_sample(["a"])
+    for (high, revision) in [("50.0", 2), ("50", 3), ("50", 3)] {
+      expect put_method(lab.manager, "a", high: high, rule: places(2)).int_at("revision")
+        == revision
+    }
+
+    expect lab.results().int_at("results.0.revision") == 1
+    expect lab.results().json_at("revised_since") == `["a"]`
+  })
+}
