@@ -5,7 +5,7 @@ import ./core/fraction { Fraction }
 import ./core/method { Method }
 import ./core/rational { Rational }
 import ./core/reading { Reading }
-import ./core/selection
+import ./core/selection_rule
 import ./core/wording
 import ./state { Sample, State, TestResult }
 
@@ -24,7 +24,7 @@ pub spec fn is_possible(state: State, id: Str, sample: Sample, truth: Map<Text, 
 
 pub spec fn readings_allow(state: State, id: Str, code: Str, method: Method, x: Rational) -> Bool {
   any readings: List<Reading> {
-    are_standing(state, id, code, readings) and selection.could_be(method, readings, x)
+    are_standing(state, id, code, readings) and selection_rule.could_be(method, readings, x)
   }
 }
 
@@ -40,7 +40,7 @@ pub spec fn is_fully_measured(state: State, id: Str, sample: Sample) -> Bool {
 
 pub spec fn is_measured(state: State, id: Str, code: Str, method: Method) -> Bool {
   method.uncertainty is none and any readings: List<Reading> {
-    are_standing(state, id, code, readings) and selection.are_settled(method, readings)
+    are_standing(state, id, code, readings) and selection_rule.are_settled(method, readings)
   }
 }
 

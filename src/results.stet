@@ -15,6 +15,7 @@ import ./core/rational { Rational }
 import ./core/reading { Reading }
 import ./core/rounding { Rounding }
 import ./core/selection
+import ./core/selection_rule
 import ./core/wording
 import ./state { Caveat, Sample, State, TestResult }
 
@@ -100,11 +101,11 @@ fn evidence_for(state: State, id: Str, code: Str, method: Method) -> Evidence {
   readings = standing.map(((_, reading)) => reading)
   prove every x: Rational, same: List<Reading> {
     if are_standing(state, id, code, same) {
-      selection.could_be(method, same, x) == selection.could_be(method, readings, x)
-        and selection.are_settled(method, same) == selection.are_settled(method, readings)
+      selection_rule.could_be(method, same, x) == selection_rule.could_be(method, readings, x)
+        and selection_rule.are_settled(method, same) == selection_rule.are_settled(method, readings)
     }
   } by {
-    selection.order_is_ignored(method, same, readings, x)
+    selection_rule.order_is_ignored(method, same, readings, x)
   }
 
   found = selection.pick(method, readings)
