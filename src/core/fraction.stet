@@ -101,6 +101,12 @@ pub fn Fraction.negated(self) -> Fraction {
   Fraction { top: @top.neg(), bottom: @bottom }
 }
 
+pub fn Fraction.abs(take self) -> Fraction {
+  claim result.value() == (old self).value().max((old self).value().negated())
+
+  if @is_negative() { @negated() } else { self }
+}
+
 pub fn Fraction.plus(self, other: Fraction) -> Fraction {
   claim result.value() == @value().plus(other.value())
 

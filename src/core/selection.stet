@@ -16,67 +16,34 @@ const far_percent = 20
 // numbers, if the method has an uncertainty and nothing contradicts them.
 pub data Finding { known: Bounds, is_conflict: Bool, used: List<Int>, mean: Fraction? = none }
 
-// With no readings, the result is anything from zero up.
+// With no readings, the result is anything from zero up. The public lemmas at the end of this file
+// claim more of it.
 pub fn pick(method: Method, readings: [Reading]) -> Finding {
   claim result.is_conflict == rule.conflict(method, readings)
-  claim every x: Rational {
-    if not result.is_conflict {
-      result.known.could_be(x) == rule.could_be(method, readings, x)
-    }
-  }
+  claim result.known.reaches_above_zero() and result.known.has_a_value()
 
+  // The range has every value that the sample could have. Only a conflict adds any in between.
   claim every x: Rational {
-    if not result.is_conflict and method.uncertainty is none {
-      result.known.could_be(x) == rule.all_allow(method, readings, x)
-    }
-  }
-
-  // No repeat, whether it agrees or not, takes away any part of a usable number's margin.
-  claim every x: Rational {
-    every reading in readings {
-      if rule.is_usable(method.range, readings, reading) and method.allows(reading, x) {
-        result.known.could_be(x)
-      }
-    }
-  }
-
-  // Without an uncertainty, no number that's far from a usable one is hidden. It's a value that the
-  // sample could have, so every result's claims have to allow for it.
-  claim every number: Reading, usable: Reading {
-    if method.uncertainty is none
-        and readings.has(number)
-        and method.range.has(number)
-        and readings.has(usable)
-        and rule.is_usable(method.range, readings, usable)
-        and rule.is_far(number.value(), usable.value()) {
-      result.is_conflict and rule.could_be(method, readings, number.value())
+    if rule.could_be(method, readings, x) {
+      result.known.could_be(x)
+    } else {
+      result.is_conflict or not result.known.could_be(x)
     }
   } by {
-    rule.far_numbers_conflict(method, readings, number, usable)
+    if method.uncertainty is none and rule.are_settled(method, readings) {
+      rule.exact_numbers_agree(method, readings, x)
+    }
   }
 
-  claim every x: Rational {
-    if rule.could_be(method, readings, x) { result.known.could_be(x) }
-  }
-
-  // A conflict makes the result no wider than the readings that count.
-  claim if result.is_conflict {
-    (any reading in readings {
-      rule.counts(method, readings, reading) and method.meaning(reading).low == result.known.low
-    })
-      and any reading in readings {
-        rule.counts(method, readings, reading) and method.meaning(reading).high == result.known.high
-      }
-  }
-
+  claim if result.is_conflict { rule.has_ends_that_count(method, readings, result.known) }
   claim if rule.are_settled(method, readings) and method.uncertainty is none {
     result.known.is_exact()
   } by {
-    prove every reading in readings {
-      if rule.is_usable(method.range, readings, reading) { result.known.is_exact() }
-    } by {
-      bounds.one_value_is_exact(result.known, reading.value())
-    }
+    rule.settled_is_exact(method, readings, result.known)
+  }
+
+  claim every at in result.used {
+    0 <= at < readings.size and rule.counts(method, readings, readings[at])
   }
 
   claim (result.mean is not none)
@@ -85,72 +52,112 @@ pub fn pick(method: Method, readings: [Reading]) -> Finding {
     mean.is_of(found.value(), rule.usable_numbers(method.range, readings))
   }
 
-  claim result.known.reaches_above_zero() and result.known.has_a_value()
-  claim every at in result.used {
-    0 <= at < readings.size and rule.counts(method, readings, readings[at])
-  }
-
-  counted = counted_readings(method, readings)
-  meanings = counted.map(at => method.meaning(readings[at]))
+  usable = usable_numbers(method.range, readings)
+  counted = counted_readings(method, readings, usable.readings)
+  meanings = meanings_of(method, readings, counted)
   agreed = overlap_of(meanings)
   prove every x: Rational { agreed.could_be(x) == rule.all_allow(method, readings, x) }
+
   if agreed.is_empty() {
-    prove every reading in readings {
-      if rule.counts(method, readings, reading) {
-        any each in meanings {
-          every x: Rational { each.could_be(x) == method.allows(reading, x) }
-        }
-      }
+    // Nothing says which reading is wrong, so any may be right.
+    Finding { known: cover_of(meanings), is_conflict: true, used: counted }
+  } else if usable.readings.is_empty() {
+    // There are only bounds, which narrow each other.
+    Finding { known: agreed, is_conflict: false, used: counted }
+  } else if method.uncertainty is none {
+    // The usable number is exact, so it's the one value that they all agree on.
+    Finding { known: agreed, is_conflict: false, used: usable.positions }
+  } else {
+    // Repeats that agree don't narrow a margin.
+    Finding {
+      known: across_margins(method, readings, usable.readings),
+      is_conflict: false,
+      used: usable.positions,
+      mean: mean.of(usable.readings),
     }
-
-    return Finding { known: cover_of(meanings), is_conflict: true, used: counted }
-  }
-
-  numbers = counted.filter(at => method.range.quantifies(readings[at]))
-  proof rule.a_number_is_usable(method.range, readings)
-  prove rule.are_settled(method, readings) == not numbers.is_empty()
-  if method.uncertainty is not none and not numbers.is_empty() {
-    return from_usable_numbers(method, readings)
-  }
-
-  prove every x: Rational {
-    rule.all_allow(method, readings, x) == rule.could_be(method, readings, x)
-  } by {
-    if method.uncertainty is none and rule.are_settled(method, readings) {
-      rule.exact_numbers_agree(method, readings, x)
-    }
-  }
-
-  Finding {
-    known: agreed,
-    is_conflict: false,
-    used: if numbers.is_empty() { counted } else { numbers },
   }
 }
 
-fn from_usable_numbers(method: Method, readings: [Reading]) -> Finding {
-  proved require rule.are_settled(method, readings)
-  claim not result.is_conflict
-  claim every x: Rational {
-    result.known.could_be(x) == rule.could_be(method, readings, x)
+// `positions` says where each of these is among all of the method's readings.
+data Usable { readings: List<Reading>, positions: List<Int> }
+
+fn usable_numbers(range: MeasuringRange, readings: [Reading]) -> Usable {
+  claim result.readings == rule.usable_numbers(range, readings)
+  claim result.readings.is_empty()
+    == not any reading in readings { rule.is_usable(range, readings, reading) }
+  claim every at in result.positions {
+    0 <= at < readings.size and rule.is_usable(range, readings, readings[at])
   }
 
-  claim result.mean is some(found)
-    and mean.is_of(found.value(), rule.usable_numbers(method.range, readings))
-  claim result.known.reaches_above_zero() and result.known.has_a_value()
-  claim every at in result.used {
-    0 <= at < readings.size and rule.is_usable(method.range, readings, readings[at])
-  }
-
-  var used = List<Int>(), usable = List<Reading>()
+  var usable = List<Reading>(), positions = List<Int>()
   for at, reading in readings {
-    invariant usable == readings[..at].filter(each => rule.is_usable(method.range, readings, each))
+    invariant usable == readings[..at].filter(each => rule.is_usable(range, readings, each))
 
-    if is_usable(method.range, readings, reading) {
-      used.push(at)
+    if is_usable(range, readings, reading) {
       usable.push(reading)
+      positions.push(at)
     }
   }
+
+  Usable { readings: usable, positions }
+}
+
+// Returns the positions of the readings that count.
+fn counted_readings(method: Method, readings: [Reading], usable: [Reading]) -> List<Int> {
+  proved require usable == rule.usable_numbers(method.range, readings)
+  claim every at in result {
+    0 <= at < readings.size and rule.counts(method, readings, readings[at])
+  }
+
+  claim every at in 0..readings.size {
+    if rule.counts(method, readings, readings[at]) { result.has(at) }
+  }
+
+  if method.uncertainty is not none { return List.filled_by(readings.size, at => at) }
+
+  var counted = List<Int>()
+  for at, reading in readings {
+    if usable.has(reading)
+        or not method.range.quantifies(reading)
+        or is_far_from_any(reading, usable) {
+      counted.push(at)
+    }
+  }
+
+  counted
+}
+
+// Returns the values that each reading that counts allows.
+fn meanings_of(method: Method, readings: [Reading], counted: [Int]) -> List<Bounds> {
+  proved require rule.are_counted(method, readings, counted)
+  claim every x: Rational {
+    rule.all_allow(method, readings, x)
+      == (x.top >= 0 and every each in result { each.could_be(x) })
+  }
+
+  claim every x: Rational, reading: Reading {
+    if readings.has(reading)
+        and rule.counts(method, readings, reading)
+        and method.allows(reading, x) {
+      any each in result { each.could_be(x) }
+    }
+  }
+
+  claim every each in result {
+    each.reaches_above_zero() and each.has_a_value() and any reading in readings {
+      rule.counts(method, readings, reading) and method.meaning(reading) == each
+    }
+  }
+
+  counted.map(at => method.meaning(readings[at]))
+}
+
+// Returns every value that's within the margin of a usable number.
+fn across_margins(method: Method, readings: [Reading], usable: [Reading]) -> Bounds {
+  proved require usable == rule.usable_numbers(method.range, readings)
+  proved require rule.are_settled(method, readings)
+  claim every x: Rational { result.could_be(x) == rule.could_be(method, readings, x) }
+  claim result.reaches_above_zero() and result.has_a_value()
 
   meanings = usable.map(reading => method.meaning(reading))
   known = cover_of(meanings)
@@ -168,31 +175,7 @@ fn from_usable_numbers(method: Method, readings: [Reading]) -> Finding {
     leaves_no_gap(meanings, known, common, x)
   }
 
-  Finding { known, is_conflict: false, used, mean: mean.of(usable) }
-}
-
-fn counted_readings(method: Method, readings: [Reading]) -> List<Int> {
-  claim every at in result {
-    0 <= at < readings.size and rule.counts(method, readings, readings[at])
-  }
-
-  claim every at in 0..readings.size {
-    if rule.counts(method, readings, readings[at]) { result.has(at) }
-  }
-
-  if method.uncertainty is not none { return List.filled_by(readings.size, at => at) }
-
-  usable = readings.filter(reading => is_usable(method.range, readings, reading))
-  var counted = List<Int>()
-  for at, reading in readings {
-    if usable.has(reading)
-        or not method.range.quantifies(reading)
-        or usable.any(number => is_far(value_of(reading), value_of(number))) {
-      counted.push(at)
-    }
-  }
-
-  counted
+  known
 }
 
 fn is_usable(range: MeasuringRange, readings: [Reading], reading: Reading) -> Bool {
@@ -206,12 +189,18 @@ fn is_usable(range: MeasuringRange, readings: [Reading], reading: Reading) -> Bo
   true
 }
 
+fn is_far_from_any(number: Reading, usable: [Reading]) -> Bool {
+  claim result == any each in usable { rule.is_far(number.value(), each.value()) }
+
+  value = value_of(number)
+  usable.any(each => is_far(value, value_of(each)))
+}
+
 fn is_far(number: Fraction, usable: Fraction) -> Bool {
   claim result == rule.is_far(number.value(), usable.value())
 
-  gap = number.plus(usable.negated())
-  allowed = usable.times(fraction.whole(far_percent)).times(fraction.whole(100).inverse())
-  allowed.is_below(if gap.is_negative() { gap.negated() } else { gap })
+  share = fraction.whole(far_percent).times(fraction.whole(100).inverse())
+  usable.times(share).is_below(number.plus(usable.negated()).abs())
 }
 
 fn value_of(number: Reading) -> Fraction {
@@ -256,4 +245,38 @@ proof fn leaves_no_gap(meanings: [Bounds], cover: Bounds, common: Rational, x: R
   require any each in meanings { each.low == cover.low }
   require any each in meanings { each.high == cover.high }
   claim any each in meanings { each.could_be(x) }
+}
+
+// No repeat, whether it agrees or not, takes away any part of a usable number's margin.
+pub proof fn margins_are_kept(method: Method, readings: [Reading], usable: Reading, x: Rational) {
+  require readings.has(usable), rule.is_usable(method.range, readings, usable)
+  require method.allows(usable, x)
+  claim if pick(method, readings) returns found { found.known.could_be(x) }
+}
+
+// Without an uncertainty, no number that's far from a usable one is hidden. It's a value that the
+// sample could have, so every result's claims have to allow for it.
+pub proof fn far_numbers_are_kept(
+  method: Method,
+  readings: [Reading],
+  number: Reading,
+  usable: Reading,
+) {
+  require method.uncertainty is none, rule.is_far(number.value(), usable.value())
+  require readings.has(number), method.range.has(number)
+  require readings.has(usable), rule.is_usable(method.range, readings, usable)
+  claim if pick(method, readings) returns found { found.is_conflict }
+  claim rule.could_be(method, readings, number.value())
+
+  rule.far_numbers_conflict(method, readings, number, usable)
+}
+
+// Without an uncertainty or a conflict, the range is just what all the readings that count allow.
+pub proof fn exact_readings_overlap(method: Method, readings: [Reading], x: Rational) {
+  require method.uncertainty is none, not rule.conflict(method, readings)
+  claim if pick(method, readings) returns found {
+    found.known.could_be(x) == rule.all_allow(method, readings, x)
+  }
+
+  if rule.are_settled(method, readings) { rule.exact_numbers_agree(method, readings, x) }
 }

@@ -1,5 +1,6 @@
 // The rule for what a method's readings say together. Only claims use this. selection.stet is the
 // code that it checks, so the two share no function and no constant.
+import ./bounds { Bounds }
 import ./method { Method }
 import ./rational { Rational }
 import ./reading { MeasuringRange, Reading }
@@ -34,6 +35,16 @@ pub spec fn counts(method: Method, readings: [Reading], reading: Reading) -> Boo
     }
 }
 
+// Whether these are the positions of just the readings that count.
+pub spec fn are_counted(method: Method, readings: [Reading], positions: [Int]) -> Bool {
+  (every at in positions {
+    0 <= at < readings.size and counts(method, readings, readings[at])
+  })
+    and every at in 0..readings.size {
+      if counts(method, readings, readings[at]) { positions.has(at) }
+    }
+}
+
 pub spec fn all_allow(method: Method, readings: [Reading], x: Rational) -> Bool {
   x.top >= 0 and every reading in readings {
     not counts(method, readings, reading) or method.allows(reading, x)
@@ -63,6 +74,17 @@ pub spec fn could_be(method: Method, readings: [Reading], x: Rational) -> Bool {
   any reading in readings {
     counts(method, readings, reading) and method.allows(reading, x)
   }
+}
+
+// Whether each end of a range is that of a reading that counts, so that it's no wider than they
+// are.
+pub spec fn has_ends_that_count(method: Method, readings: [Reading], known: Bounds) -> Bool {
+  (any reading in readings {
+    counts(method, readings, reading) and method.meaning(reading).low == known.low
+  })
+    and any reading in readings {
+      counts(method, readings, reading) and method.meaning(reading).high == known.high
+    }
 }
 
 // The order in which readings were entered makes no difference, and nor does an exact repeat.
@@ -104,6 +126,19 @@ spec fn least_diluted(range: MeasuringRange, readings: [Reading]) -> Reading? {
     least
   } else {
     last
+  }
+}
+
+// Without an uncertainty, what settled readings allow is a range of one value.
+pub proof fn settled_is_exact(method: Method, readings: [Reading], known: Bounds) {
+  require method.uncertainty is none, are_settled(method, readings), known.has_a_value()
+  require every x: Rational { known.could_be(x) == all_allow(method, readings, x) }
+  claim known.is_exact()
+
+  prove every reading in readings {
+    if is_usable(method.range, readings, reading) { known.is_exact() }
+  } by {
+    bounds.one_value_is_exact(known, reading.value())
   }
 }
 
