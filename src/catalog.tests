@@ -2,8 +2,8 @@ import tasks
 import server/scenarios
 import ./core/examples { places }
 import ./scenes {
-  joined, log_in, post_sample, put_method, put_total, put_uncertain, set_up_two_place_lab,
-  with_server,
+  MethodBody, joined, log_in, post_sample, put_method, put_total, set_up_two_place_lab, two_places,
+  uncertain, with_server,
 }
 
 with scenarios
@@ -15,7 +15,7 @@ test "each change to a method is a new revision" {
     manager = log_in("quinn")
     expect put_method(manager, "lead").status() == 201
     expect manager.put("/methods/lead", lead).int_at("revision") == 1
-    expect put_method(manager, "lead", low: "0.10").int_at("revision") == 2
+    expect put_method(manager, "lead", MethodBody { low: "0.10" }).int_at("revision") == 2
 
     analyst = joined(manager, "ann", "analyst")
     expect put_method(analyst, "lead").status() == 403
@@ -33,7 +33,7 @@ test "a test that's revised between two pages isn't listed again" {
     manager = log_in("quinn")
     for code in ["lead", "tin"] { _ = put_method(manager, code) }
     first = manager.get("/tests?limit=1")
-    _ = put_method(manager, "lead", low: "0.1")
+    _ = put_method(manager, "lead", MethodBody { low: "0.1" })
     second = manager.get("/tests?from={first.text_at("next")}")
     expect first.text_at("items.0.code") == "lead"
     expect second.text_at("items.0.code") == "tin"
@@ -44,7 +44,7 @@ test "a method that makes no sense is refused" {
   with_server(() => {
     manager = log_in("quinn")
     for low in ["0", "-1", "100", "101", "1e-3"] {
-      expect put_method(manager, "lead", low).status() == 400
+      expect put_method(manager, "lead", MethodBody { low }).status() == 400
     }
 
     expect put_method(manager, "2-4-d").text_at("field") == "code"
@@ -56,17 +56,17 @@ test "a method that makes no sense is refused" {
 test "adding, changing or dropping an uncertainty is a new revision" {
   with_server(() => {
     manager = log_in("quinn")
-    expect not put_method(manager, "lead", high: "50", rule: places(2)).contains("uncertainty")
-    expect put_uncertain(manager, "lead", "null").int_at("revision") == 1
+    expect not put_method(manager, "lead", two_places).contains("uncertainty")
+    expect put_method(manager, "lead", uncertain("null")).int_at("revision") == 1
 
     for same in [`{"percent":"10"}`, `{"percent":"10"}`, `{"percent":"10","absolute":"0"}`] {
-      reply = put_uncertain(manager, "lead", same)
+      reply = put_method(manager, "lead", uncertain(same))
       expect reply.int_at("revision") == 2 and reply.json_at("uncertainty") == `{"percent":"10"}`
     }
 
-    expect put_uncertain(manager, "lead", `{"absolute":"0.49"}`).int_at("revision") == 3
+    expect put_method(manager, "lead", uncertain(`{"absolute":"0.49"}`)).int_at("revision") == 3
     expect manager.get("/tests").json_at("items.0.uncertainty") == `{"absolute":"0.49"}`
-    expect put_method(manager, "lead", high: "50", rule: places(2)).int_at("revision") == 4
+    expect put_method(manager, "lead", two_places).int_at("revision") == 4
     expect not manager.get("/tests").contains("uncertainty")
     expect manager.get("/tests/lead/revisions").text_at("items.1.uncertainty.percent") == "10"
   })
@@ -75,7 +75,7 @@ test "adding, changing or dropping an uncertainty is a new revision" {
 test "an uncertainty that makes no sense is refused, and so is one on a total" {
   with_server(() => {
     manager = log_in("quinn")
-    _ = put_uncertain(manager, "lead")
+    _ = put_method(manager, "lead", uncertain())
     refused = [
       (`{}`, "uncertainty"),
       (`{"percent":"0"}`, "uncertainty"),
@@ -90,7 +90,7 @@ test "an uncertainty that makes no sense is refused, and so is one on a total" {
       (`{"percent":"10","absolut":"0.2"}`, "uncertainty.absolut"),
     ]
     for (uncertainty, field) in refused {
-      reply = put_uncertain(manager, "lead", uncertainty)
+      reply = put_method(manager, "lead", uncertain(uncertainty))
       expect reply.status() == 400 and reply.text_at("field") == field
     }
 
@@ -132,7 +132,7 @@ test "a total that mixes units is refused, unless a factor converts them" {
   with_server(() => {
     var lab = set_up_two_place_lab()
     manager = lab.manager
-    _ = put_method(manager, "cu", "0.01", "5", unit: "mg/L")
+    _ = put_method(manager, "cu", MethodBody { low: "0.01", high: "5", unit: "mg/L" })
     for at, formula in ["lead + 1000 * cu", "lead + 1", "lead / cu", "1 * cu"] {
       expect put_total(manager, "total{at}", formula, places(2)).status() == 201
     }
@@ -226,7 +226,7 @@ test "a total with several faults is refused for its kind, its text, its tests a
   with_server(() => {
     manager = log_in("quinn")
     _ = put_method(manager, "lead")
-    _ = put_method(manager, "cu", unit: "mg/L")
+    _ = put_method(manager, "cu", MethodBody { unit: "mg/L" })
     for (code, formula, refusal) in [
       ("lead", "lead + cu + tin + (", "different_test"),
       ("new", "lead + cu + tin + (", "bad_formula"),

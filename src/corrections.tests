@@ -1,8 +1,7 @@
 import tasks
 import server/scenarios { anonymous, kill, start, wait }
-import ./core/examples { places }
 import ./scenes {
-  Lab, add_client, joined, post_sample, put_limit, put_method, put_uncertain, set_up_lab,
+  Lab, add_client, joined, post_sample, put_limit, put_method, set_up_lab, two_places, uncertain,
   with_server,
 }
 
@@ -15,7 +14,7 @@ data Case { lab: Lab, mill: Text, town: Text, reading: Text }
 fn set_up_case() -> Case {
   var lab = set_up_lab()
   (mill, town) = (add_client(lab.manager, "Mill House"), add_client(lab.manager, "Town"))
-  _ = put_method(lab.manager, "lead", high: "50", rule: places(2))
+  _ = put_method(lab.manager, "lead", two_places)
   _ = put_limit(lab.manager, mill, "lead", "5")
   lab.sample = post_sample(lab.analyst, lab.farm, ["lead"], label: "Kitchen tpa").text_at("id")
   reading = lab.enter("lead", "8").text_at("id")
@@ -117,7 +116,8 @@ test "a corrected sample keeps its revisions" {
   with_server(() => {
     Case { lab, mill, .. } = set_up_case()
     revision = lab.results().int_at("results.0.revision")
-    expect put_uncertain(lab.manager, "lead", `{"percent":"10"}`).int_at("revision") == revision + 1
+    expect put_method(lab.manager, "lead", uncertain(`{"percent":"10"}`)).int_at("revision")
+      == revision + 1
     _ = lab.correct(client: mill)
     results = lab.results()
     expect results.int_at("results.0.revision") == revision and not results.contains("measured")

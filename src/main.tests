@@ -4,8 +4,8 @@ import server/access_test { Customer }
 import server/request_search
 import server/scenarios { Reply }
 import ./scenes {
-  Lab, add_client, joined, log_in, post_sample, put_limit, put_method, put_total, put_uncertain,
-  renew_password, set_up_lab, with_server,
+  Lab, add_client, joined, log_in, post_sample, put_limit, put_method, put_total, renew_password,
+  set_up_lab, uncertain, with_server,
 }
 
 with scenarios
@@ -15,7 +15,7 @@ fn set_up_customer(name: Str) -> Customer {
   manager = log_in("quinn")
   (analyst, client) = (joined(manager, "{name}-analyst", "analyst"), add_client(manager, name))
   _ = put_method(manager, "lead")
-  _ = put_uncertain(manager, "tin")
+  _ = put_method(manager, "tin", uncertain())
   _ = put_total(manager, "twice", "2 * lead")
   _ = put_limit(manager, client, "lead", "10")
   sample = post_sample(analyst, client, ["lead", "tin", "twice"], label: "{name} tap").text_at("id")

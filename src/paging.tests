@@ -1,6 +1,7 @@
 import server/scenarios
 import ./scenes {
-  Lab, add_client, invited_by, post_sample, put_limit, put_method, set_up_lab, with_server,
+  Lab, MethodBody, add_client, invited_by, post_sample, put_limit, put_method, set_up_lab,
+  with_server,
 }
 
 with scenarios
@@ -10,9 +11,10 @@ fn work_for_a_day(lab: Lab, edit samples: List<Text>) {
   day = samples.size
   _ = add_client(lab.manager, "Client {day}")
   expect invited_by(lab.manager, "person{day}", "analyst").status() == 201
-  expect put_method(lab.manager, "lead", low: "0.{day}").status() == 200
+  expect put_method(lab.manager, "lead", MethodBody { low: "0.{day}" }).status() == 200
   for number in 1..=day {
-    expect put_method(lab.manager, "metal{number}", low: "0.{day}").int_at("revision")
+    expect put_method(lab.manager, "metal{number}", MethodBody { low: "0.{day}" })
+        .int_at("revision")
       == day - number + 1
     expect put_limit(lab.manager, lab.farm, "metal{number}", "{day}").status() == 200
   }

@@ -2,8 +2,8 @@ import server/scenarios { kill, start }
 import ./core/examples { figures, places }
 import ./core/rounding { Rounding }
 import ./scenes {
-  Lab, post_sample, put_limit, put_method, put_total, put_uncertain, set_up_lab,
-  set_up_two_place_lab, with_server,
+  Lab, MethodBody, post_sample, put_limit, put_method, put_total, set_up_lab, set_up_two_place_lab,
+  two_places, uncertain, with_server,
 }
 
 with scenarios
@@ -145,7 +145,7 @@ test "a lower detection limit doesn't turn an earlier reading into a number" {
   with_server(() => {
     lab = set_up_lab()
     _ = lab.enter("lead", "0.3")
-    _ = put_method(lab.manager, "lead", low: "0.1")
+    _ = put_method(lab.manager, "lead", MethodBody { low: "0.1" })
     expect told(lab) == "<0.50 within" and lab.results().int_at("results.0.revision") == 1
   })
 }
@@ -158,8 +158,8 @@ fn nitrogen_lab(
   rule: Rounding = places(1),
 ) -> Lab {
   lab = set_up_lab()
-  _ = put_method(lab.manager, "nitrate", rule: places(1))
-  _ = put_method(lab.manager, "nitrite", low: "0.05", high: "2")
+  _ = put_method(lab.manager, "nitrate", MethodBody { rule: places(1) })
+  _ = put_method(lab.manager, "nitrite", MethodBody { low: "0.05", high: "2" })
   _ = put_total(lab.manager, "total", formula, rule)
   _ = put_limit(lab.manager, lab.farm, "total", "10")
   Lab { ..lab, sample: post_sample(lab.analyst, lab.farm, codes).text_at("id") }
@@ -221,8 +221,8 @@ test "a method that a total takes away and adds back leaves no doubt" {
 // and has these readings for lead, such as "8 4x10" if the second was diluted ten times.
 fn uncertain_lab(readings: Str, codes: [Text] = ["lead"], formula: Str = "metals") -> Lab {
   var lab = set_up_lab()
-  _ = put_uncertain(lab.manager, "lead")
-  _ = put_method(lab.manager, "zinc", high: "50", rule: places(2))
+  _ = put_method(lab.manager, "lead", uncertain())
+  _ = put_method(lab.manager, "zinc", two_places)
   _ = put_total(lab.manager, "metals", "lead + zinc", places(2))
   _ = put_total(lab.manager, "total", formula, places(2))
   lab.sample = post_sample(lab.analyst, lab.farm, codes).text_at("id")
@@ -253,7 +253,7 @@ test "a verdict has to hold across the whole margin, ends included" {
 test "a sample keeps the uncertainty that it was registered with" {
   with_server(() => {
     earlier = uncertain_lab("0.5")
-    _ = put_uncertain(earlier.manager, "lead", `{"absolute":"0.49"}`)
+    _ = put_method(earlier.manager, "lead", uncertain(`{"absolute":"0.49"}`))
     later = Lab {
       ..earlier,
       sample: post_sample(earlier.analyst, earlier.farm, ["lead"]).text_at("id"),
@@ -330,14 +330,16 @@ test "an uncertainty changes no earlier sample or report, even after a restart" 
     _ = put_limit(earlier.manager, earlier.farm, "zinc", "10")
     _ = earlier.enter("zinc", "9.5")
     report = earlier.issue()
-    expect put_uncertain(earlier.manager, "zinc", `{"percent":"10"}`).int_at("revision") == 2
+    expect put_method(earlier.manager, "zinc", uncertain(`{"percent":"10"}`)).int_at("revision")
+      == 2
 
     // Lead has no reading, so this report saves a `measured` that's null.
     sample = post_sample(earlier.analyst, earlier.farm, ["zinc", "lead"]).text_at("id")
     later = Lab { ..earlier, sample }
     _ = later.enter("zinc", "9.5")
     for _ in 0..2 {
-      expect put_uncertain(earlier.manager, "zinc", `{"percent":"10"}`).int_at("revision") == 2
+      expect put_method(earlier.manager, "zinc", uncertain(`{"percent":"10"}`)).int_at("revision")
+        == 2
       expect told(earlier) == "9.50 within" and not earlier.results().contains("measured")
       expect earlier.issue().body == report.body
       expect told_in_full(later) == "9.50, 8.55 to 10.45 undetermined []"
@@ -371,7 +373,7 @@ test "a method in two quotients, or inside and outside min, is in doubt unless i
   )
   with_server(() => {
     var lab = set_up_two_place_lab()
-    _ = put_uncertain(lab.manager, "r", `{"percent":"10"}`)
+    _ = put_method(lab.manager, "r", uncertain(`{"percent":"10"}`))
     _ = put_total(lab.manager, "total", formula, places(2))
     _ = put_limit(lab.manager, lab.farm, "total", limit)
     lab = lab.with_new_sample(["total"])

@@ -1,7 +1,8 @@
 import server/scenarios
 import ./core/examples { places }
 import ./scenes {
-  add_client, joined, log_in, post_sample, put_method, put_total, set_up_two_place_lab, with_server,
+  MethodBody, add_client, joined, log_in, post_sample, put_method, put_total, set_up_two_place_lab,
+  two_places, with_server,
 }
 
 with scenarios
@@ -35,7 +36,7 @@ test "staff are told which of a sample's tests have been revised, and its report
 
     _ = put_total(lab.manager, "ab", "a + b", places(2))
     for code in ["b", "lead"] {
-      _ = put_method(lab.manager, code, high: "60", rule: places(2))
+      _ = put_method(lab.manager, code, MethodBody { ..two_places, high: "60" })
     }
 
     waiting = earlier.results()
@@ -60,7 +61,7 @@ test "each revised test is named once, in byte order, and doesn't stop a report"
     _ = put_total(lab.manager, "sum", "b + Zn + a + b")
     lab = lab.with_new_sample(["sum", "b"])
     for low in ["0.1", "0.2"] {
-      for code in ["b", "Zn", "a"] { _ = put_method(lab.manager, code, low) }
+      for code in ["b", "Zn", "a"] { _ = put_method(lab.manager, code, MethodBody { low }) }
     }
 
     expect lab.results().json_at("revised_since") == `["Zn","a","b"]`
@@ -99,7 +100,7 @@ test "a test that's written another way and then back again has still been revis
   with_server(() => {
     lab = set_up_two_place_lab().with_new_sample(["a"])
     for (high, revision) in [("50.0", 2), ("50", 3), ("50", 3)] {
-      expect put_method(lab.manager, "a", high: high, rule: places(2)).int_at("revision")
+      expect put_method(lab.manager, "a", MethodBody { ..two_places, high }).int_at("revision")
         == revision
     }
 

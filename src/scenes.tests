@@ -45,35 +45,34 @@ pub fn add_client(manager: TestClient, name: Str) -> Text {
   manager.post("/clients", json.object().put("name", name).finish()).text_at("id")
 }
 
-// Defines a method that measures from `low` to `high`.
-pub fn put_method(
-  manager: TestClient,
-  code: Str,
-  low: Str = "0.5",
-  high: Str = "100",
+// What a manager sends to define a method. `uncertainty` is JSON.
+pub data MethodBody {
+  low: Text = "0.5",
+  high: Text = "100",
   rule: Rounding = figures(2),
-  unit: Str = "ug/L",
-) -> Reply {
-  body = json.object()
-    .put("name", code)
-    .put("unit", unit)
-    .object("range", json.object().put("low", low).put("high", high))
-    .put("rounding", rule)
-  manager.put("/methods/{code}", body.finish())
+  unit: Text = "ug/L",
+  uncertainty: Text? = none,
 }
 
-// Defines a method that measures from 0.5 to 50, to two places. `uncertainty` is JSON.
-pub fn put_uncertain(
-  manager: TestClient,
-  code: Str,
-  uncertainty: Str = `{"percent":"10","absolute":"0.2"}`,
-) -> Reply {
-  body = json.object()
+pub const two_figures = MethodBody {}
+pub const two_places = MethodBody { high: "50", rule: places(2) }
+
+// The same as `two_places`, with an uncertainty.
+pub fn uncertain(uncertainty: Str = `{"percent":"10","absolute":"0.2"}`) -> MethodBody {
+  MethodBody { ..two_places, uncertainty }
+}
+
+pub fn put_method(manager: TestClient, code: Str, method: MethodBody = two_figures) -> Reply {
+  var body = json.object()
     .put("name", code)
-    .put("unit", "ug/L")
-    .object("range", json.object().put("low", "0.5").put("high", "50"))
-    .put("uncertainty", json.try_decode<json.RawJson>(uncertainty) else panic("that isn't JSON"))
-    .put("rounding", places(2))
+    .put("unit", method.unit)
+    .object("range", json.object().put("low", method.low).put("high", method.high))
+    .put("rounding", method.rule)
+  if method.uncertainty is some(text) {
+    body =
+      body.put("uncertainty", json.try_decode<json.RawJson>(text) else panic("that isn't JSON"))
+  }
+
   manager.put("/methods/{code}", body.finish())
 }
 
@@ -119,9 +118,7 @@ pub fn set_up_lab() -> Lab {
 // The same, with the methods a and b too. All three measure from 0.5 to 50, to two places.
 pub fn set_up_two_place_lab() -> Lab {
   lab = set_up_lab()
-  for code in ["lead", "a", "b"] {
-    _ = put_method(lab.manager, code, high: "50", rule: places(2))
-  }
+  for code in ["lead", "a", "b"] { _ = put_method(lab.manager, code, two_places) }
 
   lab.with_new_sample(["lead"])
 }
