@@ -2,8 +2,8 @@ import tasks
 import server/scenarios
 import ./core/examples { places }
 import ./scenes {
-  MethodBody, joined, log_in, post_sample, put_method, put_total, set_up_two_place_lab, two_places,
-  uncertain, with_server,
+  MethodBody, joined, log_in, post_sample, put_method, put_total, set_up_lab, two_places, uncertain,
+  with_server,
 }
 
 with scenarios
@@ -130,9 +130,9 @@ test "a total is refused, with the reason, unless it can be worked out" {
 
 test "a total that mixes units is refused, unless a factor converts them" {
   with_server(() => {
-    var lab = set_up_two_place_lab()
+    var lab = set_up_lab(lead: two_places)
+      .with_methods(["cu"], MethodBody { low: "0.01", high: "5", unit: "mg/L" })
     manager = lab.manager
-    _ = put_method(manager, "cu", MethodBody { low: "0.01", high: "5", unit: "mg/L" })
     for at, formula in ["lead + 1000 * cu", "lead + 1", "lead / cu", "1 * cu"] {
       expect put_total(manager, "total{at}", formula, places(2)).status() == 201
     }
@@ -191,12 +191,12 @@ test "two changes at once can't make a circle between them" {
 
 test "a total that another's revision makes too long is only refused for new samples" {
   with_server(() => {
-    var lab = set_up_two_place_lab()
     outer = "inner" + " + inner".repeat(199)
-    _ = put_total(lab.manager, "inner", "lead", places(2))
-    _ = put_total(lab.manager, "outer", outer, places(2))
-    lab = lab.with_new_sample(["outer"])
-    _ = lab.enter("lead", "1")
+    lab = set_up_lab(lead: two_places)
+      .with_total("inner", "lead", places(2))
+      .with_total("outer", outer, places(2))
+      .with_new_sample(["outer"])
+      .with_readings("lead", "1")
     expect lab.results().text_at("results.0.reported") == "200.00"
 
     expect put_total(lab.manager, "inner", "lead + lead", places(2)).status() == 200

@@ -1,25 +1,10 @@
 import tasks
 import server/scenarios { anonymous, kill, start, wait }
 import ./scenes {
-  Lab, add_client, joined, post_sample, put_limit, put_method, set_up_lab, two_places, uncertain,
-  with_server,
+  Lab, joined, post_sample, put_method, set_up_lab, two_figures, two_places, uncertain, with_server,
 }
 
 with scenarios
-
-// Hill Farm's limit for lead is 10, Mill House's is 5, and Town has none. The lab's sample is for
-// Hill Farm, is labelled "Kitchen tpa", and has one reading, of 8.
-data Case { lab: Lab, mill: Text, town: Text, reading: Text }
-
-fn set_up_case() -> Case {
-  var lab = set_up_lab()
-  (mill, town) = (add_client(lab.manager, "Mill House"), add_client(lab.manager, "Town"))
-  _ = put_method(lab.manager, "lead", two_places)
-  _ = put_limit(lab.manager, mill, "lead", "5")
-  lab.sample = post_sample(lab.analyst, lab.farm, ["lead"], label: "Kitchen tpa").text_at("id")
-  reading = lab.enter("lead", "8").text_at("id")
-  Case { lab, mill, town, reading }
-}
 
 fn get_sample(lab: Lab) -> scenarios.Reply { lab.analyst.get("/samples/{lab.sample}") }
 
@@ -39,7 +24,7 @@ fn identity(label: Str, client: Str) -> Text {
 
 test "a corrected label is shown everywhere, and the rest of the sample stays" {
   with_server(() => {
-    lab = set_up_case().lab
+    lab = set_up_lab(lead: two_places, label: "Kitchen tpa").with_readings("lead", "8")
     _ = post_sample(lab.analyst, lab.farm, ["lead"], label: "Barn")
     (sample, listed) = (get_sample(lab), lab.analyst.get("/samples"))
     expect get_corrections(lab).body == `{"items":[],"next":null}`
@@ -59,7 +44,9 @@ test "a corrected label is shown everywhere, and the rest of the sample stays" {
 
 test "a sample with a corrected client is judged for them, and reported to them" {
   with_server(() => {
-    Case { lab, mill, reading, .. } = set_up_case()
+    lab = set_up_lab(lead: two_places, label: "Kitchen tpa")
+    mill = lab.add_client("Mill House", lead_limit: "5")
+    reading = lab.enter("lead", "8").text_at("id")
     _ = lab.withdraw(lab.enter("lead", "80"))
     readings = lab.analyst.get("/samples/{lab.sample}/readings")
     reply = lab.correct(client: mill)
@@ -79,7 +66,8 @@ test "a sample with a corrected client is judged for them, and reported to them"
 
 test "an auditor can follow each correction, even after a restart" {
   with_server(() => {
-    Case { lab, town, .. } = set_up_case()
+    lab = set_up_lab(lead: two_places, label: "Kitchen tpa").with_readings("lead", "8")
+    town = lab.add_client("Town")
     _ = lab.correct(label: "Well", client: town, reason: "Wrong bottle")
     expect told(lab.results()) == "8.00 null null"
     wait(1h)
@@ -114,8 +102,10 @@ test "an auditor can follow each correction, even after a restart" {
 
 test "a corrected sample keeps its revisions" {
   with_server(() => {
-    Case { lab, mill, .. } = set_up_case()
-    revision = lab.results().int_at("results.0.revision")
+    var lab = set_up_lab(lead: two_figures)
+    mill = lab.add_client("Mill House", lead_limit: "5")
+    revision = put_method(lab.manager, "lead", two_places).int_at("revision")
+    lab = lab.with_new_sample(["lead"]).with_readings("lead", "8")
     expect put_method(lab.manager, "lead", uncertain(`{"percent":"10"}`)).int_at("revision")
       == revision + 1
     _ = lab.correct(client: mill)
@@ -131,7 +121,7 @@ test "a corrected sample keeps its revisions" {
 
 test "a correction that's invalid or would change nothing is refused" {
   with_server(() => {
-    lab = set_up_case().lab
+    lab = set_up_lab(lead: two_places, label: "Kitchen tpa").with_readings("lead", "8")
     sample = get_sample(lab)
     for body in [
       `{"reason": "Typo"}`,
@@ -153,10 +143,8 @@ test "a correction that's invalid or would change nothing is refused" {
     expect lab.correct(label: "a".repeat(201)).text_at("field") == "label"
     expect lab.correct(client: "a".repeat(50_000)).text_at("field") == "client"
     expect lab.correct(label: "Well", reason: "a".repeat(1_001)).text_at("field") == "reason"
-    null_label = `{"label": null, "client": "ID", "reason": "Typo"}`.replace(
-      "ID",
-      add_client(lab.manager, "Dairy"),
-    )
+    null_label =
+      `{"label": null, "client": "ID", "reason": "Typo"}`.replace("ID", lab.add_client("Dairy"))
     expect lab.analyst.post("/samples/{lab.sample}/corrections", null_label).status() == 400
     expect get_sample(lab).body == sample.body and get_corrections(lab).int_at("items.size") == 0
 
@@ -166,7 +154,7 @@ test "a correction that's invalid or would change nothing is refused" {
 
 test "only staff make or see a correction, and only of a sample that exists" {
   with_server(() => {
-    lab = set_up_case().lab
+    lab = set_up_lab(lead: two_places, label: "Kitchen tpa").with_readings("lead", "8")
     fay = joined(lab.manager, "fay", "client", lab.farm)
     for (attempt, status) in [
       (Lab { ..lab, analyst: fay }, 403),
@@ -197,7 +185,8 @@ fn follow_corrections(lab: Lab) -> List<Text> {
 
 test "corrections that are made at once don't undo each other, or get recorded twice" {
   with_server(() => {
-    Case { lab, mill, .. } = set_up_case()
+    lab = set_up_lab(lead: two_places, label: "Kitchen tpa").with_readings("lead", "8")
+    mill = lab.add_client("Mill House", lead_limit: "5")
     replies = simulate(only: [], () => tasks.map_index(4, i => match i {
       0 | 1 => lab.correct(label: "Well")
       2 => lab.correct(client: mill)
@@ -222,7 +211,7 @@ fn correct_once(lab: Lab, i: Int) -> scenarios.Reply {
 test "whatever fails, a sample matches its corrections, and a retry doesn't make one twice" {
   set_time_limit(120s)
   with_server(() => {
-    lab = set_up_case().lab
+    lab = set_up_lab(lead: two_places, label: "Kitchen tpa").with_readings("lead", "8")
     replies = simulate(() => tasks.map_index(3, i => correct_once(lab, i)))
     saved = follow_corrections(lab)
     for i, reply in replies {
@@ -236,8 +225,7 @@ test "whatever fails, a sample matches its corrections, and a retry doesn't make
 
 test "a change of case or spacing in a label is a correction" {
   with_server(() => {
-    var lab = set_up_lab()
-    lab.sample = post_sample(lab.analyst, lab.farm, ["lead"], label: "Tap").text_at("id")
+    lab = set_up_lab(lead: two_places, label: "Tap")
     for (label, status) in [("tap", 201), ("tap ", 201), ("tap ", 400)] {
       expect lab.correct(label: label).status() == status
     }

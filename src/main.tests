@@ -5,7 +5,7 @@ import server/request_search
 import server/scenarios { Reply }
 import ./scenes {
   Lab, add_client, joined, log_in, post_sample, put_limit, put_method, put_total, renew_password,
-  set_up_lab, uncertain, with_server,
+  set_up_lab, two_figures, uncertain, with_server,
 }
 
 with scenarios
@@ -67,7 +67,7 @@ fn enter_once(lab: Lab, i: Int) -> Reply {
 test "whatever fails, an acknowledged reading is kept and a retry doesn't enter it twice" {
   set_time_limit(120s)
   with_server(() => {
-    lab = set_up_lab()
+    lab = set_up_lab(lead: two_figures)
     path = "/samples/{lab.sample}/readings"
     replies = simulate(() => tasks.map_index(3, i => enter_once(lab, i)))
     saved = lab.analyst.get(path)

@@ -1,7 +1,6 @@
 import server/scenarios
 import ./scenes {
-  Lab, MethodBody, add_client, invited_by, post_sample, put_limit, put_method, set_up_lab,
-  with_server,
+  Lab, MethodBody, invited_by, put_limit, put_method, set_up_lab, two_figures, with_server,
 }
 
 with scenarios
@@ -9,7 +8,7 @@ with scenarios
 // Adds an item to every list, and revises each earlier test, limit, sample and report.
 fn work_for_a_day(lab: Lab, edit samples: List<Text>) {
   day = samples.size
-  _ = add_client(lab.manager, "Client {day}")
+  _ = lab.add_client("Client {day}")
   expect invited_by(lab.manager, "person{day}", "analyst").status() == 201
   expect put_method(lab.manager, "lead", MethodBody { low: "0.{day}" }).status() == 200
   for number in 1..=day {
@@ -19,7 +18,7 @@ fn work_for_a_day(lab: Lab, edit samples: List<Text>) {
     expect put_limit(lab.manager, lab.farm, "metal{number}", "{day}").status() == 200
   }
 
-  samples.push(post_sample(lab.analyst, lab.farm, ["lead"]).text_at("id"))
+  samples.push(lab.with_new_sample(["lead"]).sample)
   for sample in samples {
     expect Lab { ..lab, sample }.enter("lead", "{day}").status() == 201
     expect Lab { ..lab, sample }.correct(label: "Tap {day}").status() == 201
@@ -52,7 +51,7 @@ test "no list repeats or loses an item, whatever is saved between its pages" {
   )
   first_size = each(1, 2)
   with_server(() => {
-    lab = set_up_lab()
+    lab = set_up_lab(lead: two_figures)
     path = route.replace(":client", lab.farm).replace(":sample", lab.sample)
     var samples: List<Text> = [lab.sample]
     for _ in 0..3 { work_for_a_day(lab, edit samples) }

@@ -1,6 +1,8 @@
 import tasks
 import server/scenarios
-import ./scenes { accept, add_client, invited_by, joined, log_in, set_up_lab, with_server }
+import ./scenes {
+  accept, add_client, invited_by, joined, log_in, set_up_lab, two_figures, with_server,
+}
 
 with scenarios
 
@@ -49,7 +51,7 @@ test "a manager who is removed loses their sessions and their open invitations" 
 
 test "a reading that races its analyst's removal is either refused, or kept with their name" {
   with_server(() => {
-    lab = set_up_lab()
+    lab = set_up_lab(lead: two_figures)
     path = "/people/{lab.analyst.get("/me").text_at("id")}"
     replies = simulate(only: [], () => tasks.map_index(2, i => if i == 0 {
       lab.manager.delete(path)

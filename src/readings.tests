@@ -1,12 +1,12 @@
 import tasks
 import server/scenarios
-import ./scenes { put_method, set_up_lab, with_server }
+import ./scenes { put_method, set_up_lab, two_figures, with_server }
 
 with scenarios
 
 test "a reading is shown as it was entered, unless it's below detection" {
   with_server(() => {
-    lab = set_up_lab()
+    lab = set_up_lab(lead: two_figures)
     for value in ["2.50", "<2", ">100", "140"] {
       expect lab.enter("lead", value).text_at("value") == value
     }
@@ -22,7 +22,7 @@ test "a reading is shown as it was entered, unless it's below detection" {
 
 test "a reading that makes no sense is refused" {
   with_server(() => {
-    lab = set_up_lab()
+    lab = set_up_lab(lead: two_figures)
     _ = put_method(lab.manager, "tin")
     expect lab.enter("tin", "1").text_at("field") == "method"
     for value in ["", "ND", "<", "<<1", ">0.1", "<500"] {
@@ -39,7 +39,7 @@ test "a reading that makes no sense is refused" {
 
 test "a reading is withdrawn once, and stays on record with the reason" {
   with_server(() => {
-    lab = set_up_lab()
+    lab = set_up_lab(lead: two_figures)
     entered = lab.enter("lead", "12")
     statuses = simulate(only: [], () => tasks.map_index(2, _ => lab.withdraw(entered).status()))
     expect statuses.sorted() == [201, 409]
@@ -52,7 +52,7 @@ test "a reading is withdrawn once, and stays on record with the reason" {
 
 test "a method has at most twenty standing readings" {
   with_server(() => {
-    lab = set_up_lab()
+    lab = set_up_lab(lead: two_figures)
     replies = tasks.map_index(21, _ => lab.enter("lead", "12"))
     entered = replies.filter(reply => reply.status() == 201)
     expect entered.size == 20 and replies.any(reply => reply.status() == 409)

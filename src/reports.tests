@@ -2,7 +2,7 @@ import tasks
 import server/scenarios { anonymous, kill, start }
 import server/two_worlds
 import ./scenes {
-  Lab, add_client, joined, post_sample, put_limit, renew_password, set_up_lab, set_up_two_place_lab,
+  Lab, joined, post_sample, put_limit, renew_password, set_up_lab, two_figures, two_places,
   with_server,
 }
 
@@ -10,7 +10,7 @@ with scenarios
 
 test "a client sees a result once it's issued, and no other client does" {
   with_server(() => {
-    lab = set_up_lab()
+    lab = set_up_lab(lead: two_figures)
     fay = joined(lab.manager, "fay", "client", lab.farm)
     _ = lab.enter("lead", "<0.5")
     path = "/clients/{lab.farm}/reports"
@@ -21,7 +21,7 @@ test "a client sees a result once it's issued, and no other client does" {
     expect fay.get(path).text_at("items.0.results.0.reported") == "<0.50"
     expect fay.get(path).text_at("items.0.results.0.verdict") == "within"
 
-    town = add_client(lab.manager, "Town Works")
+    town = lab.add_client("Town Works")
     tom = joined(lab.manager, "tom", "client", town)
     expect tom.get(path).status() == 404 and tom.get("{path}/{lab.sample}").status() == 404
     expect tom.get("/clients/{town}/reports/{lab.sample}").status() == 404
@@ -31,8 +31,8 @@ test "a client sees a result once it's issued, and no other client does" {
 test "another client can't tell that a report was issued, even from its own later reports" {
   set_time_limit(120s)
   two_worlds.run(with_server, worlds => {
-    lab = set_up_lab()
-    town = add_client(lab.manager, "Town Works")
+    lab = set_up_lab(lead: two_figures)
+    town = lab.add_client("Town Works")
     fay = joined(lab.manager, "fay", "client", lab.farm)
     tom = renew_password(joined(lab.manager, "tom", "client", town), "tom")
     _ = lab.enter("lead", "12")
@@ -49,7 +49,7 @@ test "another client can't tell that a report was issued, even from its own late
 
 test "a changed result is a new edition, and the first still says what it said" {
   with_server(() => {
-    lab = set_up_lab()
+    lab = set_up_lab(lead: two_figures)
     mistake = lab.enter("lead", "7.1")
     first = lab.issue()
     _ = lab.withdraw(mistake)
@@ -70,7 +70,7 @@ test "a changed result is a new edition, and the first still says what it said" 
 
 test "a corrected label is a new edition once it's issued, and the first keeps its own" {
   with_server(() => {
-    lab = set_up_lab()
+    lab = set_up_lab(lead: two_figures)
     path = "/clients/{lab.farm}/reports/{lab.sample}"
     first = lab.issue()
     expect lab.correct(label: "Well").status() == 201
@@ -91,9 +91,8 @@ test "a corrected label is a new edition once it's issued, and the first keeps i
 
 test "when a reported sample goes to another client, each has just its own editions" {
   with_server(() => {
-    lab = set_up_lab()
-    town = add_client(lab.manager, "Town Works")
-    _ = put_limit(lab.manager, town, "lead", "10")
+    lab = set_up_lab(lead: two_figures)
+    town = lab.add_client("Town Works", lead_limit: "10")
     fay = joined(lab.manager, "fay", "client", lab.farm)
     tom = joined(lab.manager, "tom", "client", town)
     (farms, towns) = ("/clients/{lab.farm}/reports", "/clients/{town}/reports")
@@ -123,8 +122,8 @@ test "when a reported sample goes to another client, each has just its own editi
 test "a client can't tell a withdrawal from its sample being corrected and reported to someone else" {
   set_time_limit(120s)
   two_worlds.run(with_server, worlds => {
-    lab = set_up_lab()
-    town = add_client(lab.manager, "Town Works")
+    lab = set_up_lab(lead: two_figures)
+    town = lab.add_client("Town Works")
     fay = renew_password(joined(lab.manager, "fay", "client", lab.farm), "fay")
     tom = joined(lab.manager, "tom", "client", town)
     listed = lab.enter("lead", "8")
@@ -146,8 +145,8 @@ test "a client can't tell a withdrawal from its sample being corrected and repor
 test "a client can't tell that its sample was corrected, so long as it's theirs again" {
   set_time_limit(120s)
   two_worlds.run(with_server, worlds => {
-    lab = set_up_lab()
-    town = add_client(lab.manager, "Town Works")
+    lab = set_up_lab(lead: two_figures)
+    town = lab.add_client("Town Works")
     fay = renew_password(joined(lab.manager, "fay", "client", lab.farm), "fay")
     tom = joined(lab.manager, "tom", "client", town)
     _ = lab.issue()
@@ -163,7 +162,7 @@ test "a client can't tell that its sample was corrected, so long as it's theirs 
 
 test "issuing the same results twice at once makes one edition" {
   with_server(() => {
-    lab = set_up_lab()
+    lab = set_up_lab(lead: two_figures)
     _ = lab.enter("lead", "3")
     replies = simulate(only: [], () => tasks.map_index(2, _ => lab.issue()))
     expect replies.map(reply => reply.status()).sorted() == [200, 201]
@@ -191,7 +190,7 @@ fn summary(list: scenarios.Reply, at: Int = 0) -> Text {
 
 test "a report is in doubt once its reading is withdrawn, and staff see that it needs issuing" {
   with_server(() => {
-    lab = set_up_two_place_lab()
+    lab = set_up_lab(lead: two_places)
     fay = joined(lab.manager, "fay", "client", lab.farm)
     (latest, editions) = ("/clients/{lab.farm}/reports", "/clients/{lab.farm}/reports/{lab.sample}")
     typo = lab.enter("lead", "4")
@@ -223,7 +222,7 @@ test "a report is in doubt once its reading is withdrawn, and staff see that it 
 
 test "an unlisted reading, a limit and a label put no report in doubt" {
   with_server(() => {
-    lab = set_up_two_place_lab()
+    lab = set_up_lab(lead: two_places)
     path = "/clients/{lab.farm}/reports"
     _ = lab.enter("lead", "8")
     unlisted = lab.enter("lead", "0.8", dilution: "10")
@@ -241,7 +240,7 @@ test "an unlisted reading, a limit and a label put no report in doubt" {
 
 test "a report that races a withdrawal either leaves that reading out, or is in doubt" {
   with_server(() => {
-    lab = set_up_two_place_lab()
+    lab = set_up_lab(lead: two_places)
     typo = lab.enter("lead", "4")
     replies = simulate(only: [], () => tasks.map_index(2, i => if i == 0 {
       lab.issue()
@@ -258,8 +257,8 @@ test "a report that races a withdrawal either leaves that reading out, or is in 
 
 test "a report is in doubt for as long as its sample is another client's" {
   with_server(() => {
-    lab = set_up_two_place_lab()
-    mill = add_client(lab.manager, "Mill House")
+    lab = set_up_lab(lead: two_places)
+    mill = lab.add_client("Mill House")
     fay = joined(lab.manager, "fay", "client", lab.farm)
     max = joined(lab.manager, "max", "client", mill)
     rest = if each(false, true) { "/{lab.sample}" } else { "" }
@@ -283,11 +282,11 @@ test "a report is in doubt for as long as its sample is another client's" {
 
 test "a report stays in doubt for a withdrawn reading, even if the same value is entered again" {
   with_server(() => {
-    lab = set_up_two_place_lab()
+    lab = set_up_lab(lead: two_places)
     path = "/clients/{lab.farm}/reports/{lab.sample}"
     first = lab.enter("lead", "8")
     _ = lab.issue()
-    _ = lab.correct(client: add_client(lab.manager, "Mill House"))
+    _ = lab.correct(client: lab.add_client("Mill House"))
     _ = lab.withdraw(first)
     _ = lab.correct(client: lab.farm)
     _ = lab.enter("lead", "8")
@@ -301,7 +300,7 @@ test "a report stays in doubt for a withdrawn reading, even if the same value is
 
 test "issuing again under the same idempotency key gets the first reply, with its old marks" {
   with_server(() => {
-    lab = set_up_two_place_lab()
+    lab = set_up_lab(lead: two_places)
     keyed = Lab { ..lab, analyst: lab.analyst.with_header("idempotency-key", "once") }
     typo = lab.enter("lead", "4")
     first = keyed.issue()

@@ -1,9 +1,8 @@
 import server/scenarios { kill, start }
 import ./core/examples { figures, places }
-import ./core/rounding { Rounding }
 import ./scenes {
-  Lab, MethodBody, post_sample, put_limit, put_method, put_total, set_up_lab, set_up_two_place_lab,
-  two_places, uncertain, with_server,
+  Lab, MethodBody, put_limit, put_method, set_up_lab, two_figures, two_places, uncertain,
+  with_server,
 }
 
 with scenarios
@@ -14,19 +13,9 @@ fn told(lab: Lab) -> Text {
   "{reply.json_at("results.0.reported")} {reply.json_at("results.0.verdict")}".replace(`"`, "")
 }
 
-// A laboratory whose sample is tested for one total, which may use lead and tin.
-fn lab_with_total(formula: Str, limit: Str) -> Lab {
-  lab = set_up_lab()
-  _ = put_method(lab.manager, "tin")
-  _ = put_total(lab.manager, "metals", "lead + tin")
-  _ = put_total(lab.manager, "total", formula)
-  _ = put_limit(lab.manager, lab.farm, "total", limit)
-  Lab { ..lab, sample: post_sample(lab.analyst, lab.farm, ["total"]).text_at("id") }
-}
-
 test "a result follows its readings" {
   with_server(() => {
-    lab = set_up_lab()
+    lab = set_up_lab(lead: two_figures)
     expect told(lab) == "null undetermined"
     expect lab.results().json_at("results.0.caveats") == `["missing_reading"]`
     undiluted = lab.enter("lead", ">100")
@@ -45,7 +34,7 @@ test "a result follows its readings" {
 
 test "a repeat that passes doesn't hide a reading that failed" {
   with_server(() => {
-    lab = set_up_lab()
+    lab = set_up_lab(lead: two_figures)
     failed = lab.enter("lead", "11")
     _ = lab.enter("lead", "9")
     expect told(lab) == "9.0 to 11 undetermined"
@@ -64,7 +53,7 @@ test "a diluted repeat conflicts if it's more than 20% from the usable number" {
     ("0.71", "7.10 to 9.00 within", true),
   )
   with_server(() => {
-    lab = set_up_two_place_lab()
+    lab = set_up_lab(lead: two_places)
     first = lab.enter("lead", "9").json_at("id")
     second = lab.enter("lead", value, dilution: "10").json_at("id")
     expect told(lab) == expected
@@ -77,9 +66,10 @@ test "a diluted repeat conflicts if it's more than 20% from the usable number" {
 
 test "a far repeat reaches a total, until it's withdrawn" {
   with_server(() => {
-    var lab = set_up_two_place_lab()
-    _ = put_total(lab.manager, "total", "lead + b", places(2))
-    lab = lab.with_new_sample(["total"])
+    lab = set_up_lab(lead: two_places)
+      .with_methods(["b"], two_places)
+      .with_total("total", "lead + b", places(2))
+      .with_new_sample(["total"])
     _ = lab.enter("lead", "9")
     repeat = lab.enter("lead", "50", dilution: "10")
     _ = lab.enter("b", "1")
@@ -92,7 +82,7 @@ test "a far repeat reaches a total, until it's withdrawn" {
 
 test "each diluted repeat is judged by itself" {
   with_server(() => {
-    lab = set_up_two_place_lab()
+    lab = set_up_lab(lead: two_places)
     usable = lab.enter("lead", "9").json_at("id")
     _ = lab.enter("lead", "1.08", dilution: "10")
     far = lab.enter("lead", "0.6", dilution: "10").json_at("id")
@@ -104,7 +94,7 @@ test "each diluted repeat is judged by itself" {
 
 test "the verdict is on the unrounded value, and needs a limit" {
   with_server(() => {
-    lab = set_up_lab()
+    lab = set_up_lab(lead: two_figures)
     _ = lab.enter("lead", "10.04")
     expect told(lab) == "10 over"
     _ = lab.manager.delete("/clients/{lab.farm}/limits/lead")
@@ -114,7 +104,10 @@ test "the verdict is on the unrounded value, and needs a limit" {
 
 test "a total doesn't count what's missing or below detection as zero" {
   with_server(() => {
-    lab = lab_with_total("lead + tin", limit: "10")
+    lab = set_up_lab(lead: two_figures)
+      .with_methods(["tin"], two_figures)
+      .with_total("total", "lead + tin", limit: "10")
+      .with_new_sample(["total"])
     _ = lab.enter("lead", "9.8")
     expect told(lab) == ">=9.80 undetermined"
     _ = lab.enter("tin", "0")
@@ -125,7 +118,11 @@ test "a total doesn't count what's missing or below detection as zero" {
 test "a total uses the unrounded values of methods and of other totals" {
   with_server(() => {
     // Rounding the methods would give 0, and rounding their sum would give 90.
-    lab = lab_with_total("(metals - 2) * 1000", limit: "88")
+    lab = set_up_lab(lead: two_figures)
+      .with_methods(["tin"], two_figures)
+      .with_total("metals", "lead + tin")
+      .with_total("total", "(metals - 2) * 1000", limit: "88")
+      .with_new_sample(["total"])
     for method in ["lead", "tin"] { _ = lab.enter(method, "1.044") }
     expect told(lab) == "88.0 within"
   })
@@ -133,7 +130,10 @@ test "a total uses the unrounded values of methods and of other totals" {
 
 test "a ratio to something that wasn't detected has no value" {
   with_server(() => {
-    lab = lab_with_total("lead / tin", limit: "1")
+    lab = set_up_lab(lead: two_figures)
+      .with_methods(["tin"], two_figures)
+      .with_total("total", "lead / tin", limit: "1")
+      .with_new_sample(["total"])
     _ = lab.enter("lead", "5")
     _ = lab.enter("tin", "<0.5")
     expect told(lab) == "null undetermined"
@@ -143,27 +143,15 @@ test "a ratio to something that wasn't detected has no value" {
 
 test "a lower detection limit doesn't turn an earlier reading into a number" {
   with_server(() => {
-    lab = set_up_lab()
+    lab = set_up_lab(lead: two_figures)
     _ = lab.enter("lead", "0.3")
     _ = put_method(lab.manager, "lead", MethodBody { low: "0.1" })
     expect told(lab) == "<0.50 within" and lab.results().int_at("results.0.revision") == 1
   })
 }
 
-// A laboratory that has nitrate, nitrite and a total of them, and whose sample is tested for
-// `codes`.
-fn nitrogen_lab(
-  codes: [Text],
-  formula: Str = "nitrate + nitrite",
-  rule: Rounding = places(1),
-) -> Lab {
-  lab = set_up_lab()
-  _ = put_method(lab.manager, "nitrate", MethodBody { rule: places(1) })
-  _ = put_method(lab.manager, "nitrite", MethodBody { low: "0.05", high: "2" })
-  _ = put_total(lab.manager, "total", formula, rule)
-  _ = put_limit(lab.manager, lab.farm, "total", "10")
-  Lab { ..lab, sample: post_sample(lab.analyst, lab.farm, codes).text_at("id") }
-}
+const nitrate_method = MethodBody { rule: places(1) }
+const nitrite_method = MethodBody { low: "0.05", high: "2" }
 
 test "a total that stops just short of a tie is one number" {
   (formula, rule, nitrate, expected) = each(
@@ -177,7 +165,11 @@ test "a total that stops just short of a tie is one number" {
     ("nitrite", places(1, :half_up), "4.3", "<0.1 within"),
   )
   with_server(() => {
-    lab = nitrogen_lab(["total", "nitrate"], formula, rule)
+    lab = set_up_lab(lead: two_figures)
+      .with_methods(["nitrate"], nitrate_method)
+      .with_methods(["nitrite"], nitrite_method)
+      .with_total("total", formula, rule, limit: "10")
+      .with_new_sample(["total", "nitrate"])
     _ = lab.enter("nitrate", nitrate)
     _ = lab.enter("nitrite", "<0.05")
     expect told(lab) == expected
@@ -191,7 +183,9 @@ test "a method between two ties is one number, unless it could be one of them" {
     ("4.3", "4.35", "4.3 to 4.4 null", `["conflicting_readings"]`),
   )
   with_server(() => {
-    lab = nitrogen_lab(["nitrate"])
+    lab = set_up_lab(lead: two_figures)
+      .with_methods(["nitrate"], nitrate_method)
+      .with_new_sample(["nitrate"])
     for value in [first, second] { _ = lab.enter("nitrate", value) }
     expect told(lab) == expected
     expect lab.results().json_at("results.0.caveats") == caveats
@@ -204,12 +198,12 @@ test "a method between two ties is one number, unless it could be one of them" {
 test "a method that a total takes away and adds back leaves no doubt" {
   (oxidized, expected) = each(("8.98", "9.98 within"), ("9.02", "10.02 over"))
   with_server(() => {
-    var lab = nitrogen_lab(["nitrite"])
-    for code in ["oxidized", "kjeldahl"] { _ = put_method(lab.manager, code) }
-    _ = put_total(lab.manager, "nitrate_n", "oxidized - nitrite")
-    _ = put_total(lab.manager, "total", "kjeldahl + nitrate_n + nitrite", places(2))
-    lab.sample = post_sample(lab.analyst, lab.farm, ["total"]).text_at("id")
-
+    lab = set_up_lab(lead: two_figures)
+      .with_methods(["nitrite"], nitrite_method)
+      .with_methods(["oxidized", "kjeldahl"], two_figures)
+      .with_total("nitrate_n", "oxidized - nitrite")
+      .with_total("total", "kjeldahl + nitrate_n + nitrite", places(2), limit: "10")
+      .with_new_sample(["total"])
     _ = lab.enter("oxidized", oxidized)
     _ = lab.enter("kjeldahl", "1")
     _ = lab.enter("nitrite", "<0.05")
@@ -217,26 +211,9 @@ test "a method that a total takes away and adds back leaves no doubt" {
   })
 }
 
-// A laboratory where lead has an uncertainty and zinc doesn't. Its sample is tested for `codes`,
-// and has these readings for lead, such as "8 4x10" if the second was diluted ten times.
-fn uncertain_lab(readings: Str, codes: [Text] = ["lead"], formula: Str = "metals") -> Lab {
-  var lab = set_up_lab()
-  _ = put_method(lab.manager, "lead", uncertain())
-  _ = put_method(lab.manager, "zinc", two_places)
-  _ = put_total(lab.manager, "metals", "lead + zinc", places(2))
-  _ = put_total(lab.manager, "total", formula, places(2))
-  lab.sample = post_sample(lab.analyst, lab.farm, codes).text_at("id")
-  for reading in readings.words() {
-    (value, dilution) = reading.cut('x')
-    expect lab.enter("lead", value, dilution else "1").status() == 201
-  }
-
-  lab
-}
-
 test "a verdict has to hold across the whole margin, ends included" {
   with_server(() => {
-    lab = uncertain_lab("8")
+    lab = set_up_lab(lead: uncertain()).with_readings("lead", "8")
     verdicts = [
       ("8.8", "within"),
       ("<8.8", "undetermined"),
@@ -252,14 +229,9 @@ test "a verdict has to hold across the whole margin, ends included" {
 
 test "a sample keeps the uncertainty that it was registered with" {
   with_server(() => {
-    earlier = uncertain_lab("0.5")
+    earlier = set_up_lab(lead: uncertain()).with_readings("lead", "0.5")
     _ = put_method(earlier.manager, "lead", uncertain(`{"absolute":"0.49"}`))
-    later = Lab {
-      ..earlier,
-      sample: post_sample(earlier.analyst, earlier.farm, ["lead"]).text_at("id"),
-    }
-
-    _ = later.enter("lead", "0.5")
+    later = earlier.with_new_sample(["lead"]).with_readings("lead", "0.5")
     expect told(earlier) == "0.30 to 0.70 within" and told(later) == "0.01 to 0.99 within"
   })
 }
@@ -289,7 +261,7 @@ test "a method with an uncertainty is measured as its mean, and reported with it
     ("8 4x10", "7.20 to 44.00, 7.20 to 44.00 undetermined [conflicting_readings]", 2),
   )
   with_server(() => {
-    lab = uncertain_lab(readings)
+    lab = set_up_lab(lead: uncertain()).with_readings("lead", readings)
     expect told_in_full(lab) == expected
     expect lab.results().int_at("results.0.readings.size") == used
   })
@@ -297,7 +269,7 @@ test "a method with an uncertainty is measured as its mean, and reported with it
 
 test "a withdrawn reading is in no conflict and no mean" {
   with_server(() => {
-    lab = uncertain_lab("8")
+    lab = set_up_lab(lead: uncertain()).with_readings("lead", "8")
     _ = lab.withdraw(lab.enter("lead", "4", dilution: "10"))
     _ = lab.withdraw(lab.enter("lead", "8.5"))
     expect told_in_full(lab) == "8.00, 7.20 to 8.80 within []"
@@ -315,9 +287,13 @@ test "margins add in full in a total, and no mean or margin is rounded on the wa
     ("3 * lead", "4.11 4.12 4.12", "12.35, 11.09 to 13.60 over []"),
   )
   with_server(() => {
-    lab = uncertain_lab(readings, ["total", "zinc"], formula)
-    _ = put_limit(lab.manager, lab.farm, "total", "9")
-    _ = lab.enter("zinc", "<0.5")
+    lab = set_up_lab(lead: uncertain())
+      .with_methods(["zinc"], two_places)
+      .with_total("metals", "lead + zinc", places(2))
+      .with_total("total", formula, places(2), limit: "9")
+      .with_new_sample(["total", "zinc"])
+      .with_readings("lead", readings)
+      .with_readings("zinc", "<0.5")
     expect told_in_full(lab) == expected
     expect lab.results().text_at("results.1.reported") == "<0.50"
     expect not lab.results().json_at("results.1").contains("measured")
@@ -326,7 +302,8 @@ test "margins add in full in a total, and no mean or margin is rounded on the wa
 
 test "an uncertainty changes no earlier sample or report, even after a restart" {
   with_server(() => {
-    earlier = uncertain_lab("", ["zinc"])
+    earlier =
+      set_up_lab(lead: uncertain()).with_methods(["zinc"], two_places).with_new_sample(["zinc"])
     _ = put_limit(earlier.manager, earlier.farm, "zinc", "10")
     _ = earlier.enter("zinc", "9.5")
     report = earlier.issue()
@@ -334,9 +311,7 @@ test "an uncertainty changes no earlier sample or report, even after a restart" 
       == 2
 
     // Lead has no reading, so this report saves a `measured` that's null.
-    sample = post_sample(earlier.analyst, earlier.farm, ["zinc", "lead"]).text_at("id")
-    later = Lab { ..earlier, sample }
-    _ = later.enter("zinc", "9.5")
+    later = earlier.with_new_sample(["zinc", "lead"]).with_readings("zinc", "9.5")
     for _ in 0..2 {
       expect put_method(earlier.manager, "zinc", uncertain(`{"percent":"10"}`)).int_at("revision")
         == 2
@@ -357,7 +332,10 @@ test "a share has no needless doubt if it's written as README.md shows, with eac
     ("100 - 100 / (1 + lead / tin)", "99.0 to 100 over"),
   )
   with_server(() => {
-    lab = lab_with_total(formula, limit: "50")
+    lab = set_up_lab(lead: two_figures)
+      .with_methods(["tin"], two_figures)
+      .with_total("total", formula, limit: "50")
+      .with_new_sample(["total"])
     _ = lab.enter("lead", ">100")
     _ = lab.enter("tin", "1")
     expect told(lab) == expected
@@ -372,11 +350,11 @@ test "a method in two quotients, or inside and outside min, is in doubt unless i
     ("max(0, r - a)", "20", "1", "0.00 within"),
   )
   with_server(() => {
-    var lab = set_up_two_place_lab()
-    _ = put_method(lab.manager, "r", uncertain(`{"percent":"10"}`))
-    _ = put_total(lab.manager, "total", formula, places(2))
-    _ = put_limit(lab.manager, lab.farm, "total", limit)
-    lab = lab.with_new_sample(["total"])
+    lab = set_up_lab(lead: two_places)
+      .with_methods(["a", "b"], two_places)
+      .with_methods(["r"], uncertain(`{"percent":"10"}`))
+      .with_total("total", formula, places(2), limit)
+      .with_new_sample(["total"])
     _ = lab.enter("a", "40")
     _ = lab.enter("r", r)
     if formula.contains("b") { _ = lab.enter("b", "35") }

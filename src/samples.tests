@@ -1,8 +1,8 @@
 import server/scenarios
 import ./core/examples { places }
 import ./scenes {
-  MethodBody, add_client, joined, log_in, post_sample, put_method, put_total, set_up_two_place_lab,
-  two_places, with_server,
+  MethodBody, add_client, joined, log_in, post_sample, put_method, put_total, set_up_lab,
+  two_figures, two_places, with_server,
 }
 
 with scenarios
@@ -25,9 +25,10 @@ test "a sample needs the methods that its totals had when it was registered" {
 
 test "staff are told which of a sample's tests have been revised, and its report isn't touched" {
   with_server(() => {
-    lab = set_up_two_place_lab()
-    _ = put_total(lab.manager, "ab", "a - b", places(2))
-    _ = put_total(lab.manager, "twice", "2 * ab", places(2))
+    lab = set_up_lab(lead: two_places)
+      .with_methods(["a", "b"], two_places)
+      .with_total("ab", "a - b", places(2))
+      .with_total("twice", "2 * ab", places(2))
     earlier = lab.with_new_sample(["twice"])
     for (code, value) in [("a", "8"), ("b", "7")] { _ = earlier.enter(code, value) }
     expect earlier.results().json_at("revised_since") == "[]"
@@ -56,10 +57,10 @@ test "staff are told which of a sample's tests have been revised, and its report
 
 test "each revised test is named once, in byte order, and doesn't stop a report" {
   with_server(() => {
-    var lab = set_up_two_place_lab()
-    _ = put_method(lab.manager, "Zn")
-    _ = put_total(lab.manager, "sum", "b + Zn + a + b")
-    lab = lab.with_new_sample(["sum", "b"])
+    lab = set_up_lab(lead: two_figures)
+      .with_methods(["a", "b", "Zn"], two_figures)
+      .with_total("sum", "b + Zn + a + b")
+      .with_new_sample(["sum", "b"])
     for low in ["0.1", "0.2"] {
       for code in ["b", "Zn", "a"] { _ = put_method(lab.manager, code, MethodBody { low }) }
     }
@@ -98,13 +99,13 @@ test "the size of a sample's tests is limited" {
 
 test "a test that's written another way and then back again has still been revised" {
   with_server(() => {
-    lab = set_up_two_place_lab().with_new_sample(["a"])
+    lab = set_up_lab(lead: two_places)
     for (high, revision) in [("50.0", 2), ("50", 3), ("50", 3)] {
-      expect put_method(lab.manager, "a", MethodBody { ..two_places, high }).int_at("revision")
+      expect put_method(lab.manager, "lead", MethodBody { ..two_places, high }).int_at("revision")
         == revision
     }
 
     expect lab.results().int_at("results.0.revision") == 1
-    expect lab.results().json_at("revised_since") == `["a"]`
+    expect lab.results().json_at("revised_since") == `["lead"]`
   })
 }

@@ -104,27 +104,62 @@ pub fn post_sample(
   )
 }
 
-// A laboratory with one client, whose limit for lead is 10, and one sample to test for lead.
+// A laboratory with one client, Hill Farm, and the sample that its steps work on.
 pub data Lab { manager: TestClient, analyst: TestClient, farm: Text, sample: Text }
 
-pub fn set_up_lab() -> Lab {
+// Hill Farm's limit for lead is 10, and the sample is to be tested for lead.
+pub fn set_up_lab(lead: MethodBody, label: Str = "Kitchen tap") -> Lab {
   manager = log_in("quinn")
   (analyst, farm) = (joined(manager, "ann", "analyst"), add_client(manager, "Hill Farm"))
-  expect put_method(manager, "lead").status() == 201
+  expect put_method(manager, "lead", lead).status() == 201
   expect put_limit(manager, farm, "lead", "10").status() == 200
-  Lab { manager, analyst, farm, sample: post_sample(analyst, farm, ["lead"]).text_at("id") }
+  Lab { manager, analyst, farm, sample: post_sample(analyst, farm, ["lead"], label).text_at("id") }
 }
 
-// The same, with the methods a and b too. All three measure from 0.5 to 50, to two places.
-pub fn set_up_two_place_lab() -> Lab {
-  lab = set_up_lab()
-  for code in ["lead", "a", "b"] { _ = put_method(lab.manager, code, two_places) }
+// This step and the next only add tests, so that neither can revise one unnoticed.
+pub fn Lab.with_methods(self, codes: [Text], method: MethodBody) -> Lab {
+  for code in codes { expect put_method(@manager, code, method).status() == 201 }
+  self
+}
 
-  lab.with_new_sample(["lead"])
+// `limit` is Hill Farm's.
+pub fn Lab.with_total(
+  self,
+  code: Str,
+  formula: Str,
+  rule: Rounding = figures(3),
+  limit: Str? = none,
+) -> Lab {
+  expect put_total(@manager, code, formula, rule).status() == 201
+  if limit is some(text) {
+    expect put_limit(@manager, @farm, code, text).status() == 200
+  }
+
+  self
 }
 
 pub fn Lab.with_new_sample(self, tests: [Text]) -> Lab {
   Lab { ..self, sample: post_sample(@analyst, @farm, tests).text_at("id") }
+}
+
+// Enters readings such as "8 4x10", where the second was diluted ten times.
+pub fn Lab.with_readings(self, method: Str, readings: Str) -> Lab {
+  for reading in readings.words() {
+    (value, dilution) = reading.cut('x')
+    expect @enter(method, value, dilution else "1").status() == 201
+  }
+
+  self
+}
+
+// Adds another client, and returns their id.
+pub fn Lab.add_client(self, name: Str, lead_limit: Str? = none) -> Text {
+  id = add_client(@manager, name)
+  if lead_limit is some(limit) {
+    expect put_limit(@manager, id, "lead", limit).status() == 200
+  }
+
+  id
 }
 
 pub fn Lab.enter(self, method: Str, value: Str, dilution: Str = "1") -> Reply {
