@@ -1,7 +1,8 @@
 import tasks
 import server/scenarios { anonymous, kill, start, wait }
 import ./scenes {
-  Lab, joined, post_sample, put_method, set_up_lab, two_figures, two_places, uncertain, with_server,
+  Lab, fields_at, joined, post_sample, put_method, set_up_lab, two_figures, two_places, uncertain,
+  with_server,
 }
 
 with scenarios
@@ -12,10 +13,8 @@ fn get_corrections(lab: Lab, query: Str = "") -> scenarios.Reply {
   lab.analyst.get("/samples/{lab.sample}/corrections{query}")
 }
 
-// Returns the first result's reported value, limit and verdict.
-fn told(reply: scenarios.Reply) -> Text {
-  fields = ["reported", "limit", "verdict"].map(field => reply.json_at("results.0.{field}"))
-  fields.join(" ").replace(`"`, "")
+fn value_limit_and_verdict(reply: scenarios.Reply) -> Text {
+  fields_at(reply, "results.0", ["reported", "limit", "verdict"])
 }
 
 fn identity(label: Str, client: Str) -> Text {
@@ -38,7 +37,7 @@ test "a corrected label is shown everywhere, and the rest of the sample stays" {
 
     report = lab.issue()
     expect report.int_at("edition") == 1 and report.text_at("label") == "Kitchen tap"
-    expect told(report) == "8.00 10 within"
+    expect value_limit_and_verdict(report) == "8.00 10 within"
   })
 }
 
@@ -53,7 +52,7 @@ test "a sample with a corrected client is judged for them, and reported to them"
     expect reply.text_at("label") == "Kitchen tpa" and reply.text_at("client") == mill
     expect lab.analyst.get("/samples").text_at("items.0.client") == mill
     expect lab.analyst.get("/samples/{lab.sample}/readings").body == readings.body
-    expect told(lab.results()) == "8.00 5 over"
+    expect value_limit_and_verdict(lab.results()) == "8.00 5 over"
     expect lab.results().json_at("results.0.readings") == json.encode([reading])
 
     expect lab.issue().status() == 201
@@ -69,7 +68,7 @@ test "an auditor can follow each correction, even after a restart" {
     lab = set_up_lab(lead: two_places, label: "Kitchen tpa").with_readings("lead", "8")
     town = lab.add_client("Town")
     _ = lab.correct(label: "Well", client: town, reason: "Wrong bottle")
-    expect told(lab.results()) == "8.00 null null"
+    expect value_limit_and_verdict(lab.results()) == "8.00 null null"
     wait(1h)
     _ = Lab { ..lab, analyst: lab.manager }.correct(client: lab.farm, reason: "Right client")
     if each(false, true) {
@@ -77,7 +76,8 @@ test "an auditor can follow each correction, even after a restart" {
       start([])
     }
 
-    expect told(lab.results()) == "8.00 10 within" and get_sample(lab).text_at("label") == "Well"
+    expect value_limit_and_verdict(lab.results()) == "8.00 10 within"
+    expect get_sample(lab).text_at("label") == "Well"
     all = get_corrections(lab)
     expect all.int_at("items.size") == 2
     expect all.json_at("items.0.before") == identity("Kitchen tpa", lab.farm)
@@ -111,10 +111,10 @@ test "a corrected sample keeps its revisions" {
     _ = lab.correct(client: mill)
     results = lab.results()
     expect results.int_at("results.0.revision") == revision and not results.contains("measured")
-    expect told(results) == "8.00 5 over"
+    expect value_limit_and_verdict(results) == "8.00 5 over"
 
     _ = lab.enter("lead", "9")
-    expect told(lab.results()) == "8.00 to 9.00 5 over"
+    expect value_limit_and_verdict(lab.results()) == "8.00 to 9.00 5 over"
     expect lab.results().json_at("results.0.caveats") == `["conflicting_readings"]`
   })
 }

@@ -2,8 +2,8 @@ import tasks
 import server/scenarios { anonymous, kill, start }
 import server/two_worlds
 import ./scenes {
-  Lab, joined, post_sample, put_limit, renew_password, set_up_lab, two_figures, two_places,
-  with_server,
+  Lab, fields_at, joined, post_sample, put_limit, renew_password, set_up_lab, two_figures,
+  two_places, with_server,
 }
 
 with scenarios
@@ -179,13 +179,12 @@ fn in_doubt(reply: scenarios.Reply) -> Text {
 
 // Returns the number, first result and marks of one edition in a list.
 fn summary(list: scenarios.Reply, at: Int = 0) -> Text {
-  fields = ["edition", "results.0.reported", "results.0.verdict"]
-  var words = fields.map(field => list.json_at("items.{at}.{field}").replace(`"`, ""))
+  var words = fields_at(list, "items.{at}", ["edition", "results.0.reported", "results.0.verdict"])
   for mark in ["is_superseded", "is_in_doubt"] {
-    if json.decode<Bool>(list.json_at("items.{at}.{mark}")) { words.push(mark) }
+    if json.decode<Bool>(list.json_at("items.{at}.{mark}")) { words.add(" {mark}") }
   }
 
-  words.join(" ")
+  words
 }
 
 test "a report is in doubt once its reading is withdrawn, and staff see that it needs issuing" {

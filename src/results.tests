@@ -1,34 +1,45 @@
 import server/scenarios { kill, start }
 import ./core/examples { figures, places }
 import ./scenes {
-  Lab, MethodBody, put_limit, put_method, set_up_lab, two_figures, two_places, uncertain,
+  Lab, MethodBody, fields_at, put_limit, put_method, set_up_lab, two_figures, two_places, uncertain,
   with_server,
 }
 
 with scenarios
 
-// Returns the first result's reported value and verdict.
-fn told(lab: Lab) -> Text {
+// These two return some fields of the first result as it stands.
+fn outcome(lab: Lab) -> Text {
+  fields_at(lab.results(), "results.0", ["reported", "verdict"])
+}
+
+fn measured_and_outcome(lab: Lab) -> Text {
   reply = lab.results()
-  "{reply.json_at("results.0.reported")} {reply.json_at("results.0.verdict")}".replace(`"`, "")
+  rest = fields_at(reply, "results.0", ["reported", "verdict", "caveats"])
+  "{fields_at(reply, "results.0", ["measured"])}, {rest}"
+}
+
+// Issues a report, and checks that it has just the results that staff were shown.
+fn issue_and_compare(lab: Lab) {
+  shown = lab.results()
+  expect lab.issue().json_at("results") == shown.json_at("results")
 }
 
 test "a result follows its readings" {
   with_server(() => {
     lab = set_up_lab(lead: two_figures)
-    expect told(lab) == "null undetermined"
+    expect outcome(lab) == "null undetermined"
     expect lab.results().json_at("results.0.caveats") == `["missing_reading"]`
     undiluted = lab.enter("lead", ">100")
-    expect told(lab) == ">100 over"
+    expect outcome(lab) == ">100 over"
     repeat = lab.enter("lead", "25.4", dilution: "10")
-    expect told(lab) == "250 over"
+    expect outcome(lab) == "250 over"
     expect lab.results().json_at("results.0.readings") == "[{repeat.json_at("id")}]"
 
     for entered in [undiluted, repeat] { _ = lab.withdraw(entered) }
     _ = lab.enter("lead", "0", dilution: "50")
-    expect told(lab) == "<25 undetermined"
+    expect outcome(lab) == "<25 undetermined"
     _ = lab.enter("lead", "0")
-    expect told(lab) == "<0.50 within"
+    expect outcome(lab) == "<0.50 within"
   })
 }
 
@@ -37,10 +48,10 @@ test "a repeat that passes doesn't hide a reading that failed" {
     lab = set_up_lab(lead: two_figures)
     failed = lab.enter("lead", "11")
     _ = lab.enter("lead", "9")
-    expect told(lab) == "9.0 to 11 undetermined"
+    expect outcome(lab) == "9.0 to 11 undetermined"
     expect lab.results().json_at("results.0.caveats") == `["conflicting_readings"]`
     _ = lab.withdraw(failed)
-    expect told(lab) == "9.0 within"
+    expect outcome(lab) == "9.0 within"
   })
 }
 
@@ -56,7 +67,7 @@ test "a diluted repeat conflicts if it's more than 20% from the usable number" {
     lab = set_up_lab(lead: two_places)
     first = lab.enter("lead", "9").json_at("id")
     second = lab.enter("lead", value, dilution: "10").json_at("id")
-    expect told(lab) == expected
+    expect outcome(lab) == expected
     expect lab.results().json_at("results.0.caveats")
       == if counts { `["conflicting_readings"]` } else { "[]" }
     expect lab.results().json_at("results.0.readings")
@@ -73,10 +84,10 @@ test "a far repeat reaches a total, until it's withdrawn" {
     _ = lab.enter("lead", "9")
     repeat = lab.enter("lead", "50", dilution: "10")
     _ = lab.enter("b", "1")
-    expect told(lab) == "10.00 to 501.00 null"
+    expect outcome(lab) == "10.00 to 501.00 null"
     expect lab.results().json_at("results.0.caveats") == `["conflicting_readings"]`
     _ = lab.withdraw(repeat)
-    expect told(lab) == "10.00 null" and lab.results().json_at("results.0.caveats") == "[]"
+    expect outcome(lab) == "10.00 null" and lab.results().json_at("results.0.caveats") == "[]"
   })
 }
 
@@ -86,7 +97,7 @@ test "each diluted repeat is judged by itself" {
     usable = lab.enter("lead", "9").json_at("id")
     _ = lab.enter("lead", "1.08", dilution: "10")
     far = lab.enter("lead", "0.6", dilution: "10").json_at("id")
-    expect told(lab) == "6.00 to 9.00 within"
+    expect outcome(lab) == "6.00 to 9.00 within"
     expect lab.results().json_at("results.0.caveats") == `["conflicting_readings"]`
     expect lab.results().json_at("results.0.readings") == "[{usable},{far}]"
   })
@@ -96,9 +107,9 @@ test "the verdict is on the unrounded value, and needs a limit" {
   with_server(() => {
     lab = set_up_lab(lead: two_figures)
     _ = lab.enter("lead", "10.04")
-    expect told(lab) == "10 over"
+    expect outcome(lab) == "10 over"
     _ = lab.manager.delete("/clients/{lab.farm}/limits/lead")
-    expect told(lab) == "10 null"
+    expect outcome(lab) == "10 null"
   })
 }
 
@@ -109,9 +120,9 @@ test "a total doesn't count what's missing or below detection as zero" {
       .with_total("total", "lead + tin", limit: "10")
       .with_new_sample(["total"])
     _ = lab.enter("lead", "9.8")
-    expect told(lab) == ">=9.80 undetermined"
+    expect outcome(lab) == ">=9.80 undetermined"
     _ = lab.enter("tin", "0")
-    expect told(lab) == "9.80 to 10.3 undetermined"
+    expect outcome(lab) == "9.80 to 10.3 undetermined"
   })
 }
 
@@ -124,7 +135,7 @@ test "a total uses the unrounded values of methods and of other totals" {
       .with_total("total", "(metals - 2) * 1000", limit: "88")
       .with_new_sample(["total"])
     for method in ["lead", "tin"] { _ = lab.enter(method, "1.044") }
-    expect told(lab) == "88.0 within"
+    expect outcome(lab) == "88.0 within"
   })
 }
 
@@ -136,7 +147,7 @@ test "a ratio to something that wasn't detected has no value" {
       .with_new_sample(["total"])
     _ = lab.enter("lead", "5")
     _ = lab.enter("tin", "<0.5")
-    expect told(lab) == "null undetermined"
+    expect outcome(lab) == "null undetermined"
     expect lab.results().json_at("results.0.caveats") == `["may_divide_by_zero"]`
   })
 }
@@ -146,7 +157,7 @@ test "a lower detection limit doesn't turn an earlier reading into a number" {
     lab = set_up_lab(lead: two_figures)
     _ = lab.enter("lead", "0.3")
     _ = put_method(lab.manager, "lead", MethodBody { low: "0.1" })
-    expect told(lab) == "<0.50 within" and lab.results().int_at("results.0.revision") == 1
+    expect outcome(lab) == "<0.50 within" and lab.results().int_at("results.0.revision") == 1
   })
 }
 
@@ -172,8 +183,8 @@ test "a total that stops just short of a tie is one number" {
       .with_new_sample(["total", "nitrate"])
     _ = lab.enter("nitrate", nitrate)
     _ = lab.enter("nitrite", "<0.05")
-    expect told(lab) == expected
-    expect lab.issue().json_at("results") == lab.results().json_at("results")
+    expect outcome(lab) == expected
+    issue_and_compare(lab)
   })
 }
 
@@ -187,9 +198,9 @@ test "a method between two ties is one number, unless it could be one of them" {
       .with_methods(["nitrate"], nitrate_method)
       .with_new_sample(["nitrate"])
     for value in [first, second] { _ = lab.enter("nitrate", value) }
-    expect told(lab) == expected
+    expect outcome(lab) == expected
     expect lab.results().json_at("results.0.caveats") == caveats
-    expect lab.issue().json_at("results") == lab.results().json_at("results")
+    issue_and_compare(lab)
   })
 }
 
@@ -207,7 +218,7 @@ test "a method that a total takes away and adds back leaves no doubt" {
     _ = lab.enter("oxidized", oxidized)
     _ = lab.enter("kjeldahl", "1")
     _ = lab.enter("nitrite", "<0.05")
-    expect told(lab) == expected
+    expect outcome(lab) == expected
   })
 }
 
@@ -222,7 +233,7 @@ test "a verdict has to hold across the whole margin, ends included" {
     ]
     for (limit, verdict) in verdicts {
       _ = put_limit(lab.manager, lab.farm, "lead", limit)
-      expect told(lab) == "7.20 to 8.80 {verdict}"
+      expect outcome(lab) == "7.20 to 8.80 {verdict}"
     }
   })
 }
@@ -232,16 +243,8 @@ test "a sample keeps the uncertainty that it was registered with" {
     earlier = set_up_lab(lead: uncertain()).with_readings("lead", "0.5")
     _ = put_method(earlier.manager, "lead", uncertain(`{"absolute":"0.49"}`))
     later = earlier.with_new_sample(["lead"]).with_readings("lead", "0.5")
-    expect told(earlier) == "0.30 to 0.70 within" and told(later) == "0.01 to 0.99 within"
+    expect outcome(earlier) == "0.30 to 0.70 within" and outcome(later) == "0.01 to 0.99 within"
   })
-}
-
-// Returns the first result's measured value, and then what `told` does and its caveats.
-fn told_in_full(lab: Lab) -> Text {
-  reply = lab.results()
-  expect lab.issue().json_at("results") == reply.json_at("results")
-  (plain, caveats) = (reply.json_at("results.0.measured"), reply.json_at("results.0.caveats"))
-  "{plain}, {told(lab)} {caveats}".replace(`"`, "")
 }
 
 test "a method with an uncertainty is measured as its mean, and reported with its margins" {
@@ -262,7 +265,8 @@ test "a method with an uncertainty is measured as its mean, and reported with it
   )
   with_server(() => {
     lab = set_up_lab(lead: uncertain()).with_readings("lead", readings)
-    expect told_in_full(lab) == expected
+    expect measured_and_outcome(lab) == expected
+    issue_and_compare(lab)
     expect lab.results().int_at("results.0.readings.size") == used
   })
 }
@@ -272,7 +276,8 @@ test "a withdrawn reading is in no conflict and no mean" {
     lab = set_up_lab(lead: uncertain()).with_readings("lead", "8")
     _ = lab.withdraw(lab.enter("lead", "4", dilution: "10"))
     _ = lab.withdraw(lab.enter("lead", "8.5"))
-    expect told_in_full(lab) == "8.00, 7.20 to 8.80 within []"
+    expect measured_and_outcome(lab) == "8.00, 7.20 to 8.80 within []"
+    issue_and_compare(lab)
   })
 }
 
@@ -294,7 +299,8 @@ test "margins add in full in a total, and no mean or margin is rounded on the wa
       .with_new_sample(["total", "zinc"])
       .with_readings("lead", readings)
       .with_readings("zinc", "<0.5")
-    expect told_in_full(lab) == expected
+    expect measured_and_outcome(lab) == expected
+    issue_and_compare(lab)
     expect lab.results().text_at("results.1.reported") == "<0.50"
     expect not lab.results().json_at("results.1").contains("measured")
   })
@@ -315,9 +321,10 @@ test "an uncertainty changes no earlier sample or report, even after a restart" 
     for _ in 0..2 {
       expect put_method(earlier.manager, "zinc", uncertain(`{"percent":"10"}`)).int_at("revision")
         == 2
-      expect told(earlier) == "9.50 within" and not earlier.results().contains("measured")
+      expect outcome(earlier) == "9.50 within" and not earlier.results().contains("measured")
       expect earlier.issue().body == report.body
-      expect told_in_full(later) == "9.50, 8.55 to 10.45 undetermined []"
+      expect measured_and_outcome(later) == "9.50, 8.55 to 10.45 undetermined []"
+      issue_and_compare(later)
       expect later.issue().int_at("edition") == 1
       kill()
       start([])
@@ -338,7 +345,7 @@ test "a share has no needless doubt if it's written as README.md shows, with eac
       .with_new_sample(["total"])
     _ = lab.enter("lead", ">100")
     _ = lab.enter("tin", "1")
-    expect told(lab) == expected
+    expect outcome(lab) == expected
   })
 }
 
@@ -358,6 +365,6 @@ test "a method in two quotients, or inside and outside min, is in doubt unless i
     _ = lab.enter("a", "40")
     _ = lab.enter("r", r)
     if formula.contains("b") { _ = lab.enter("b", "35") }
-    expect told(lab) == expected
+    expect outcome(lab) == expected
   })
 }

@@ -182,3 +182,8 @@ pub fn Lab.correct(self, label: Str? = none, client: Str? = none, reason: Str = 
 pub fn Lab.results(self) -> Reply { @analyst.get("/samples/{@sample}/results") }
 
 pub fn Lab.issue(self) -> Reply { @analyst.post("/samples/{@sample}/reports", "") }
+
+// Returns these fields of what's at `path` in a reply, without quotes and with spaces between.
+pub fn fields_at(reply: Reply, path: Str, fields: [Str]) -> Text {
+  fields.map(field => reply.json_at("{path}.{field}")).join(" ").replace(`"`, "")
+}
