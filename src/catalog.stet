@@ -9,7 +9,7 @@ import ./core/method { Method, Uncertainty }
 import ./core/reading { MeasuringRange }
 import ./core/rounding { Rounding }
 import ./core/syntax { BadFormula, Code }
-import ./core/units
+import ./core/units { MixedUnits }
 import ./paging { Listing, Wanted }
 import ./roles { Manager, Staff }
 import ./state { database, Revision, Signature, State }
@@ -104,7 +104,7 @@ fn define_total(manager: Manager, request: Request, code: Str, new: NewTotal) ->
   define(manager, request, code, Definition { name, unit, source: :total(formula), rounding })
 }
 
-// Adds a revision, unless the latest one says the same.
+// Adds a revision, unless the latest one says the same. Every refusal comes before that is saved.
 fn define(manager: Manager, request: Request, code: Str, definition: Definition) -> Response {
   _ = error.check_field(
     "code",
@@ -113,48 +113,56 @@ fn define(manager: Manager, request: Request, code: Str, definition: Definition)
   )
   database.write(request, manager.caller, (state, tx) => {
     roles.confirm(tx, :manager)
-    latest = state.latest_revision(code)
-    if state.tests.get((code, latest)) is some(previous) {
-      if definition.says_the_same_as(previous.definition) {
-        check_units(state, definition)  // It may have been saved before units were checked.
-        return http.json_of(200, view(code, latest, previous))
-      }
-
-      if not definition.can_replace(previous.definition) {
-        fail error.conflict(
-          "A test keeps its unit, and stays a method or a total. Use a new code.",
-          code: "different_test",
-        )
-      }
+    previous = state.definition(code)
+    if previous is some(was) and not definition.can_replace(was) {
+      fail error.conflict(
+        "A test keeps its unit, and stays a method or a total. Use a new code.",
+        code: "different_test",
+      )
     }
 
-    revision = Revision { definition, defined: Signature(tx) }
-    state.tests.insert((code, latest + 1), revision)
-    _ = expand(state, code, "formula")  // If either of these fails, the revision isn't saved.
-    check_units(state, definition)
-    http.json_of(if latest == 0 { 201 } else { 200 }, view(code, latest + 1, revision))
+    is_changed = not (previous is some(was) and definition.says_the_same_as(was))
+    check_formula(state, code, definition, is_changed)
+    if is_changed {
+      revision = Revision { definition, defined: Signature(tx) }
+      state.tests.insert((code, state.latest_revision(code) + 1), revision)
+    }
+
+    http.json_of(if previous is none { 201 } else { 200 }, view_latest(state, code))
   })
 }
 
-// Fails with a 400 if this is a total that mixes units. It's no part of `expand`, so that one
-// that's already saved keeps working.
-fn check_units(state: State, definition: Definition) {
+// Fails with a 400 for a total's text, then for the tests that it uses, and then for its units.
+fn check_formula(state: State, code: Str, definition: Definition, is_changed: Bool) {
   :total(text) = definition.source else return
-  written = syntax.parse(text) catch _ { panic("this formula has been expanded") }
-  units.check(written, definition.unit, code => {
-    state.definition(code)?.unit else panic("this formula has been expanded")
-  }) catch mixed {
-    // A unit can be any text, which a LogLine quotes and escapes.
-    reason: LogLine = match mixed {
-      :inside(first, second) => "mixes the units {first} and {second}"
-      :with_total(found, wanted) => "has the unit {found}, but the total has {wanted}"
+
+  {
+    written = syntax.parse(text)
+
+    // An unchanged total isn't refused just because another's revision has made it too long.
+    if is_changed {
+      expansion.check_total(code, written, name => {
+        if name == code { definition.source } else { state.definition(name)?.source }
+      })
     }
 
-    fail error.with_field(error.bad_request(error.any_text(reason), code: "mixed_units"), "formula")
+    // But it is for its units, since it may have been saved before those were checked.
+    units.check(written, definition.unit, name => {
+      state.definition(name)?.unit else panic("a total's tests exist, and none is ever removed")
+    })
+  } catch e {
+    refusal = match e {
+      BadFormula(mistake) => formula_refusal(mistake)
+      BadReference(mistake) => reference_refusal(mistake)
+      MixedUnits(mistake) => units_refusal(mistake)
+    }
+
+    fail error.with_field(refusal, "formula")
   }
 }
 
 // Writes out the latest revision of a test, or fails with a 400 about `field` that says why not.
+// It doesn't check units, so a saved total that mixes them keeps working.
 pub fn expand(state: State, code: Str, field: Str) -> Expansion {
   expansion.expand(code, name => state.definition(name)?.source) catch e {
     refusal = match e {
@@ -186,4 +194,14 @@ fn reference_refusal(mistake: BadReference) -> error.Error {
     :circular(name) =>
       error.bad_request(error.any_text("makes {name} depend on itself"), code: "circular_total")
   }
+}
+
+// A unit can be any text, which a LogLine quotes and escapes.
+fn units_refusal(mistake: MixedUnits) -> error.Error {
+  reason: LogLine = match mistake {
+    :inside(first, second) => "mixes the units {first} and {second}"
+    :with_total(found, wanted) => "has the unit {found}, but the total has {wanted}"
+  }
+
+  error.bad_request(error.any_text(reason), code: "mixed_units")
 }

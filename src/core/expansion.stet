@@ -45,6 +45,12 @@ pub fn expand(code: Str, source_of: fn(Str) -> Source?) -> Expansion {
   Expansion { formula: expanded, codes: progress.codes, term_count: max(progress.term_count, 1) }
 }
 
+// Fails just as `expand` would, for a total whose formula has already been parsed.
+pub fn check_total(code: Str, written: Formula, source_of: fn(Str) -> Source?) {
+  var progress = Progress {}
+  _ = progress.expand_total(code, written, source_of)
+}
+
 fn Progress.expand_name(edit self, code: Str, source_of: fn(Str) -> Source?) -> Formula {
   claim every truth: Map<Text, Fraction> {
     if succeeds and obeys_all(truth, source_of) {
@@ -56,8 +62,21 @@ fn Progress.expand_name(edit self, code: Str, source_of: fn(Str) -> Source?) -> 
   @codes.add(code)
   :total(text) = source else return :name(code)
   if @path.has(code) { fail BadReference.circular(code) }
+  @expand_total(code, syntax.parse(text), source_of)
+}
 
-  parsed = syntax.parse(text)
+fn Progress.expand_total(
+  edit self,
+  code: Str,
+  parsed: Formula,
+  source_of: fn(Str) -> Source?,
+) -> Formula {
+  claim every truth: Map<Text, Fraction> {
+    if succeeds and obeys_all(truth, source_of) {
+      true_value(result, truth) == true_value(parsed, truth)
+    }
+  }
+
   @term_count += parsed.term_count()
   if @term_count > syntax.max_terms { fail syntax.BadFormula.too_long }
 
