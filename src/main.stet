@@ -15,6 +15,7 @@ import ./accounts
 import ./catalog
 import ./clients
 import ./corrections
+import ./issuing
 import ./people
 import ./readings
 import ./reports
@@ -37,6 +38,7 @@ fn add_routes(edit router: http.Router<Text>) {
   samples.add_routes(edit router)
   corrections.add_routes(edit router)
   readings.add_routes(edit router)
+  issuing.add_routes(edit router)
   reports.add_routes(edit router)
   router.health("/healthz", () => true)
 }

@@ -1,22 +1,20 @@
-// The routes with which staff issue reports, and clients read them.
+// The routes with which clients and staff read the reports that have been issued.
 import error
 import json { Json }
-import server/http { Request, Response, SignedIn }
+import server/http { Request, SignedIn }
 import server/private_rows { Private, Reader }
 import server/verbs { Verbs }
 import ./access
 import ./paging { Listing, Wanted }
-import ./results
-import ./roles { Staff }
-import ./state { database, Report, ReportKey, Sample, Signature, State, TestResult }
+import ./roles
+import ./state { database, Report, ReportKey, Signature, State, TestResult }
 
 pub fn add_routes(edit router: http.Router<Text>) {
-  router.with(results.allowance, group => group.write("POST /samples/:id/reports", issue))
   router.read("GET /clients/:client/reports", list)
   router.read("GET /clients/:client/reports/:sample", list_editions)
 }
 
-data ReportView is Json {
+pub data ReportView is Json {
   client: Text,
   sample: Text,
   edition: Int,
@@ -27,7 +25,7 @@ data ReportView is Json {
   results: List<TestResult>,
 }
 
-fn view(state: State, key: ReportKey, report: Report) -> ReportView {
+pub fn view(state: State, key: ReportKey, report: Report) -> ReportView {
   claim result.is_in_doubt == is_doubtful(state, result)
 
   (client, sample, edition) = key
@@ -49,43 +47,6 @@ fn view(state: State, key: ReportKey, report: Report) -> ReportView {
 fn is_superseded(state: State, key: ReportKey) -> Bool {
   (client, sample, edition) = key
   edition < state.latest_edition(client, sample)
-}
-
-// Saves the sample's label and results as a new edition, unless its client's latest says the same.
-fn issue(staff: Staff, request: Request, id: Str) -> Response {
-  database.write(request, staff.caller, (state, tx) => {
-    roles.confirm(tx, :analyst)
-    sample = error.found(state.samples.get(id))
-    report = Report {
-      label: sample.label,
-      results: results.of_sample(state, id, sample),
-      issued: Signature(tx),
-    }
-
-    edition = state.latest_edition(sample.client, id)
-    if already_issued(state, staff, id, sample, report.results) is some(previous) {
-      return http.json_of(200, view(state, (sample.client, id, edition), previous))
-    }
-
-    key: ReportKey = (sample.client, id, edition + 1)
-    state.reports.insert(key, Private(sample.client, report))
-    http.json_of(201, view(state, key, report))
-  })
-}
-
-// Returns the latest edition for the sample's client, if it has the sample's label and these
-// results.
-pub fn already_issued(
-  state: State,
-  staff: Staff,
-  id: Str,
-  sample: Sample,
-  current: [TestResult],
-) -> Report? {
-  viewer = access.viewer_for(state, staff.caller, sample.client)
-  stored = try state.reports.get((sample.client, id, state.latest_edition(sample.client, id)))
-  latest = try viewer.read(stored)
-  if latest.label == sample.label and latest.results == current { latest } else { none }
 }
 
 fn list(

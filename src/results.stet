@@ -1,5 +1,4 @@
 // Works out a sample's results from the readings and the limits as they are now.
-import server/http
 import ./accuracy {
   are_standing, is_firm, is_for, is_fully_measured, is_measured, is_possible, is_true,
   readings_allow,
@@ -18,10 +17,6 @@ import ./core/selection
 import ./core/selection_rule
 import ./core/wording
 import ./state { Caveat, Sample, State, TestResult }
-
-// The largest samples take about 0.2 s, which is too near a request's usual 250 ms. One whose long
-// fractions keep tying takes 2 s.
-pub const allowance = http.Options { cpu: 10s }
 
 // What a sample's standing readings say about one method.
 data Evidence {

@@ -7,10 +7,8 @@ import ./catalog
 import ./core/definition { Name }
 import ./core/syntax { Code }
 import ./paging { Listing, Wanted }
-import ./reports
-import ./results
 import ./roles { Staff }
-import ./state { database, Sample, Signature, State, TestResult }
+import ./state { database, Sample, Signature, State }
 
 // This keeps the work for one report well inside the time that a request may take.
 const max_terms_per_sample = 2_000
@@ -19,7 +17,6 @@ pub fn add_routes(edit router: http.Router<Text>) {
   router.write("POST /samples", register)
   router.read("GET /samples", list)
   router.read("GET /samples/:id", show)
-  router.with(results.allowance, group => group.read("GET /samples/:id/results", show_results))
 }
 
 // `methods` are those that need readings, including the ones that only a total asks for.
@@ -104,24 +101,4 @@ fn list(_: Staff, request: Request, wanted: Wanted) -> Listing<SampleSummary> {
 
 fn show(_: Staff, request: Request, id: Str) -> SampleView {
   database.read(request, state => view(state, id, error.found(state.samples.get(id))))
-}
-
-// `is_issued` says that issuing now would make no new edition.
-data ResultsView is Json { results: List<TestResult>, is_issued: Bool, revised_since: List<Text> }
-
-fn show_results(staff: Staff, request: Request, id: Str) -> ResultsView {
-  database.read(request, state => {
-    sample = error.found(state.samples.get(id))
-    current = results.of_sample(state, id, sample)
-    is_issued = reports.already_issued(state, staff, id, sample, current) is not none
-    ResultsView { results: current, is_issued, revised_since: revised_since(state, sample) }
-  })
-}
-
-// Returns the codes of the tests that the sample uses and that now have a later revision, in byte
-// order.
-fn revised_since(state: State, sample: Sample) -> List<Text> {
-  sample.revisions.keys()
-    .filter(code => sample.revisions[code] < state.latest_revision(code))
-    .sorted()
 }
