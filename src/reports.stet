@@ -3,6 +3,7 @@ import error
 import json { Json }
 import server/http { Request, SignedIn }
 import server/private_rows { Private, Reader }
+import server/store
 import server/verbs { Verbs }
 import ./access
 import ./paging { Listing, Wanted }
@@ -55,7 +56,7 @@ fn list(
   client: Str,
   wanted: Wanted,
 ) -> Listing<ReportView> {
-  database.read(request, state => latest_reports(state, caller, client, wanted))
+  database.read(request, state => read_page(state, caller, client, :latest_of_each_sample, wanted))
 }
 
 fn list_editions(
@@ -65,93 +66,70 @@ fn list_editions(
   sample: Str,
   wanted: Wanted,
 ) -> Listing<ReportView> {
-  database.read(request, state => editions_of(state, caller, client, sample, wanted))
+  database.read(request, state => read_page(state, caller, client, :editions_of(sample), wanted))
 }
 
-// Lists the latest edition for each sample, with the newest sample first.
-fn latest_reports(
+type Which = latest_of_each_sample | editions_of(Str)
+
+// Both of a client's lists are read here, so these claims cover both.
+fn read_page(
   state: State,
   caller: SignedIn<Text>,
   client: Str,
+  which: Which,
   wanted: Wanted,
 ) -> Listing<ReportView> {
   claim if is_outsider(state, caller, client) {
     fails refusal and identical(refusal, error.not_found())
+  } else if which is :latest_of_each_sample and state.clients.has(client) {
+    succeeds
   }
 
-  claim if not is_outsider(state, caller, client) and state.clients.has(client) { succeeds }
   claim if succeeds {
     every shown in result.items { is_saved_for(state, client, shown) }
   }
 
   claim if succeeds {
-    every shown in result.items { is_faithful(state, shown) }
+    every shown in result.items { is_as_issued(state, shown) }
   }
 
   viewer = access.viewer_for(state, caller, client)
-  reports = state.reports.all().under(client).reversed()
-  page = reports.page(wanted.from, wanted.limit, (key, stored) => {
-    if is_superseded(state, key) { none } else { view_for(state, viewer, key, stored) }
-  })
-
-  prove every shown in page.items {
-    any key: ReportKey {
-      state.reports.row(key) is some(stored)
-        and identical(view_for(state, viewer, key, stored), some(shown))
-    }
+  if which is :editions_of(sample) and state.latest_edition(client, sample) == 0 {
+    fail error.not_found()
   }
 
-  paging.listing(page)
+  paging.listing(rows_for(state, client, which).page(wanted.from, wanted.limit, (key, stored) => {
+    view_for(state, viewer, which, key, stored)
+  }))
 }
 
+// Returns the saved editions to look through, with the newest sample and its latest edition first.
+fn rows_for(state: State, client: Str, which: Which) -> store.Iter<ReportKey, Private<Report>> {
+  claim not result.has_started
+  claim every key: ReportKey {
+    if result.plan.rows.get(key) is some(stored) { identical(state.reports.row(key), some(stored)) }
+  }
+
+  match which {
+    :latest_of_each_sample => state.reports.all().under(client).reversed()
+    :editions_of(sample) => state.reports.all().under((client, sample)).reversed()
+  }
+}
+
+// Returns none for an edition that this list leaves out.
 fn view_for(
   state: State,
   viewer: access.Viewer,
+  which: Which,
   key: ReportKey,
   stored: Private<Report>,
 ) -> ReportView? {
   claim if identical(state.reports.row(key), some(stored)) and result is some(shown) {
-    is_saved_for(state, viewer.client(), shown) and is_faithful(state, shown)
+    is_saved_for(state, viewer.client(), shown) and is_as_issued(state, shown)
   }
 
+  if which is :latest_of_each_sample and is_superseded(state, key) { return none }
   view(state, key, try viewer.read(stored))
-}
-
-// Lists all of one sample's editions, with the latest first.
-fn editions_of(
-  state: State,
-  caller: SignedIn<Text>,
-  client: Str,
-  sample: Str,
-  wanted: Wanted,
-) -> Listing<ReportView> {
-  claim if is_outsider(state, caller, client) {
-    fails refusal and identical(refusal, error.not_found())
-  }
-
-  claim if succeeds {
-    every shown in result.items { is_saved_for(state, client, shown) }
-  }
-
-  claim if succeeds {
-    every shown in result.items { is_faithful(state, shown) }
-  }
-
-  viewer = access.viewer_for(state, caller, client)
-  if state.latest_edition(client, sample) == 0 { fail error.not_found() }
-  editions = state.reports.all().under((client, sample)).reversed()
-  page =
-    editions.page(wanted.from, wanted.limit, (key, stored) => view_for(state, viewer, key, stored))
-  prove every shown in page.items {
-    any key: ReportKey {
-      state.reports.row(key) is some(stored)
-        and identical(view_for(state, viewer, key, stored), some(shown))
-    }
-  }
-
-  prove every shown in page.items { is_faithful(state, shown) }
-  prove every shown in page.items { is_saved_for(state, client, shown) }
-  paging.listing(page)
 }
 
 // An outsider always gets the same refusal, so it tells them nothing about what's saved. This reads
@@ -168,7 +146,7 @@ spec fn is_saved_for(state: State, client: Str, shown: ReportView) -> Bool {
 }
 
 // Whether a report is shown just as it was saved, and is marked as in doubt just if it should be.
-spec fn is_faithful(state: State, shown: ReportView) -> Bool {
+spec fn is_as_issued(state: State, shown: ReportView) -> Bool {
   opaque
 
   stored = state.reports.row((shown.client, shown.sample, shown.edition)) else return false
