@@ -225,7 +225,7 @@ and the client that are saved for each person.
   the same as it does for a withdrawal. Timing isn't compared.
 - Crashes, a failing disk and callers who act at once, by simulation.
 
-test/model.py compares about 10,000 random results from the built server with a plain model. It has
+test/compare_with_model.py compares about 10,000 random results from the built server with a plain model. It has
 two clients, uncertainties, totals inside totals, sums that repeat a method, withdrawals, corrections,
 later revisions, diluted repeats, mixed units and formulas with and without brackets. slow/model.sh,
 which the gate doesn't run, does four times as many. test/largest.py runs the largest samples that are
