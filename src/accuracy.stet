@@ -28,17 +28,16 @@ pub spec fn readings_allow(state: State, id: Str, code: Str, method: Method, x: 
   }
 }
 
-// Whether each of the sample's methods has a usable number with no margin, which nothing
-// contradicts.
-pub spec fn is_fully_measured(state: State, id: Str, sample: Sample) -> Bool {
+pub spec fn has_all_exact_numbers(state: State, id: Str, sample: Sample) -> Bool {
   every code, number in sample.revisions {
     if state.tests.row((code, number))?.definition.source is some(:method(method)) {
-      is_measured(state, id, code, method)
+      has_exact_number(state, id, code, method)
     }
   }
 }
 
-pub spec fn is_measured(state: State, id: Str, code: Str, method: Method) -> Bool {
+// Whether the method has a usable number with no margin, which nothing contradicts.
+pub spec fn has_exact_number(state: State, id: Str, code: Str, method: Method) -> Bool {
   method.uncertainty is none and any readings: List<Reading> {
     are_standing(state, id, code, readings) and selection_rule.are_settled(method, readings)
   }

@@ -1,6 +1,6 @@
 // Works out a sample's results from the readings and the limits as they are now.
 import ./accuracy {
-  are_standing, is_firm, is_for, is_fully_measured, is_measured, is_possible, is_true,
+  are_standing, has_all_exact_numbers, has_exact_number, is_firm, is_for, is_possible, is_true,
   readings_allow,
 }
 import ./core/assessment
@@ -42,7 +42,7 @@ pub fn of_sample(state: State, id: Str, sample: Sample) -> List<TestResult> {
 
   // Saying nothing would be true too. But with every number in, only dividing by zero excuses it.
   claim every truth: Map<Text, Fraction> {
-    if is_possible(state, id, sample, truth) and is_fully_measured(state, id, sample) {
+    if is_possible(state, id, sample, truth) and has_all_exact_numbers(state, id, sample) {
       every told in result { is_firm(told) or true_value(:name(told.test), truth) is none }
     }
   }
@@ -74,7 +74,7 @@ fn all_evidence(state: State, id: Str, sample: Sample) -> Map<Text, Evidence> {
     if is_possible(state, id, sample, truth) { fits(result, truth) }
   }
 
-  claim if is_fully_measured(state, id, sample) { is_exact(result) }
+  claim if has_all_exact_numbers(state, id, sample) { is_exact(result) }
 
   var evidence = Map<Text, Evidence>()
   for code, _ in sample.revisions {
@@ -90,7 +90,7 @@ fn evidence_for(state: State, id: Str, code: Str, method: Method) -> Evidence {
     if readings_allow(state, id, code, method, x) { result.known.could_be(x) }
   }
 
-  claim if is_measured(state, id, code, method) { result.known.is_exact() }
+  claim if has_exact_number(state, id, code, method) { result.known.is_exact() }
 
   standing = state.standing_readings(id, code)
   readings = standing.map(((_, reading)) => reading)

@@ -13,12 +13,12 @@ pub data Source = method(Method) | total(FormulaText)
 pub data Definition { name: Name, unit: Unit, source: Source, rounding: Rounding }
 
 pub fn Definition.says_the_same_as(self, other: Definition) -> Bool {
-  @in_full() == other.in_full()
+  @with_defaults() == other.with_defaults()
 }
 
-fn Definition.in_full(self) -> Definition {
+fn Definition.with_defaults(self) -> Definition {
   :method(method) = @source else return self
-  Definition { ..self, source: :method(method.in_full()) }
+  Definition { ..self, source: :method(method.with_defaults()) }
 }
 
 // Limits and formulas are written in a test's unit, so a new one would silently change them.

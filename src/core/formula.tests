@@ -48,7 +48,7 @@ test "a name is one value throughout a weighted sum" {
   expect is_range(evaluated(text), expected)
 }
 
-// These are wider than the values that they could have. See the open question in NOTES.md.
+// These are wider than the values that they could have. See README.md's first limit.
 test "a name ranges by itself on each side of any other step" {
   (text, expected) = each(
     ("high / (high + found)", "(0,)"),

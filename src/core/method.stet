@@ -37,7 +37,7 @@ pub fn Method.of(range: MeasuringRange, uncertainty: Uncertainty?) -> Method? {
 }
 
 // Writes a zero for any part of its uncertainty that was left out.
-pub fn Method.in_full(self) -> Method {
+pub fn Method.with_defaults(self) -> Method {
   Uncertainty { percent, absolute } = @uncertainty else return self
   Method {
     ..self,

@@ -138,7 +138,13 @@ pub fn MeasuringRange.meaning(self, reading: Reading) -> Bounds {
   spec shown = reading.observed.amount.value()
   spec dilution = reading.dilution.value()
 
+  claim every x: Rational { result.could_be(x) == @allows(reading, x) }
+  claim result.reaches_above_zero()
+  claim result.has_a_value() by { prove result.could_be(result.example()) }
   claim if @has(reading) { result.could_be(shown.times(dilution)) }
+
+  // Every other proof takes `allows` on trust, so the last four claims repeat it on purpose. They
+  // give each kind of bound without it, and would catch a slip that was made both there and here.
 
   // A reading below detection could be anything from zero up to the diluted detection limit.
   claim every x: Rational {
@@ -166,10 +172,6 @@ pub fn MeasuringRange.meaning(self, reading: Reading) -> Bounds {
       result.could_be(x) == shown.times(dilution).is_below(x)
     }
   }
-
-  claim every x: Rational { result.could_be(x) == @allows(reading, x) }
-  claim result.reaches_above_zero()
-  claim result.has_a_value() by { prove result.could_be(result.example()) }
 
   observed = @supported(reading.observed)
   at = observed.amount.fraction().times(reading.dilution.fraction())
